@@ -1,0 +1,116 @@
+// Divides the crank's motion into turns, and gives each buzz to the turn in which it began.
+
+// Degrees clockwise from the top of the circle.
+pub type Bearing = Int where 0 <= it < 360
+
+// Turns meet at a line this far before the top. The first stroke of every pattern is at the top, so
+// one that comes a little early still falls in the turn that it was meant for.
+pub const line_to_top = 45
+
+// The hand may slip back this many degrees. Any more means that it has changed direction.
+const slack = 40
+
+// Degrees past the line, in the direction of the turn. It's negative if the hand has slipped back.
+pub type Position = Int where -slack <= it < 360
+
+pub table Direction | sign: Int {
+  clockwise         | 1
+  counterclockwise  | -1
+}
+
+fn Direction.opposite(self) -> Direction {
+  if self == :clockwise { :counterclockwise } else { :clockwise }
+}
+
+fn Direction.position_of(self, bearing: Bearing) -> Position {
+  (@sign * bearing + line_to_top).floor_mod(360)
+}
+
+// Buzzes are numbered from 0, in the order that they began.
+pub data Buzz { key number: Int, from: Position, to: Position }
+
+// A turn is whole if it began at the line, and hasn't been broken off before reaching it again.
+pub data Turn { direction: Direction, is_whole: Bool, buzzes: List<Buzz> = [] }
+
+pub type Turns {
+  pub readonly current: Turn,
+  pub readonly position: Position,
+  pub readonly buzzes_begun: Int,
+  pub readonly buzzes_in_ended_turns: Int,
+  furthest: Position,
+}
+  claim 0 <= @furthest and @furthest - slack <= @position <= @furthest
+  // The current turn has just the buzzes that no earlier turn took, and has each of them once.
+  claim @buzzes_in_ended_turns + @current.buzzes.size == @buzzes_begun
+  claim every i in 0..@current.buzzes.size {
+    @current.buzzes[i].number == @buzzes_in_ended_turns + i
+  }
+
+pub fn Turns.new() -> Turns {
+  current = Turn { direction: :clockwise, is_whole: false }
+  Turns { current, position: 0, buzzes_begun: 0, buzzes_in_ended_turns: 0, furthest: 0 }
+}
+
+// Moves the crank to `bearing` by the shorter way round, and returns any turn that this ends.
+pub fn Turns.follow(edit self, bearing: Bearing) -> Turn? {
+  claim @buzzes_begun == old @buzzes_begun
+  claim @position.floor_mod(360) == (@current.direction.sign * bearing + 45).floor_mod(360)
+  claim match result {
+    some(ended) => ended.buzzes == old @current.buzzes and @current.buzzes.is_empty()
+    none => @current == old @current
+  }
+
+  // Rocking over the line can't complete a turn. The hand has to come from the circle's far half.
+  claim if result is some(ended) and ended.is_whole {
+    old @current.is_whole and old @position > 180
+  }
+
+  direction = @current.direction
+  step = (direction.position_of(bearing) - @position + 180).floor_mod(360) - 180
+  next = @position + step
+  if next >= 360 { return @start(direction, next - 360, is_whole: true) }
+  if next < @furthest - slack { return @break_off(direction.opposite(), bearing) }
+
+  @position = next
+  @furthest = max(@furthest, next)
+  none
+}
+
+// Ends the current turn short of the line, and returns it. The next one starts at `bearing`.
+pub fn Turns.break_off(edit self, direction: Direction, bearing: Bearing) -> Turn {
+  claim @buzzes_begun == old @buzzes_begun
+  claim result.buzzes == old @current.buzzes and @current.buzzes.is_empty()
+  claim not result.is_whole and not @current.is_whole
+
+  Turn { ..@start(direction, direction.position_of(bearing)), is_whole: false }
+}
+
+fn Turns.start(edit self, direction: Direction, at: Position, is_whole: Bool = false) -> Turn {
+  require at >= 0
+
+  @position = at
+  @furthest = at
+  @buzzes_in_ended_turns = @buzzes_begun
+  replace(edit @current, Turn { direction, is_whole })
+}
+
+pub fn Turns.begin_buzz(edit self) {
+  claim @buzzes_begun == old @buzzes_begun + 1
+  claim @current.buzzes
+    == old @current.buzzes + [Buzz { number: old @buzzes_begun, from: @position, to: @position }]
+
+  @current.buzzes.push(Buzz { number: @buzzes_begun, from: @position, to: @position })
+  @buzzes_begun += 1
+}
+
+// Lengthens the latest buzz. One that rings on over the line adds nothing to the new turn.
+pub fn Turns.continue_buzz(edit self) {
+  claim @buzzes_begun == old @buzzes_begun and @current.buzzes.size == old @current.buzzes.size
+  claim every i in 0..@current.buzzes.size {
+    @current.buzzes[i].from == (old @current.buzzes)[i].from
+  }
+
+  if @current.buzzes.is_empty() { return }
+  edit latest = @current.buzzes[@current.buzzes.size - 1]
+  latest.to = max(latest.to, @position)
+}
