@@ -1,0 +1,8 @@
+import ./turns { Buzz, Position, Turn }
+
+// A whole clockwise turn, with a buzz at each of these positions.
+pub fn turn_with(positions: [Position]) -> Turn {
+  buzzes =
+    List.filled_by(positions.size, i => Buzz { number: i, from: positions[i], to: positions[i] })
+  Turn { direction: :clockwise, is_whole: true, buzzes }
+}
