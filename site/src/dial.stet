@@ -1,0 +1,64 @@
+// The crank seen end on, with each buzz marked around it. It's drawn around the origin.
+import ./geometry { polar }
+import ./session { Session, handle_radius }
+import ./shapes { angle_of, arc }
+import ./turns { Direction, Turn }
+
+const face_radius = 172.0
+const mark_radius = 152.0
+
+pub view Dial(session: Session) {
+  live crank = session.crank
+
+  <g class="dial" class.buzzing={@crank.is_buzzing}>
+    <circle class="face" r={face_radius}/>
+    <circle class="ticks" r={face_radius - 3.0} pathLength="72"/>
+    <Track direction={@crank.turns.current.direction}/>
+    // Earlier turns spread outward like a tree's rings, so steady playing lines up in spokes.
+    for age, turn in session.earlier_turns key age {
+      <g class="earlier" opacity={0.8 - 0.25 * F64(age)}>
+        <Marks turn={turn} radius={face_radius + 13.0 * F64(age + 1)} size={4.5}/>
+      </g>
+    }
+    <g class="current"><Marks turn={@crank.turns.current} radius={mark_radius} size={9.0}/></g>
+    <Handle bearing={@crank.bearing}/>
+  </g>
+}
+
+// The handle's path, with arrows for the direction and the line where a turn begins.
+view Track(direction: Direction) {
+  <circle class="track" r={handle_radius}/>
+  for position in [0, 90, 180, 270] {
+    <path
+      class="arrow"
+      d="M -4 -7 l 8 7 l -8 7"
+      transform="rotate({angle_of(position, direction)}) translate(0 {-handle_radius}) scale({direction.sign} 1)"
+    />
+  }
+  <g class="line" transform="rotate({angle_of(0, direction)})">
+    <path d="M 0 -126 V -216"/>
+    <text y="-223">"new turn"</text>
+  </g>
+}
+
+// Each buzz is a dot where it began, with a tail for as long as it lasted.
+view Marks(turn: Turn, radius: F64, size: F64) {
+  for buzz in turn.buzzes {
+    from = angle_of(buzz.from, turn.direction)
+    spot = polar(radius, from)
+    <g class="mark">
+      <path d={arc(radius, from, angle_of(buzz.to, turn.direction))} stroke-width={size}/>
+      <circle cx={spot.x} cy={spot.y} r={size} stroke-width={size / 3.0}/>
+    </g>
+  }
+}
+
+view Handle(bearing: Int) {
+  <g class="handle" transform="rotate({bearing})">
+    <path class="arm" d="M 0 0 C 34 -14 30 -42 0 -55 S -34 -96 0 {-handle_radius}"/>
+    <circle class="hub" r="17"/>
+    <path class="slot" d="M -7 0 H 7 M 0 -7 V 7"/>
+    <circle class="knob" cy={-handle_radius} r="19"/>
+    <circle class="hub" cy={-handle_radius} r="5"/>
+  </g>
+}

@@ -1,0 +1,64 @@
+// Moves a test's pointer round the pad, and reads back what the page marked.
+import test_tabs { BrowserTab, css, wait }
+
+pub data Mouse {
+  tab: BrowserTab,
+  bearing: Int = 270,
+  x: F64 = 260.0,
+  y: F64 = 225.0,
+  sign: Int = 1,
+}
+
+// Takes hold of the handle at nine o'clock.
+pub fn grab(tab: BrowserTab, x: F64 = 260.0, y: F64 = 225.0, sign: Int = 1) -> Mouse {
+  mouse = Mouse { tab, x, y, sign }
+  mouse.point()
+  tab.pointer_down()
+  mouse
+}
+
+// With a sign of -1, all of the mouse's moves are mirrored, so it goes counterclockwise.
+pub fn Mouse.point(self) {
+  angle = F64(@sign * @bearing).to_radians()
+  @tab.point_at(css("#pad"), @x + 110.0 * angle.sin(), @y - 110.0 * angle.cos())
+}
+
+// Goes on by 15 degrees in this time. The speed is then 2500 / ms, in turns a minute.
+pub fn Mouse.step(edit self, time: Duration) {
+  wait(time)
+  @bearing = (@bearing + 15) % 360
+  @point()
+}
+
+// Goes on to `bearing` at 50 turns a minute, which is too slow to buzz at the usual sensitivity.
+pub fn Mouse.glide_to(edit self, bearing: Int) {
+  while @bearing != bearing { @step(50ms) }
+}
+
+// Makes a buzz that begins at `bearing`, and ends up 30 degrees further on.
+pub fn Mouse.jerk_at(edit self, bearing: Int) {
+  @glide_to((bearing + 345) % 360)
+  @step(5ms)
+  @glide_to((bearing + 30) % 360)
+}
+
+// Starting from the line at 315, goes once round with a buzz at each bearing.
+pub fn Mouse.play_turn(edit self, bearings: [Int]) {
+  @glide_to(330)
+  for bearing in bearings { @jerk_at(bearing) }
+  @glide_to(315)
+}
+
+pub fn number_in(tab: BrowserTab, selector: Str, attribute: Str) -> F64 {
+  text = tab.attribute(css(selector), attribute) else panic("{selector} has no {attribute}")
+  text.to_float() else panic("{text} isn't a number")
+}
+
+// The bearings of the marks that are drawn inside the elements that match.
+pub fn marks_in(tab: BrowserTab, selector: Str) -> List<Int> {
+  List.filled_by(tab.count(css("{selector} .mark")), i => {
+    dot = "{selector} .mark:nth-child({i + 1}) circle"
+    angle = number_in(tab, dot, "cx").atan2(-number_in(tab, dot, "cy"))
+    angle.to_degrees().round().to_int_clamped(-180, 180).floor_mod(360)
+  })
+}

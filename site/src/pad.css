@@ -1,0 +1,20 @@
+.pad { position: relative; background: radial-gradient(closest-side, #3a2718, transparent) }
+svg { display: block; width: 100%; cursor: grab; touch-action: none; user-select: none }
+.held svg { cursor: grabbing }
+
+/* The dial glides home when it's let go, and follows the hand at once while it's held. */
+.center { transition: translate 0.4s ease-out }
+.held .center { transition: none }
+
+.trail { fill: none; stroke: #fff1d640; stroke-width: 2; stroke-linejoin: round; pointer-events: none }
+
+.hint {
+  position: absolute;
+  inset: auto 0 0.4rem;
+  margin: 0;
+  text-align: center;
+  color: var(--ivory);
+  font: italic 1rem var(--font-heading);
+  pointer-events: none;
+}
+.held .hint { display: none }

@@ -1,0 +1,44 @@
+// The area in which the pointer circles. The dial follows the center that's estimated for the hand.
+import ./dial { Dial }
+import ./geometry { Point }
+import ./player
+import ./session { Session, pad_center, pad_height, pad_width }
+import ./shapes
+
+pub view Pad(session: Session) {
+  live center = session.hand?.circle.center else pad_center
+
+  <div class="pad" class.held={session.hand is not none}>
+    <svg
+      id="pad"
+      viewBox="0 0 {pad_width} {pad_height}"
+      role="img"
+      aria-label="The crank. Circle the pointer here to turn it."
+      on.pointerdown={if event.button == 0 { take_hold(event) }}
+      on.pointermove={player.move_to(event.id, point_of(event), event.time_stamp)}
+      on.pointerup={player.lift(event.id)}
+      on.pointercancel={player.lift(event.id)}
+      on.contextmenu={event.prevent_default()}
+    >
+      // A drag may leave the pad, but the dial stays in sight.
+      <g
+        class="center"
+        style.translate="{@center.x.clamp(0.0, pad_width)}px {@center.y.clamp(0.0, pad_height)}px"
+      >
+        <Dial session={session}/>
+      </g>
+      if session.hand is some(hand) {
+        <polyline class="trail" points={hand.trail.map(shapes.coordinates).join(" ")}/>
+      }
+    </svg>
+    <p class="hint">"Press here and draw slow circles. Flick to buzz."</p>
+  </div>
+}
+
+fn take_hold(event: PointerEvent) {
+  player.take_hold(event.id, point_of(event), event.time_stamp)
+}
+
+fn point_of(event: PointerEvent) -> Point {
+  Point { x: event.x, y: event.y } * (pad_width / event.width)
+}

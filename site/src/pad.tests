@@ -1,0 +1,73 @@
+import test_tabs { BrowserTab, css, open_tab, wait }
+import ./gestures { grab, marks_in }
+
+with test_tabs
+
+fn is_buzzing(tab: BrowserTab) -> Bool { tab.count(css(".dial.buzzing")) == 1 }
+
+test "the handle follows the pointer, and smooth circles don't buzz" {
+  tab = open_tab("/")
+  var mouse = grab(tab)
+  mouse.glide_to(135)
+  expect tab.attribute(css(".handle"), "transform") == "rotate(135)"
+  expect tab.count(css(".mark")) == 0
+}
+
+test "each jerk is marked where it happened, and moves outward when its turn ends" {
+  tab = open_tab("/")
+  var mouse = grab(tab)
+  mouse.jerk_at(30)
+  mouse.jerk_at(150)
+  expect marks_in(tab, ".current") == [30, 150]
+  mouse.glide_to(315)
+  expect marks_in(tab, ".current").is_empty()
+  expect marks_in(tab, ".earlier") == [30, 150]
+}
+
+test "a speed that wavers around the threshold makes one buzz" {
+  tab = open_tab("/")
+  var mouse = grab(tab)
+  mouse.glide_to(330)
+  for _ in 0..3 {
+    for time in [27ms, 27ms, 27ms, 38ms, 38ms, 38ms] { mouse.step(time) }
+    expect is_buzzing(tab)
+  }
+
+  expect tab.count(css(".mark")) == 1
+}
+
+test "a buzz ends when the hand stops or lets go, and its mark stays" {
+  tab = open_tab("/")
+  var mouse = grab(tab)
+  mouse.glide_to(0)
+  mouse.step(5ms)
+  expect is_buzzing(tab)
+  if each(true, false) { wait(150ms) } else { tab.pointer_up() }
+  expect not is_buzzing(tab)
+  expect tab.count(css(".mark")) == 1
+}
+
+test "the dial moves to wherever the hand is circling" {
+  tab = open_tab("/")
+  var mouse = grab(tab, x: 360.0, y: 160.0)
+  for _ in 0..2 { mouse.play_turn([]) }
+  pad = tab.bounding_box(css("#pad"))
+  face = tab.bounding_box(css("#pad .face"))
+  scale = 520.0 / pad.width
+  expect ((face.x + face.width / 2.0 - pad.x) * scale).is_near(360.0, 2.0)
+  expect ((face.y + face.height / 2.0 - pad.y) * scale).is_near(160.0, 2.0)
+  mouse.jerk_at(90)
+  expect marks_in(tab, ".current") == [90]
+}
+
+test "a second finger can't snatch the crank, and an interrupted touch lets it go" {
+  tab = open_tab("/")
+  tab.finger_down(css("#pad"), 370.0, 225.0)
+  tab.finger_down(css("#pad"), 150.0, 225.0, finger: 2)
+  tab.finger_move(css("#pad"), 260.0, 100.0, finger: 2)
+  tab.finger_up(finger: 2)
+  expect tab.attribute(css(".handle"), "transform") == "rotate(90)"
+  expect tab.count(css(".pad.held")) == 1
+  tab.cancel_touch()
+  expect tab.count(css(".pad.held")) == 0
+}

@@ -1,0 +1,39 @@
+// The state of the crank, and of whoever is turning it.
+import ./bridge
+import ./geometry { Point }
+import ./session { Session }
+
+pub var session = Session()
+
+const limits = bridge.thresholds(5)
+
+// Only one pointer holds the crank at a time, so a second finger can't snatch it.
+var holding_pointer: Int? = none
+
+pub fn take_hold(pointer: Int, point: Point, time: F64) {
+  if @holding_pointer is not none { return }
+  @holding_pointer = pointer
+  @session.take_hold(point, time)
+}
+
+pub fn move_to(pointer: Int, point: Point, time: F64) {
+  if @holding_pointer == pointer { @session.move_to(point, time, limits) }
+}
+
+pub fn lift(pointer: Int) {
+  if @holding_pointer == pointer { let_go() }
+}
+
+pub fn let_go() {
+  @holding_pointer = none
+  @session.let_go()
+}
+
+task watch_hand {
+  run while @holding_pointer is not none
+
+  loop {
+    now = await Window.next_frame()
+    @session.wait_until(now, limits)
+  }
+}
