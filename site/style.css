@@ -14,7 +14,7 @@
   --edge: #46321f;
 }
 
-body { background: #170f0a; color: var(--ivory) }
+html, body { background: #170f0a; color: var(--ivory) }
 svg text { font-family: var(--font-heading) }
 
 main {

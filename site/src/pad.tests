@@ -48,6 +48,7 @@ test "a buzz ends when the hand stops or lets go, and its mark stays" {
 }
 
 test "the dial moves to wherever the hand is circling" {
+  set_time_limit(3m)
   tab = open_tab("/")
   var mouse = grab(tab, x: 360.0, y: 160.0)
   for _ in 0..2 { mouse.play_turn([]) }

@@ -1,0 +1,45 @@
+// The row of keys on the screen, and the computer's keys that play them.
+import ./keybox { Key, Note, note_name }
+import ./melody
+
+pub fn key_down(event: KeyEvent) {
+  if event.ctrl or event.meta or event.alt { return }
+  note = keybox.note_for_code(event.code) else return
+  event.prevent_default()
+  if not event.repeat { melody.press(:keyboard(event.code), note) }
+}
+
+pub fn key_up(event: KeyEvent) {
+  // A Mac doesn't report the keys that are let go while Command is down.
+  if event.key == "Meta" { melody.release_all() } else { melody.release(:keyboard(event.code)) }
+}
+
+pub view Keyboard(held: [Note]) {
+  <div class="keyboard" role="group" aria-label="Melody keys">
+    for key in keybox.keys { <KeyButton this={key} is_down={held.has(key.note)}/> }
+  </div>
+}
+
+view KeyButton(this: Key, is_down: Bool) {
+  <button
+    class={if this.is_natural() { "plain natural" } else { "plain accidental" }}
+    style.left="{(this.column - 0.1) / 8.4 * 100.0}%"
+    aria-label="Play {note_name(this.note)}"
+    aria-pressed={is_down}
+    aria-keyshortcuts={this.letter}
+    on.pointerdown={if event.button == 0 { melody.press(:pointer(event.id), this.note) }}
+    // With this handler, the key hears the pointer lift even after it has slid off.
+    on.pointermove={}
+    on.pointerup={melody.release(:pointer(event.id))}
+    on.pointercancel={melody.release(:pointer(event.id))}
+    on.contextmenu={event.prevent_default()}
+    on.keydown={
+      if event.key is " " | "Enter" and not event.repeat {
+        melody.press(:keyboard(event.code), this.note)
+      }
+    }
+  >
+    <span>{note_name(this.note)}</span>
+    <kbd>{this.letter}</kbd>
+  </button>
+}
