@@ -1,0 +1,66 @@
+const rate = 48_000.0
+
+// Plays for a while, and returns the last tenth of a second.
+fn Synth.play(edit self, controls: Controls, tenths: Int = 4) -> List<F32> {
+  var block = List.filled(4800, F32(0.0))
+  @set(controls)
+  for _ in 0..tenths { @fill(edit block) }
+  block
+}
+
+fn sound_of(controls: Controls) -> List<F32> {
+  var synth = Synth(rate)
+  synth.play(controls)
+}
+
+fn loudness(samples: [F32]) -> F64 {
+  (samples.sum(sample => F64(sample) * F64(sample)) / F64(samples.size)).sqrt()
+}
+
+// The amplitude of one frequency in a sound.
+fn strength(samples: [F32], hertz: F64) -> F64 {
+  var sines = 0.0, cosines = 0.0
+  for i, sample in samples {
+    angle = tau * hertz * F64(i) / rate
+    sines += F64(sample) * angle.sin()
+    cosines += F64(sample) * angle.cos()
+  }
+
+  2.0 * sines.hypot(cosines) / F64(samples.size)
+}
+
+test "it's silent until the wheel turns, and dies away when the wheel stops" {
+  var synth = Synth(rate)
+  expect loudness(synth.play(Controls {})) == 0.0
+  expect loudness(synth.play(Controls { speed: 40 })) > 0.05
+  expect loudness(synth.play(Controls {}, tenths: 12)) < 0.001
+}
+
+test "a key sounds its own pitch, and not its neighbors'" {
+  (note, hertz) = each((2, 440.0), (9, 659.26), (14, 880.0))
+  sound = sound_of(Controls { speed: 40, note })
+  expect strength(sound, hertz) > 4.0 * strength(sound, hertz * each(0.944, 1.059))
+}
+
+test "the drones follow the keynote" {
+  in_g = sound_of(Controls { speed: 40 })
+  in_a = sound_of(Controls { speed: 40, keynote: 2 })
+  expect strength(in_g, 196.0) > 4.0 * strength(in_a, 196.0)
+  expect strength(in_a, 220.0) > 4.0 * strength(in_g, 220.0)
+}
+
+test "a buzz is louder and far brighter than the drone, and stops promptly" {
+  var synth = Synth(rate)
+  plain = synth.play(Controls { speed: 60 })
+  buzz = synth.play(Controls { speed: 60, is_buzzing: true }, tenths: 1)
+  after = synth.play(Controls { speed: 60 }, tenths: 2)
+  overtone = 13.0 * 196.0
+  expect loudness(buzz) > 1.3 * loudness(plain)
+  expect strength(buzz, overtone) > 5.0 * max(strength(plain, overtone), strength(after, overtone))
+}
+
+test "the loudest playing doesn't clip, and a volume of 0 is silent" {
+  wild = Controls { speed: 5000, is_buzzing: true, note: 14, volume: 100 }
+  expect sound_of(wild).all(sample => sample.abs() < 1.0)
+  expect loudness(sound_of(Controls { ..wild, volume: 0 })) == 0.0
+}
