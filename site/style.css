@@ -28,7 +28,10 @@ main {
   color: inherit;
 }
 
-main > header { grid-column: 1 / -1 }
+main > header { grid-column: 1 / -1; display: flex; align-items: center; gap: 1.25rem }
+.tagline { margin: 0.4rem 0 0; color: var(--faint); font: italic 1.05rem var(--font-heading) }
+.volume { display: flex; align-items: center; gap: 0.5rem; margin-left: auto; color: var(--faint) }
+.volume input { width: 7rem }
 h1 { margin: 0; font-size: 1.9rem; font-weight: 500; color: var(--brass) }
 
 .panel { padding: 0.75rem 1rem; border: 1px solid var(--edge); border-radius: 14px; background: var(--panel) }

@@ -1,8 +1,27 @@
+import icons { Icon }
 import ./instrument { Instrument }
 import ./keyboard { Keyboard }
 import ./melody
 import ./pad { Pad }
 import ./player
+import ./saved
+import ./speaker { BrowserSpeaker, Speaker }
+import ./synth { Controls }
+
+with Speaker = BrowserSpeaker {}
+
+live controls = Controls {
+  speed: player.session.crank.speed,
+  is_buzzing: player.session.crank.is_buzzing,
+  note: melody.note,
+  volume: saved.settings.volume,
+}
+
+task play_sound {
+  restart on @controls
+
+  Speaker.play(@controls)
+}
 
 // A key or a button that's let go in another window is never reported.
 task let_go_on_leaving {
@@ -14,10 +33,17 @@ task let_go_on_leaving {
 }
 
 view Page() {
-  <main class="dark" on.keydown={keyboard.key_down(event)} on.keyup={keyboard.key_up(event)}>
-    <header>
-      <h1>"The Buzzing Hurdy-Gurdy"</h1>
-    </header>
+  <main
+    class="dark"
+    on.pointerdown={Speaker.wake()}
+    on.pointerup={Speaker.wake()}
+    on.keydown={
+      Speaker.wake()
+      keyboard.key_down(event)
+    }
+    on.keyup={keyboard.key_up(event)}
+  >
+    <Header/>
     <section class="melody-side" aria-label="The melody">
       <Instrument crank={player.session.crank} held={melody.held}/>
       <Keyboard held={melody.held}/>
@@ -26,4 +52,22 @@ view Page() {
       <Pad session={player.session}/>
     </section>
   </main>
+}
+
+view Header() {
+  <header>
+    <h1>"The Buzzing Hurdy-Gurdy"</h1>
+    <p class="tagline">"A wheel bows the strings. Jerk the crank, and the loose bridge barks."</p>
+    <label class="volume">
+      <Icon name={if saved.settings.volume == 0 { icons.volume_x } else { icons.volume_2 }}/>
+      <input
+        type="range"
+        aria-label="Volume"
+        min="0"
+        max="100"
+        value={saved.settings.volume}
+        on.input={saved.set_volume(value)}
+      />
+    </label>
+  </header>
 }

@@ -1,6 +1,8 @@
 import test_tabs { BrowserTab, css, open_tab }
+import ./ears { SilentSpeaker, heard }
+import ./speaker { Speaker }
 
-with test_tabs
+with test_tabs, Speaker = SilentSpeaker {}
 
 fn shown_note(tab: BrowserTab) -> Text { tab.texts(css("#instrument .note"))[0] }
 
@@ -21,7 +23,7 @@ test "the highest key is heard, and the string falls back as keys come up" {
   tab = open_tab("/")
   tab.key_down("j")
   tab.key_down("a")
-  expect shown_note(tab) == "G′"
+  expect shown_note(tab) == "G′" and heard().note == 12
 
   // The octave stops the string halfway between the nut, at 122, and the bridge.
   expect tab.attribute(css(".string.melody"), "d") == "M 344 108 H 566 M 344 122 H 566"

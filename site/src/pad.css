@@ -18,3 +18,16 @@ svg { display: block; width: 100%; cursor: grab; touch-action: none; user-select
   pointer-events: none;
 }
 .held .hint { display: none }
+
+.notice {
+  position: absolute;
+  inset: 0.2rem 0 auto;
+  margin: 0;
+  color: var(--buzz);
+  text-align: center;
+  pointer-events: none;
+}
+
+@media not (pointer: coarse) {
+  .touch-only { display: none }
+}

@@ -4,6 +4,7 @@ import ./geometry { Point }
 import ./player
 import ./session { Session, pad_center, pad_height, pad_width }
 import ./shapes
+import ./speaker
 
 pub view Pad(session: Session) {
   live center = session.hand?.circle.center else pad_center
@@ -32,7 +33,17 @@ pub view Pad(session: Session) {
       }
     </svg>
     <p class="hint">"Press here and draw slow circles. Flick to buzz."</p>
+    <SoundNotice/>
   </div>
+}
+
+view SoundNotice() {
+  match speaker.status {
+    // A mouse's press is enough to allow sound, but a finger has to lift as well.
+    :waiting => <p class="notice touch-only">"Tap once to turn on the sound."</p>
+    :unavailable => <p class="notice" role="alert">"The sound couldn't start in this browser."</p>
+    :playing => {}
+  }
 }
 
 fn take_hold(event: PointerEvent) {

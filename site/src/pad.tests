@@ -1,15 +1,22 @@
 import test_tabs { BrowserTab, css, open_tab, wait }
 import ./gestures { grab, marks_in }
+import ./ears { SilentSpeaker, heard }
+import ./speaker { Speaker }
 
-with test_tabs
+with test_tabs, Speaker = SilentSpeaker {}
 
-fn is_buzzing(tab: BrowserTab) -> Bool { tab.count(css(".dial.buzzing")) == 1 }
+// This also checks that both pictures agree with the sound.
+fn is_buzzing(tab: BrowserTab) -> Bool {
+  expect tab.count(css(".buzzing")) == (if heard().is_buzzing { 2 } else { 0 })
+  heard().is_buzzing
+}
 
 test "the handle follows the pointer, and smooth circles don't buzz" {
   tab = open_tab("/")
   var mouse = grab(tab)
   mouse.glide_to(135)
   expect tab.attribute(css(".handle"), "transform") == "rotate(135)"
+  expect heard().speed == 50
   expect tab.count(css(".mark")) == 0
 }
 

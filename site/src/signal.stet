@@ -67,4 +67,6 @@ pub fn Echo.next(edit self, input: F64) -> F64 {
 }
 
 // A sound that dies away would otherwise sink into denormal numbers, which are slow to work with.
-fn flush(value: F64) -> F64 { if value.abs() < 1e-12 { 0.0 } else { value } }
+fn flush(value: F64) -> F64 {
+  if value.abs() < 1e-12 { 0.0 } else { value }
+}
