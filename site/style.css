@@ -20,6 +20,7 @@ svg text { font-family: var(--font-heading) }
 main {
   display: grid;
   grid-template-columns: minmax(0, 7fr) minmax(0, 5fr);
+  grid-template-rows: auto auto 1fr;
   gap: 0.75rem 1.5rem;
   max-width: 84rem;
   margin: 0 auto;
@@ -33,6 +34,7 @@ main > header { grid-column: 1 / -1; display: flex; align-items: center; gap: 1.
 .volume { display: flex; align-items: center; gap: 0.5rem; margin-left: auto; color: var(--faint) }
 .volume input { width: 7rem }
 h1 { margin: 0; font-size: 1.9rem; font-weight: 500; color: var(--brass) }
+h2 { margin: 0; font-size: 1.2rem; font-weight: 500 }
 
 .panel { padding: 0.75rem 1rem; border: 1px solid var(--edge); border-radius: 14px; background: var(--panel) }
 .crank-side { grid-area: 2 / 2 / span 2 }

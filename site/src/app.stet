@@ -1,4 +1,5 @@
 import icons { Icon }
+import ./bridge_panel { BridgePanel }
 import ./instrument { Instrument }
 import ./keyboard { Keyboard }
 import ./melody
@@ -51,6 +52,7 @@ view Page() {
     <section class="panel crank-side" aria-label="The crank">
       <Pad session={player.session}/>
     </section>
+    <BridgePanel log={player.session.log} speed={player.session.crank.speed}/>
   </main>
 }
 

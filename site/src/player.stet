@@ -1,11 +1,9 @@
 // The state of the crank, and of whoever is turning it.
-import ./bridge
 import ./geometry { Point }
+import ./saved
 import ./session { Session }
 
 pub var session = Session()
-
-const limits = bridge.thresholds(5)
 
 // Only one pointer holds the crank at a time, so a second finger can't snatch it.
 var holding_pointer: Int? = none
@@ -17,7 +15,7 @@ pub fn take_hold(pointer: Int, point: Point, time: F64) {
 }
 
 pub fn move_to(pointer: Int, point: Point, time: F64) {
-  if @holding_pointer == pointer { @session.move_to(point, time, limits) }
+  if @holding_pointer == pointer { @session.move_to(point, time, saved.limits) }
 }
 
 pub fn lift(pointer: Int) {
@@ -34,6 +32,6 @@ task watch_hand {
 
   loop {
     now = await Window.next_frame()
-    @session.wait_until(now, limits)
+    @session.wait_until(now, saved.limits)
   }
 }

@@ -3,6 +3,7 @@ import ./bridge { Thresholds }
 import ./crank { Crank }
 import ./geometry { Point }
 import ./hand { Hand }
+import ./speed_log { Sample, SpeedLog }
 import ./turns { Turn }
 
 // The pad is the area in which the hand circles.
@@ -16,6 +17,7 @@ const earlier_turns_kept = 3
 pub type Session {
   pub readonly hand: Hand? = none,
   pub readonly crank: Crank = Crank(),
+  pub readonly log: SpeedLog = SpeedLog(),
   // The newest is first.
   pub readonly earlier_turns: List<Turn> = [],
 }
@@ -34,12 +36,12 @@ pub fn Session.take_hold(edit self, point: Point, time: F64) {
 
 pub fn Session.move_to(edit self, point: Point, time: F64, limits: Thresholds) {
   if edit @hand is some(hand) { hand.move_to(point, time) }
-  @follow_hand(limits)
+  @follow_hand(time, limits)
 }
 
 pub fn Session.wait_until(edit self, time: F64, limits: Thresholds) {
   if edit @hand is some(hand) { hand.wait_until(time) }
-  @follow_hand(limits)
+  @follow_hand(time, limits)
 }
 
 pub fn Session.let_go(edit self) {
@@ -50,9 +52,10 @@ pub fn Session.let_go(edit self) {
   @hand = none
 }
 
-fn Session.follow_hand(edit self, limits: Thresholds) {
+fn Session.follow_hand(edit self, time: F64, limits: Thresholds) {
   hand = @hand else return
   if @crank.turn_to(hand.bearing(), hand.speed(), limits) is some(ended) { @keep(ended) }
+  @log.add(Sample { time, speed: @crank.speed, is_buzzing: @crank.is_buzzing })
 }
 
 fn Session.keep(edit self, ended: Turn) {

@@ -1,0 +1,40 @@
+import test_tabs { css, open_tab }
+import ./ears { SilentSpeaker, heard }
+import ./gestures { grab, number_in }
+import ./speaker { Speaker }
+
+with test_tabs, Speaker = SilentSpeaker {}
+
+test "the sensitivity moves both thresholds, and is remembered" {
+  tab = open_tab("/")
+  expect tab.texts(css(".legend p"))
+    == ["0 turns a minute", "Buzz begins above 80", "and ends below 56"]
+  tab.type("Sensitivity", "8")
+  tab.reload()
+  expect tab.texts(css(".setting, p.start, p.stop"))
+    == ["8", "Buzz begins above 50", "and ends below 35"]
+  expect tab.attribute(css("#plot .start"), "d") == "M 0 100 H 500"
+  expect tab.attribute(css("#plot .stop"), "d") == "M 0 115 H 500"
+}
+
+test "the most sensitive bridge buzzes at a speed that's usually quiet" {
+  tab = open_tab("/")
+  tab.type("Sensitivity", "9")
+  var mouse = grab(tab)
+  mouse.glide_to(0)
+  expect heard().is_buzzing
+}
+
+test "the chart draws the speed, and shades the time that a buzz lasted" {
+  tab = open_tab("/")
+  var mouse = grab(tab)
+  mouse.jerk_at(0)
+  mouse.glide_to(60)
+  expect tab.texts(css(".speed strong")) == ["50"]
+  expect (tab.attribute(css("#plot polyline"), "points") else "").ends_with("500.0,100.0")
+
+  // The buzz lasted 100 ms and began 200 ms ago, and a unit is 8 ms. The last sample may be 12 ms
+  // old.
+  expect number_in(tab, "#plot rect", "width").is_near(12.5, 0.1)
+  expect 474.9 <= number_in(tab, "#plot rect", "x") <= 476.5
+}
