@@ -6,6 +6,7 @@ import ./melody
 import ./pad { Pad }
 import ./player
 import ./saved
+import ./scoreboard { PatternPicker, Scoreboard }
 import ./speaker { BrowserSpeaker, Speaker }
 import ./synth { Controls }
 
@@ -50,7 +51,12 @@ view Page() {
       <Keyboard held={melody.held}/>
     </section>
     <section class="panel crank-side" aria-label="The crank">
+      <header>
+        <h2>"Buzzes per turn"</h2>
+        <PatternPicker/>
+      </header>
       <Pad session={player.session}/>
+      <Scoreboard practice={player.session.practice}/>
     </section>
     <BridgePanel log={player.session.log} speed={player.session.crank.speed}/>
   </main>

@@ -4,12 +4,18 @@
 .track { fill: none; stroke: #fff1d60d; stroke-width: 26 }
 .arrow { fill: none; stroke: #fff1d659; stroke-width: 2.5; stroke-linecap: round; stroke-linejoin: round }
 
+.sector { fill: #d9a44129; stroke: #d9a44166 }
+.stroke-number { fill: var(--brass); font-size: 28px; text-anchor: middle; dominant-baseline: central }
+
 .line path { stroke: var(--faint); stroke-width: 1.5; stroke-dasharray: 3 4 }
 .line text { fill: var(--faint); font-size: 14px; font-style: italic; text-anchor: middle }
 
 .mark { color: var(--buzz) }
 .mark path { fill: none; stroke: currentColor; stroke-linecap: round; opacity: 0.4 }
 .mark circle { fill: currentColor; stroke: currentColor }
+.mark.hit { color: var(--hit) }
+.mark.stray { color: var(--miss) }
+.mark.stray circle { fill: #1b120c }
 
 .arm { fill: none; stroke: var(--brass); stroke-width: 9; stroke-linecap: round }
 .hub { fill: var(--brass); stroke: #7a5720; stroke-width: 2 }

@@ -1,7 +1,8 @@
 // The crank seen end on, with each buzz marked around it. It's drawn around the origin.
 import ./geometry { polar }
+import ./pattern { Pattern }
 import ./session { Session, handle_radius }
-import ./shapes { angle_of, arc }
+import ./shapes { angle_of, arc, wedge }
 import ./turns { Direction, Turn }
 
 const face_radius = 172.0
@@ -9,19 +10,51 @@ const mark_radius = 152.0
 
 pub view Dial(session: Session) {
   live crank = session.crank
+  live direction = @crank.turns.current.direction
+  live pattern = session.practice?.pattern
 
   <g class="dial" class.buzzing={@crank.is_buzzing}>
     <circle class="face" r={face_radius}/>
     <circle class="ticks" r={face_radius - 3.0} pathLength="72"/>
-    <Track direction={@crank.turns.current.direction}/>
+    if @pattern is some(pattern) {
+      <Sectors pattern={pattern} direction={@direction} inner={36.0} outer={face_radius - 2.0}/>
+      <StrokeNumbers pattern={pattern} direction={@direction}/>
+    }
+    <Track direction={@direction}/>
     // Earlier turns spread outward like a tree's rings, so steady playing lines up in spokes.
     for age, turn in session.earlier_turns key age {
       <g class="earlier" opacity={0.8 - 0.25 * F64(age)}>
-        <Marks turn={turn} radius={face_radius + 13.0 * F64(age + 1)} size={4.5}/>
+        <Marks
+          turn={turn}
+          pattern={@pattern}
+          radius={face_radius + 13.0 * F64(age + 1)}
+          size={4.5}
+        />
       </g>
     }
-    <g class="current"><Marks turn={@crank.turns.current} radius={mark_radius} size={9.0}/></g>
+    <g class="current">
+      <Marks turn={@crank.turns.current} pattern={@pattern} radius={mark_radius} size={9.0}/>
+    </g>
     <Handle bearing={@crank.bearing}/>
+  </g>
+}
+
+pub view Sectors(pattern: Pattern, direction: Direction, inner: F64, outer: F64) {
+  <g>
+    for stroke in 0..pattern.strokes {
+      middle = angle_of(pattern.target(stroke), direction)
+      reach = F64(pattern.reach)
+      <path class="sector" d={wedge(inner, outer, middle - reach, middle + reach)}/>
+    }
+  </g>
+}
+
+view StrokeNumbers(pattern: Pattern, direction: Direction) {
+  <g>
+    for stroke in 0..pattern.strokes {
+      spot = polar(70.0, angle_of(pattern.target(stroke), direction))
+      <text class="stroke-number" x={spot.x} y={spot.y}>"{stroke + 1}"</text>
+    }
   </g>
 }
 
@@ -42,11 +75,12 @@ view Track(direction: Direction) {
 }
 
 // Each buzz is a dot where it began, with a tail for as long as it lasted.
-view Marks(turn: Turn, radius: F64, size: F64) {
+pub view Marks(turn: Turn, pattern: Pattern?, radius: F64, size: F64) {
   for buzz in turn.buzzes {
     from = angle_of(buzz.from, turn.direction)
     spot = polar(radius, from)
-    <g class="mark">
+    is_in_sector = pattern?.has_sector_at(buzz.from)
+    <g class="mark" class.hit={is_in_sector == true} class.stray={is_in_sector == false}>
       <path d={arc(radius, from, angle_of(buzz.to, turn.direction))} stroke-width={size}/>
       <circle cx={spot.x} cy={spot.y} r={size} stroke-width={size / 3.0}/>
     </g>

@@ -1,12 +1,22 @@
 // The state of the crank, and of whoever is turning it.
 import ./geometry { Point }
+import ./pattern { Pattern }
 import ./saved
 import ./session { Session }
 
-pub var session = Session()
+pub var session = Session(Pattern.two)
+pub live pattern = @session.practice?.pattern
+live streak = @session.practice?.streak else 0
 
 // Only one pointer holds the crank at a time, so a second finger can't snatch it.
 var holding_pointer: Int? = none
+
+// A new pattern starts a new score.
+pub fn choose(choice: Pattern?) {
+  if choice == @pattern { return }
+  let_go()
+  @session = Session(choice)
+}
 
 pub fn take_hold(pointer: Int, point: Point, time: F64) {
   if @holding_pointer is not none { return }
@@ -25,6 +35,12 @@ pub fn lift(pointer: Int) {
 pub fn let_go() {
   @holding_pointer = none
   @session.let_go()
+}
+
+task keep_best_run {
+  restart on @streak
+
+  if @pattern is some(pattern) { saved.record_run(pattern, @streak) }
 }
 
 task watch_hand {

@@ -2,6 +2,7 @@
 import json { Json }
 import storage
 import ./bridge { Sensitivity }
+import ./pattern { Pattern }
 import ./synth { Volume }
 
 pub data Settings { sensitivity: Sensitivity = 5, volume: Volume = 70 }
@@ -17,3 +18,13 @@ pub fn set_sensitivity(sensitivity: Sensitivity) {
 }
 
 pub fn set_volume(volume: Volume) { @stored_settings.change(it => it.volume = volume) }
+
+// The most turns in a row that have counted, by the pattern's name.
+live best_runs = storage.slot("best_runs", Map<Text, Int>())
+
+pub fn best_run(pattern: Pattern) -> Int { @best_runs.value.get(pattern.name) else 0 }
+
+pub fn record_run(pattern: Pattern, run: Int) {
+  if run <= best_run(pattern) { return }
+  @best_runs.change(it => it[pattern.name] = max(run, it.get(pattern.name) else 0))
+}

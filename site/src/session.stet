@@ -3,6 +3,8 @@ import ./bridge { Thresholds }
 import ./crank { Crank }
 import ./geometry { Point }
 import ./hand { Hand }
+import ./pattern { Pattern }
+import ./practice { Practice }
 import ./speed_log { Sample, SpeedLog }
 import ./turns { Turn }
 
@@ -18,13 +20,17 @@ pub type Session {
   pub readonly hand: Hand? = none,
   pub readonly crank: Crank = Crank(),
   pub readonly log: SpeedLog = SpeedLog(),
+  // This is none in free play.
+  pub readonly practice: Practice?,
   // The newest is first.
   pub readonly earlier_turns: List<Turn> = [],
 }
   // Nothing buzzes once the hand has let go.
   claim if @hand is none { not @crank.is_buzzing }
 
-pub fn Session.new() -> Session { Session {} }
+pub fn Session.new(pattern: Pattern?) -> Session {
+  Session { practice: pattern.map(chosen => Practice(chosen)) }
+}
 
 pub fn Session.take_hold(edit self, point: Point, time: F64) {
   @let_go()
@@ -59,6 +65,7 @@ fn Session.follow_hand(edit self, time: F64, limits: Thresholds) {
 }
 
 fn Session.keep(edit self, ended: Turn) {
+  if edit @practice is some(practice) { practice.record(ended) }
   @earlier_turns.insert(0, ended)
   @earlier_turns.truncate(earlier_turns_kept)
 }

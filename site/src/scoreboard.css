@@ -1,0 +1,24 @@
+.scoreboard { display: grid; gap: 0.7rem; align-content: start; min-height: 10rem; text-align: center }
+p { margin: 0 }
+.remark { font: 1.15rem var(--font-heading) }
+.counted { color: var(--hit) }
+.missed { color: var(--miss) }
+
+ol { display: flex; justify-content: center; gap: 0.6rem; margin: 0; padding: 0; list-style: none }
+li { flex: 0 1 3.6rem; aspect-ratio: 1; margin: 0 }
+li:empty { border: 1px dashed #6b4e2a; border-radius: 50% }
+svg { display: block; width: 100% }
+circle { fill: #1b120c; stroke: currentColor }
+path { fill: none; stroke: currentColor; stroke-width: 2.5; stroke-linecap: round; stroke-linejoin: round }
+
+dl { display: grid; grid-template-columns: repeat(3, 1fr); gap: 0; margin: 0 }
+dt { color: var(--faint); font-size: 0.8rem }
+dd { margin: 0; font: 1.6rem var(--font-heading) }
+
+@media (prefers-reduced-motion: no-preference) {
+  svg { animation: arrive 0.25s ease-out }
+}
+
+@keyframes arrive {
+  from { scale: 1.4; opacity: 0 }
+}

@@ -1,0 +1,96 @@
+import test_tabs { BrowserTab, css, open_tab }
+import ./ears { SilentSpeaker }
+import ./gestures { Mouse, grab, marks_in, number_in }
+import ./speaker { Speaker }
+
+with test_tabs, Speaker = SilentSpeaker {}
+
+// The turns that counted, the turns in a row, and the best run.
+fn tally(tab: BrowserTab) -> List<Text> { tab.texts(css(".scoreboard dd")) }
+
+fn at_the_line(tab: BrowserTab, sign: Int = 1) -> Mouse {
+  var mouse = grab(tab, sign: sign)
+  mouse.glide_to(315)
+  mouse
+}
+
+test "clean turns build a run, a late buzz ends it, and the best run is remembered" {
+  set_time_limit(3m)
+  tab = open_tab("/")
+  var mouse = at_the_line(tab)
+  expect tally(tab) == ["0 of 0", "0", "0"]
+  mouse.play_turn([0, 180])
+  mouse.play_turn([345, 210])
+  expect tab.is_visible("That counts: a clean coup de deux.")
+  mouse.play_turn([0, 240])
+  expect tab.is_visible("Buzz 2 came late.")
+  mouse.play_turn([0, 180])
+  expect tally(tab) == ["3 of 4", "1", "2"]
+
+  expect tab.count(css("li .counted")) == 3
+  expect marks_in(tab, "li:nth-child(3) .missed") == [0, 240]
+  expect tab.count(css(".missed .hit:first-child, .missed .stray:last-child")) == 2
+
+  tab.pointer_up()
+  tab.reload()
+  expect tally(tab) == ["0 of 0", "0", "2"]
+  tab.click("Three")
+  expect tally(tab) == ["0 of 0", "0", "0"]
+}
+
+test "a coup de quatre counts, and a coup de deux doesn't pass for one" {
+  tab = open_tab("/")
+  tab.click("Four")
+  expect tab.texts(css(".stroke-number")) == ["1", "2", "3", "4"]
+  var mouse = at_the_line(tab)
+  mouse.play_turn([0, 90, 180, 270])
+  mouse.play_turn([0, 180])
+  expect tab.is_visible("Only 2 buzzes of 4. Slow down between flicks.")
+  expect tally(tab) == ["1 of 2", "0", "1"]
+}
+
+test "cranking counterclockwise mirrors the sectors, and counts too" {
+  tab = open_tab("/")
+  tab.click("Three")
+  expect number_in(tab, ".stroke-number:nth-child(2)", "x").is_near(60.6, 0.1)
+  var mouse = at_the_line(tab, sign: -1)
+  mouse.play_turn([])
+  mouse.play_turn([0, 120, 240])
+  expect number_in(tab, ".stroke-number:nth-child(2)", "x").is_near(-60.6, 0.1)
+  expect marks_in(tab, "li .counted") == [0, 240, 120]
+}
+
+test "a sector is drawn as wide as it's judged" {
+  tab = open_tab("/")
+  tab.click("Four")
+
+  // The second runs from 60 to 120 degrees, at a radius of 170.
+  outline = tab.attribute(css("#pad .sector:nth-child(2)"), "d") else ""
+  expect outline.starts_with("M 147.2,-85.0 A 170 170 0 0 1 147.2,85.0 ")
+}
+
+test "letting go before the line scores nothing, even if the turn is then finished" {
+  tab = open_tab("/")
+  var mouse = at_the_line(tab)
+  mouse.play_turn([0, 180])
+  mouse.jerk_at(0)
+  mouse.jerk_at(180)
+  tab.pointer_up()
+  tab.pointer_down()
+  mouse.glide_to(330)
+  expect tally(tab) == ["1 of 1", "0", "1"]
+
+  // Choosing the same pattern again keeps the score.
+  tab.pointer_up()
+  tab.click("Two")
+  expect tally(tab) == ["1 of 1", "0", "1"]
+}
+
+test "free play marks buzzes without judging them" {
+  tab = open_tab("/")
+  tab.click("Free")
+  var mouse = at_the_line(tab)
+  mouse.play_turn([90])
+  expect tab.count(css(".mark")) == 1
+  expect tab.count(css(".sector, .hit, .stray")) == 0 and tally(tab).is_empty()
+}
