@@ -9,6 +9,7 @@ import ./saved
 import ./scoreboard { PatternPicker, Scoreboard }
 import ./speaker { BrowserSpeaker, Speaker }
 import ./synth { Controls }
+import ./tune_guide { TuneGuide }
 
 with Speaker = BrowserSpeaker {}
 
@@ -16,6 +17,7 @@ live controls = Controls {
   speed: player.session.crank.speed,
   is_buzzing: player.session.crank.is_buzzing,
   note: melody.note,
+  keynote: melody.keynote,
   volume: saved.settings.volume,
 }
 
@@ -48,7 +50,8 @@ view Page() {
     <Header/>
     <section class="melody-side" aria-label="The melody">
       <Instrument crank={player.session.crank} held={melody.held}/>
-      <Keyboard held={melody.held}/>
+      <Keyboard held={melody.held} next={melody.steps.get(melody.place)?.note}/>
+      <TuneGuide place={melody.place}/>
     </section>
     <section class="panel crank-side" aria-label="The crank">
       <header>

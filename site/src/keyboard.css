@@ -35,6 +35,7 @@ button {
   font-size: 0.9rem;
 }
 button[aria-pressed="true"] { color: #2a1a0e; background: var(--brass); box-shadow: inset 0 5px 8px #0007 }
+button.next { box-shadow: inset 0 0 0 3px var(--hit) }
 
 kbd {
   min-width: 1.2rem;

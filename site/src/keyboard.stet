@@ -14,15 +14,18 @@ pub fn key_up(event: KeyEvent) {
   if event.key == "Meta" { melody.release_all() } else { melody.release(:keyboard(event.code)) }
 }
 
-pub view Keyboard(held: [Note]) {
+pub view Keyboard(held: [Note], next: Note?) {
   <div class="keyboard" role="group" aria-label="Melody keys">
-    for key in keybox.keys { <KeyButton this={key} is_down={held.has(key.note)}/> }
+    for key in keybox.keys {
+      <KeyButton this={key} is_down={held.has(key.note)} is_next={next == key.note}/>
+    }
   </div>
 }
 
-view KeyButton(this: Key, is_down: Bool) {
+view KeyButton(this: Key, is_down: Bool, is_next: Bool) {
   <button
     class={if this.is_natural() { "plain natural" } else { "plain accidental" }}
+    class.next={is_next}
     style.left="{(this.column - 0.1) / 8.4 * 100.0}%"
     aria-label="Play {note_name(this.note)}"
     aria-pressed={is_down}

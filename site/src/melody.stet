@@ -1,5 +1,6 @@
-// The state of the left hand: which keys are down.
+// The state of the left hand: which keys are down, and how far it has come through a tune.
 import ./keybox { Note }
+import ./tunes { Step, Tune }
 
 // Several things can hold the same key, and it only comes up when they've all let go.
 pub type Finger = pointer(id: Int) | keyboard(code: Text)
@@ -9,8 +10,31 @@ var fingers = Map<Finger, Note>()
 pub live held = @fingers.values()
 pub live note = keybox.sounding(@held)
 
-pub fn press(finger: Finger, pressed: Note) { @fingers[finger] = pressed }
+pub var tune: Tune? = Tune.sailor
+pub var place = 0
+pub live steps: List<Step> = @tune?.steps() else []
+pub live keynote: Note = @tune?.keynote else keybox.open_string
 
-pub fn release(finger: Finger) { _ = @fingers.swap_remove(finger) }
+pub fn choose(choice: Tune?) {
+  @tune = choice
+  @place = 0
+}
+
+pub fn press(finger: Finger, pressed: Note) {
+  before = @note
+  @fingers[finger] = pressed
+  if @note != before { follow_tune() }
+}
+
+pub fn release(finger: Finger) {
+  before = @note
+  _ = @fingers.swap_remove(finger)
+  if @note != before { follow_tune() }
+}
 
 pub fn release_all() { @fingers.clear() }
+
+// The tune waits for its next note, however many wrong ones come first.
+fn follow_tune() {
+  if @steps.get(@place)?.note == @note { @place = (@place + 1) % @steps.size }
+}

@@ -1,0 +1,33 @@
+// The choice of tune, and the next few notes of it.
+import ./keybox { Note, note_name }
+import ./melody
+import ./tunes { Tune }
+
+const notes_shown = 14
+
+pub view TuneGuide(place: Int) {
+  <div class="tune-guide">
+    <select
+      aria-label="Tune"
+      value={melody.tune?.name else "none"}
+      on.change={melody.choose(Tune.from_name(value))}
+    >
+      for tune in Tune.all { <option value={tune.name}>{tune.title}</option> }
+      <option value="none">"No tune"</option>
+    </select>
+    if melody.steps.is_empty() {
+      <p>"The drones are in G, and every dark key fits them."</p>
+    } else {
+      <ol aria-label="The next notes">
+        for ahead in 0..notes_shown {
+          note = melody.steps[(place + ahead) % melody.steps.size].note
+          <li><b>{note_name(note)}</b><small>{letter_for(note)}</small></li>
+        }
+      </ol>
+    }
+  </div>
+}
+
+fn letter_for(note: Note) -> Text {
+  keybox.keys.first_where(key => key.note == note)?.letter else "let go"
+}
