@@ -20,11 +20,14 @@ pub fn set_sensitivity(sensitivity: Sensitivity) {
 pub fn set_volume(volume: Volume) { @stored_settings.change(it => it.volume = volume) }
 
 // The most turns in a row that have counted, by the pattern's name.
-live best_runs = storage.slot("best_runs", Map<Text, Int>())
+data BestRuns { turns: Map<Text, Int> = Map() }
+BestRuns is Json
 
-pub fn best_run(pattern: Pattern) -> Int { @best_runs.value.get(pattern.name) else 0 }
+live best_runs = storage.slot("best_runs", BestRuns {})
+
+pub fn best_run(pattern: Pattern) -> Int { @best_runs.value.turns.get(pattern.name) else 0 }
 
 pub fn record_run(pattern: Pattern, run: Int) {
   if run <= best_run(pattern) { return }
-  @best_runs.change(it => it[pattern.name] = max(run, it.get(pattern.name) else 0))
+  @best_runs.change(it => it.turns[pattern.name] = max(run, it.turns.get(pattern.name) else 0))
 }
