@@ -39,3 +39,4 @@ h2 { margin: 0; font-size: 1.2rem; font-weight: 500 }
 .panel { padding: 0.75rem 1rem; border: 1px solid var(--edge); border-radius: 14px; background: var(--panel) }
 .crank-side { grid-area: 2 / 2 / span 2 }
 .crank-side > header { display: flex; flex-wrap: wrap; align-items: center; justify-content: space-between; gap: 0.5rem }
+button.demo { width: 7.25rem }

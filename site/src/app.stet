@@ -2,21 +2,23 @@ import icons { Icon }
 import ./bridge_panel { BridgePanel }
 import ./instrument { Instrument }
 import ./keyboard { Keyboard }
+import ./keybox
 import ./melody
 import ./pad { Pad }
 import ./player
 import ./saved
 import ./scoreboard { PatternPicker, Scoreboard }
 import ./speaker { BrowserSpeaker, Speaker }
+import ./stage
 import ./synth { Controls }
 import ./tune_guide { TuneGuide }
 
 with Speaker = BrowserSpeaker {}
 
 live controls = Controls {
-  speed: player.session.crank.speed,
-  is_buzzing: player.session.crank.is_buzzing,
-  note: melody.note,
+  speed: stage.session.crank.speed,
+  is_buzzing: stage.session.crank.is_buzzing,
+  note: keybox.sounding(stage.fingering.held),
   keynote: melody.keynote,
   volume: saved.settings.volume,
 }
@@ -27,10 +29,12 @@ task play_sound {
   Speaker.play(@controls)
 }
 
-// A key or a button that's let go in another window is never reported.
+// A key or a button that's let go in another window is never reported, and a hidden tab gets no
+// frames. Either would leave a note droning.
 task let_go_on_leaving {
   loop {
-    await Window.wait_for(["blur"])
+    await Window.wait_for(["blur", "visibilitychange"])
+    stage.stop_demo()
     player.let_go()
     melody.release_all()
   }
@@ -49,19 +53,20 @@ view Page() {
   >
     <Header/>
     <section class="melody-side" aria-label="The melody">
-      <Instrument crank={player.session.crank} held={melody.held}/>
-      <Keyboard held={melody.held} next={melody.steps.get(melody.place)?.note}/>
-      <TuneGuide place={melody.place}/>
+      <Instrument crank={stage.session.crank} held={stage.fingering.held}/>
+      <Keyboard held={stage.fingering.held} next={melody.steps.get(stage.fingering.place)?.note}/>
+      <TuneGuide place={stage.fingering.place}/>
     </section>
     <section class="panel crank-side" aria-label="The crank">
       <header>
-        <h2>"Buzzes per turn"</h2>
+        <h2>"Buzzes"</h2>
         <PatternPicker/>
+        <DemoButton/>
       </header>
-      <Pad session={player.session}/>
-      <Scoreboard practice={player.session.practice}/>
+      <Pad session={stage.session}/>
+      <Scoreboard practice={stage.session.practice}/>
     </section>
-    <BridgePanel log={player.session.log} speed={player.session.crank.speed}/>
+    <BridgePanel log={stage.session.log} speed={stage.session.crank.speed}/>
   </main>
 }
 
@@ -81,4 +86,14 @@ view Header() {
       />
     </label>
   </header>
+}
+
+view DemoButton() {
+  <button
+    class="primary demo"
+    on.click={if stage.is_demonstrating { stage.stop_demo() } else { stage.start_demo() }}
+  >
+    <Icon name={if stage.is_demonstrating { icons.square } else { icons.play }}/>
+    if stage.is_demonstrating { "Stop" } else { "Show me" }
+  </button>
 }

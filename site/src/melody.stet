@@ -8,7 +8,7 @@ pub type Finger = pointer(id: Int) | keyboard(code: Text)
 var fingers = Map<Finger, Note>()
 
 pub live held = @fingers.values()
-pub live note = keybox.sounding(@held)
+live note = keybox.sounding(@held)
 
 pub var tune: Tune? = Tune.sailor
 pub var place = 0

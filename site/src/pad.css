@@ -9,15 +9,12 @@ svg { display: block; width: 100%; cursor: grab; touch-action: none; user-select
 .trail { fill: none; stroke: #fff1d640; stroke-width: 2; stroke-linejoin: round; pointer-events: none }
 
 .hint {
-  position: absolute;
-  inset: auto 0 0.4rem;
-  margin: 0;
+  min-height: 1.25rem;
+  margin: 0 0 0.5rem;
   text-align: center;
-  color: var(--ivory);
+  color: var(--buzz);
   font: italic 1rem var(--font-heading);
-  pointer-events: none;
 }
-.held .hint { display: none }
 
 .notice {
   position: absolute;

@@ -5,9 +5,17 @@ import ./player
 import ./session { Session, pad_center, pad_height, pad_width }
 import ./shapes
 import ./speaker
+import ./stage
 
 pub view Pad(session: Session) {
   live center = session.hand?.circle.center else pad_center
+  live hint = if stage.is_demonstrating {
+    "Play along on the keys, or press here to take over."
+  } else if session.hand is none {
+    "Press here and draw slow circles. Flick to buzz."
+  } else {
+    ""
+  }
 
   <div class="pad" class.held={session.hand is not none}>
     <svg
@@ -32,7 +40,7 @@ pub view Pad(session: Session) {
         <polyline class="trail" points={hand.trail.map(shapes.coordinates).join(" ")}/>
       }
     </svg>
-    <p class="hint">"Press here and draw slow circles. Flick to buzz."</p>
+    <p class="hint">{@hint}</p>
     <SoundNotice/>
   </div>
 }
@@ -47,6 +55,7 @@ view SoundNotice() {
 }
 
 fn take_hold(event: PointerEvent) {
+  stage.stop_demo()
   player.take_hold(event.id, point_of(event), event.time_stamp)
 }
 
