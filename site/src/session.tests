@@ -1,0 +1,49 @@
+import random
+import ./geometry { polar }
+
+const turn_time = 2000.0
+
+// Plays ten turns as a person might: off center, on a drifting oval, with a tremor, and through a
+// mouse that reports at uneven times. Each flick adds `flick` degrees over 110 ms.
+fn play_roughly(pattern: Pattern, seed: Int, flick: F64) -> Session {
+  var rng = random.new(seed), session = Session(pattern), time = 0.0
+  strokes = F64(pattern.strokes)
+  stroke_time = turn_time / strokes
+  while time < 10.0 * turn_time {
+    flicks = (time / stroke_time).floor() + min(time.floor_mod(stroke_time) / 110.0, 1.0)
+    on_circle = polar(80.0, (360.0 - strokes * flick) * time / turn_time + flicks * flick - 25.0)
+    center = Point { x: 150.0 + 0.01 * time, y: 300.0 - 0.005 * time }
+    tremor = Point { x: rng.float() - 0.5, y: rng.float() - 0.5 } * 3.0
+    point = center + Point { x: on_circle.x * 1.15, y: on_circle.y } + tremor
+    if time == 0.0 { session.take_hold(point, time) }
+    session.move_to(point, time, bridge.thresholds(5))
+    session.wait_until(time + 4.0, bridge.thresholds(5))
+    time += 6.0 + 12.0 * rng.float()
+  }
+
+  session
+}
+
+test "every whole turn of a rough but rhythmic hand counts" {
+  session = play_roughly(each(Pattern.two, Pattern.three, Pattern.four), each(0..8), 55.0)
+  expect session.practice?.attempted == 9
+  expect session.practice?.streak == 9
+}
+
+test "a rough hand that never flicks never buzzes" {
+  session = play_roughly(:two, each(0..8), 0.0)
+  expect session.crank.turns.buzzes_begun == 0
+  expect session.practice?.attempted == 9 and session.practice?.counted == 0
+}
+
+test "scrubbing back and forth buzzes, but never makes a whole turn" {
+  var session = Session(Pattern.two)
+  session.take_hold(pad_center + polar(110.0, 0.0), 0.0)
+  for frame in 1..600 {
+    point = pad_center + polar(110.0, 150.0 * (F64(frame) / 10.0).sin())
+    session.move_to(point, F64(frame * 16), bridge.thresholds(5))
+  }
+
+  expect session.crank.turns.buzzes_begun > 10
+  expect session.practice?.attempted == 0
+}
