@@ -4,7 +4,7 @@ import ./instrument { Instrument }
 import ./keyboard { Keyboard }
 import ./keybox
 import ./melody
-import ./pad { Pad }
+import ./pad { HoverSwitch, Pad }
 import ./player
 import ./saved
 import ./scoreboard { PatternPicker, Scoreboard }
@@ -65,6 +65,7 @@ view Page() {
       </header>
       <Pad session={stage.session}/>
       <Scoreboard practice={stage.session.practice}/>
+      <HoverSwitch/>
     </section>
     <BridgePanel log={stage.session.log} speed={stage.session.crank.speed}/>
   </main>

@@ -28,3 +28,9 @@ svg { display: block; width: 100%; cursor: grab; touch-action: none; user-select
 @media not (pointer: coarse) {
   .touch-only { display: none }
 }
+
+.hover-switch { width: fit-content; margin: 0.6rem auto 0; color: var(--faint); font-size: 0.85rem }
+
+@media (hover: none) {
+  .hover-switch { display: none }
+}

@@ -7,12 +7,33 @@ import ./shapes
 import ./speaker
 import ./stage
 
+// Circling with the button held down is tiring on a trackpad, so hovering can be made to do.
+var cranks_by_hovering = false
+
+pub view HoverSwitch() {
+  <label class="hover-switch">
+    <input
+      type="checkbox"
+      role="switch"
+      checked={@cranks_by_hovering}
+      on.change={set_hovering(checked)}
+    />
+    "Crank without holding the button"
+  </label>
+}
+
+fn set_hovering(is_on: Bool) {
+  @cranks_by_hovering = is_on
+  player.let_go()
+}
+
 pub view Pad(session: Session) {
   live center = session.hand?.circle.center else pad_center
   live hint = if stage.is_demonstrating {
     "Play along on the keys, or press here to take over."
   } else if session.hand is none {
-    "Press here and draw slow circles. Flick to buzz."
+    (if @cranks_by_hovering { "Point" } else { "Press" })
+      + " here and draw slow circles. Flick to buzz."
   } else {
     ""
   }
@@ -24,8 +45,9 @@ pub view Pad(session: Session) {
       role="img"
       aria-label="The crank. Circle the pointer here to turn it."
       on.pointerdown={if event.button == 0 { take_hold(event) }}
-      on.pointermove={player.move_to(event.id, point_of(event), event.time_stamp)}
-      on.pointerup={player.lift(event.id)}
+      on.pointermove={follow(event)}
+      on.pointerup={if not is_hover(event) { player.lift(event.id) }}
+      on.pointerleave={if is_hover(event) { player.lift(event.id) }}
       on.pointercancel={player.lift(event.id)}
       on.contextmenu={event.prevent_default()}
     >
@@ -58,6 +80,13 @@ fn take_hold(event: PointerEvent) {
   stage.stop_demo()
   player.take_hold(event.id, point_of(event), event.time_stamp)
 }
+
+fn follow(event: PointerEvent) {
+  if is_hover(event) and not stage.is_demonstrating { take_hold(event) }
+  player.move_to(event.id, point_of(event), event.time_stamp)
+}
+
+fn is_hover(event: PointerEvent) -> Bool { @cranks_by_hovering and not event.touch }
 
 fn point_of(event: PointerEvent) -> Point {
   Point { x: event.x, y: event.y } * (pad_width / event.width)

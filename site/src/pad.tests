@@ -1,5 +1,5 @@
 import test_tabs { BrowserTab, css, open_tab, wait }
-import ./gestures { grab, marks_in }
+import ./gestures { Mouse, grab, marks_in }
 import ./ears { SilentSpeaker, heard }
 import ./speaker { Speaker }
 
@@ -78,4 +78,16 @@ test "a second finger can't snatch the crank, and an interrupted touch lets it g
   expect tab.count(css(".pad.held")) == 1
   tab.cancel_touch()
   expect tab.count(css(".pad.held")) == 0
+}
+
+test "hovering turns the crank only with the switch on, and only while it's over the pad" {
+  tab = open_tab("/")
+  tab.point_at(css("#pad"), 370.0, 225.0)
+  expect tab.count(css(".pad.held")) == 0
+  tab.click("Crank without holding the button")
+  var mouse = Mouse { tab }
+  mouse.glide_to(330)
+  expect heard().speed == 50
+  tab.hover("Volume")
+  expect heard().speed == 0 and tab.count(css(".pad.held")) == 0
 }
