@@ -6,6 +6,7 @@ import ./keybox
 import ./melody
 import ./pad { HoverSwitch, Pad }
 import ./player
+import ./primer { Primer }
 import ./saved
 import ./scoreboard { PatternPicker, Scoreboard }
 import ./speaker { BrowserSpeaker, Speaker }
@@ -59,7 +60,7 @@ view Page() {
     </section>
     <section class="panel crank-side" aria-label="The crank">
       <header>
-        <h2>"Buzzes"</h2>
+        <h2>"Buzzes per turn"</h2>
         <PatternPicker/>
         <DemoButton/>
       </header>
@@ -68,6 +69,7 @@ view Page() {
       <HoverSwitch/>
     </section>
     <BridgePanel log={stage.session.log} speed={stage.session.crank.speed}/>
+    <Primer/>
   </main>
 }
 

@@ -17,7 +17,7 @@ p { margin: 0 }
 .blank { grid-area: 1 / 1; padding: 0.25rem 0.6rem; color: var(--faint); font: italic 0.95rem var(--font-heading) }
 .legend { align-self: center; font-size: 0.875rem }
 .speed { color: var(--faint) }
-.speed strong { display: inline-block; min-width: 3ch; color: var(--ivory); font: 1.6rem var(--font-heading) }
+.speed strong { display: inline-block; min-width: 3ch; text-align: right; color: var(--ivory); font: 1.6rem var(--font-heading) }
 
 @media (max-width: 34rem) {
   .chart { grid-template-columns: minmax(0, 1fr) }

@@ -1,12 +1,13 @@
 .pad { position: relative; background: radial-gradient(closest-side, #3a2718, transparent) }
-svg { display: block; width: 100%; cursor: grab; touch-action: none; user-select: none }
+svg { display: block; width: 100%; overflow: visible; cursor: grab; touch-action: none; user-select: none }
+svg > * { pointer-events: none }
 .held svg { cursor: grabbing }
 
 /* The dial glides home when it's let go, and follows the hand at once while it's held. */
 .center { transition: translate 0.4s ease-out }
 .held .center { transition: none }
 
-.trail { fill: none; stroke: #fff1d640; stroke-width: 2; stroke-linejoin: round; pointer-events: none }
+.trail { fill: none; stroke: #fff1d640; stroke-width: 2; stroke-linejoin: round }
 
 .hint {
   min-height: 1.25rem;

@@ -30,10 +30,9 @@ fn set_hovering(is_on: Bool) {
 pub view Pad(session: Session) {
   live center = session.hand?.circle.center else pad_center
   live hint = if stage.is_demonstrating {
-    "Play along on the keys, or press here to take over."
+    "Play along, or press the dial to take over."
   } else if session.hand is none {
-    (if @cranks_by_hovering { "Point" } else { "Press" })
-      + " here and draw slow circles. Flick to buzz."
+    (if @cranks_by_hovering { "Hover" } else { "Press" }) + " on the dial and draw slow circles."
   } else {
     ""
   }
