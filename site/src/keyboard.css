@@ -50,6 +50,6 @@ kbd {
   opacity: 0.75;
 }
 
-@media (hover: none) {
+@media (pointer: coarse) {
   kbd { display: none }
 }

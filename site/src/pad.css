@@ -32,6 +32,6 @@ svg > * { pointer-events: none }
 
 .hover-switch { width: fit-content; margin: 0.6rem auto 0; color: var(--faint); font-size: 0.85rem }
 
-@media (hover: none) {
+@media (pointer: coarse) {
   .hover-switch { display: none }
 }

@@ -16,6 +16,6 @@ li:first-child { color: #14210f; background: var(--hit) }
 b { font: 600 1.05rem/1.3 var(--font-heading) }
 small { min-width: 1.2rem; padding: 0 2px; border: 1px solid; border-radius: 4px; color: inherit; font-size: 0.7rem; line-height: 1.4; text-align: center; opacity: 0.75 }
 
-@media (hover: none) {
+@media (pointer: coarse) {
   small { display: none }
 }
