@@ -26,6 +26,10 @@ pub fn Crank.turn_to(edit self, bearing: Bearing, speed: Speed, limits: Threshol
   claim (result?.buzzes.size else 0) + @turns.current.buzzes.size
     == old @turns.current.buzzes.size + (if begins { 1 } else { 0 })
 
+  // A new buzz is marked where the handle is, in the turn that the handle is now in.
+  claim if begins { @turns.current.buzzes.last()?.from == @turns.position }
+  claim (@turns.position - @turns.current.direction.sign * bearing).floor_mod(360) == 45
+
   was_buzzing = @is_buzzing
   @bearing = bearing
   @speed = speed
