@@ -91,3 +91,13 @@ test "hovering turns the crank only with the switch on, and only while it's over
   tab.hover("Volume")
   expect heard().speed == 0 and tab.count(css(".pad.held")) == 0
 }
+
+test "leaving the tab in the middle of a buzz silences the crank" {
+  tab = open_tab("/")
+  var mouse = grab(tab)
+  mouse.glide_to(300)
+  mouse.step(5ms)
+  expect is_buzzing(tab)
+  tab.hide()
+  expect heard().speed == 0 and not heard().is_buzzing
+}

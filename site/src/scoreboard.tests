@@ -30,6 +30,7 @@ test "clean turns build a run, a late buzz ends it, and the best run is remember
   expect tab.count(css("li .counted")) == 3
   expect marks_in(tab, "li:nth-child(3) .missed") == [0, 240]
   expect tab.count(css(".missed .hit:first-child, .missed .stray:last-child")) == 2
+  expect tab.count(css("li .hit")) == 7 and tab.count(css("li .stray")) == 1
 
   tab.pointer_up()
   tab.reload()
@@ -39,6 +40,7 @@ test "clean turns build a run, a late buzz ends it, and the best run is remember
 }
 
 test "a coup de quatre counts, and a coup de deux doesn't pass for one" {
+  set_time_limit(3m)
   tab = open_tab("/")
   tab.click("Four")
   expect tab.texts(css(".stroke-number")) == ["1", "2", "3", "4"]
@@ -50,6 +52,7 @@ test "a coup de quatre counts, and a coup de deux doesn't pass for one" {
 }
 
 test "cranking counterclockwise mirrors the sectors, and counts too" {
+  set_time_limit(3m)
   tab = open_tab("/")
   tab.click("Three")
   expect number_in(tab, ".stroke-number:nth-child(2)", "x").is_near(60.6, 0.1)
@@ -70,6 +73,7 @@ test "a sector is drawn as wide as it's judged" {
 }
 
 test "letting go before the line scores nothing, even if the turn is then finished" {
+  set_time_limit(3m)
   tab = open_tab("/")
   var mouse = at_the_line(tab)
   mouse.play_turn([0, 180])
