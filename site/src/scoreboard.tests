@@ -1,5 +1,6 @@
-import test_tabs { BrowserTab, css, open_tab }
+import test_tabs { BrowserTab, css, open_tab, wait }
 import ./ears { SilentSpeaker }
+import ./flicks { Flicker }
 import ./gestures { Mouse, grab, marks_in, number_in }
 import ./speaker { Speaker }
 
@@ -97,4 +98,26 @@ test "free play marks buzzes without judging them" {
   mouse.play_turn([90])
   expect tab.count(css(".mark")) == 1
   expect tab.count(css(".sector, .hit, .stray")) == 0 and tally(tab).is_empty()
+}
+
+test "smooth flicks at each quarter count, even if the hand lets go right at the line" {
+  set_time_limit(3m)
+  tab = open_tab("/")
+  tab.click("Four")
+  flicker = Flicker { pattern: :four }
+
+  // This runs from just before one lap's last flick to the first report past the next lap's line.
+  for time in 1496..=3592 by 16 {
+    wait(16ms)
+    point = flicker.point_at(F64(time))
+    tab.point_at(css("#pad"), point.x, point.y)
+    if time == 1496 { tab.pointer_down() }
+  }
+
+  tab.pointer_up()
+  expect tab.texts(css(".remark")) == ["That counts: a clean coup de quatre."]
+  expect tally(tab) == ["1 of 1", "0", "1"]
+  marks = marks_in(tab, "li .counted")
+  expect marks.size == 4
+  for i, mark in marks { expect (mark - (8 + 90 * i)).abs() <= 10 }
 }

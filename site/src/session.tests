@@ -1,4 +1,5 @@
 import random
+import ./flicks { Flicker, hard }
 import ./geometry { polar }
 
 const turn_time = 2000.0
@@ -46,4 +47,65 @@ test "scrubbing back and forth buzzes, but never makes a whole turn" {
 
   expect session.crank.turns.buzzes_begun > 10
   expect session.practice?.attempted == 0
+}
+
+// Plays six whole turns, and lets go at the first report past the last line.
+fn play_six(flicker: Flicker) -> Practice {
+  times = flicker.reports(6, each(60, 125))
+  var session = Session(flicker.pattern)
+  session.take_hold(flicker.point_at(times[0]), times[0])
+  for time in times {
+    session.move_to(flicker.point_at(time), time, bridge.thresholds(5))
+  }
+
+  session.let_go()
+  session.practice else panic("there's no pattern")
+}
+
+// The angles are degrees past the top, in the direction of the turn.
+fn expect_marks_near(practice: Practice, angles: [Int]) {
+  expect practice.attempted == 6
+  for attempt in practice.recent {
+    expect attempt.turn.buzzes.size == angles.size
+    for i, buzz in attempt.turn.buzzes { expect angles[i] - 10 <= buzz.from - 45 <= angles[i] + 10 }
+  }
+}
+
+test "flicks at each quarter count, in either direction" {
+  practice = play_six(Flicker { pattern: :four, sign: each(1, -1) })
+  expect_marks_near(practice, [8, 98, 188, 278])
+  expect practice.counted == 6
+}
+
+test "flicks in the gaps between the sectors are all strays" {
+  practice = play_six(Flicker { pattern: :four, first: 35.0 })
+  expect practice.counted == 0
+  expect_marks_near(practice, [43, 133, 223, 313])
+  for attempt in practice.recent {
+    expect not attempt.turn.buzzes.any(buzz => Pattern.four.has_sector_at(buzz.from))
+  }
+}
+
+test "flicks a little past the middles of their sectors count" {
+  practice = play_six(Flicker { pattern: :two, first: 15.0 })
+  expect_marks_near(practice, [23, 203])
+  expect practice.counted == 6
+}
+
+test "flicks that start short of their sectors don't count, though they're heard inside them" {
+  practice = play_six(Flicker { pattern: :two, first: 120.0 })
+  expect practice.counted == 0
+  expect_marks_near(practice, [128, 308])
+}
+
+test "hard flicks at each third count" {
+  practice = play_six(Flicker { pattern: :three, flick: hard })
+  expect_marks_near(practice, [4, 124, 244])
+  expect practice.counted == 6
+}
+
+test "a flick that carries the hand over the line counts in the turn where it started" {
+  practice = play_six(Flicker { pattern: :four, flick: hard, first: 10.0 })
+  expect_marks_near(practice, [14, 104, 194, 284])
+  expect practice.counted == 6
 }

@@ -1,0 +1,52 @@
+// A made-up hand on a steady circle, whose motion is known exactly. Times are in milliseconds.
+import math { tau }
+import ./geometry { Point, polar }
+import ./pattern { Pattern }
+import ./session { handle_radius, pad_center }
+
+// A flick adds `degrees` to a steady pace. The added speed is one wave of 1 - cos.
+pub data Flick { degrees: F64, duration: F64 }
+
+pub const ordinary = Flick { degrees: 50.0, duration: 130.0 }
+pub const hard = Flick { degrees: 70.0, duration: 100.0 }
+
+// The flicks are evenly spaced, and the first starts at time 0, `first` degrees past the top. A
+// sign of -1 gives the mirror image.
+pub data Flicker {
+  pattern: Pattern,
+  flick: Flick = ordinary,
+  first: F64 = 0.0,
+  sign: Int = 1,
+  turn_time: F64 = 2000.0,
+  center: Point = pad_center,
+  radius: F64 = handle_radius,
+}
+
+fn Flicker.stroke_time(self) -> F64 { @turn_time / F64(@pattern.strokes) }
+
+fn Flicker.pace(self) -> F64 {
+  (360.0 - F64(@pattern.strokes) * @flick.degrees) / @turn_time
+}
+
+// Degrees past the top, counting every lap.
+pub fn Flicker.angle_at(self, time: F64) -> F64 {
+  stroke = (time / @stroke_time()).floor()
+  progress = min((time - stroke * @stroke_time()) / @flick.duration, 1.0)
+  flicks = stroke + progress - (tau * progress).sin() / tau
+  @first + @pace() * time + flicks * @flick.degrees
+}
+
+pub fn Flicker.point_at(self, time: F64) -> Point {
+  @center + polar(@radius, F64(@sign) * @angle_at(time))
+}
+
+// The times of a pointer's reports, from the end of the first flick, through a lead-in and this
+// many whole turns. The last report is the first one past the line.
+pub fn Flicker.reports(self, turns: Int, per_second: Int) -> List<F64> {
+  var times: List<F64> = [@flick.duration]
+  while @angle_at(times[times.size - 1]) < 315.0 + 360.0 * F64(turns) {
+    times.push(@flick.duration + 1000.0 * F64(times.size) / F64(per_second))
+  }
+
+  times
+}
