@@ -7,6 +7,32 @@ test "every turn of the demonstration counts, for each pattern and each sensitiv
   expect demo.session.practice?.streak == 3
 }
 
+test "the demonstration flicks at the middle of each sector, and is marked there" {
+  pattern = each(Pattern.two, Pattern.three, Pattern.four)
+  spacing = 360 / pattern.strokes
+  var demo = Demo(pattern), flicks = 0, was_fast = false
+  while demo.session.practice?.attempted != 6 {
+    before = hand_at(demo.time, pattern.strokes).bearing_from(pad_center)
+    demo.advance(tick, bridge.thresholds(5))
+    after = hand_at(demo.time, pattern.strokes).bearing_from(pad_center)
+
+    // The usual threshold, of 80 turns a minute, is 0.48 degrees a millisecond.
+    is_fast = (after - before).floor_mod(360.0) > 0.48 * tick
+    if is_fast and not was_fast {
+      error = (before - F64(flicks * spacing) + 180.0).floor_mod(360.0) - 180.0
+      expect error.abs() <= 10.0
+      flicks += 1
+    }
+
+    was_fast = is_fast
+  }
+
+  expect flicks >= 6 * pattern.strokes and demo.session.practice?.counted == 6
+  for attempt in demo.session.practice?.recent else [] {
+    for i, buzz in attempt.turn.buzzes { expect (buzz.from - 45 - i * spacing).abs() <= 10 }
+  }
+}
+
 test "the left hand lifts between repeated notes, joins the others, and goes round again" {
   steps = Tune.moonlight.steps()
   expect fingering_at(-100.0, steps, 4) == Fingering {}

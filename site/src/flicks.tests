@@ -40,6 +40,18 @@ pub fn Flicker.point_at(self, time: F64) -> Point {
   @center + polar(@radius, F64(@sign) * @angle_at(time))
 }
 
+// The angle at which the latest flick went above `speed`, in turns a minute, if it has by `time`.
+pub fn Flicker.passed_speed_at(self, speed: Int, time: F64) -> F64? {
+  var moment = (time / @stroke_time()).floor() * @stroke_time()
+  while moment < time {
+    degrees = @angle_at(moment + 0.05) - @angle_at(moment - 0.05)
+    if degrees / 360.0 * 600_000.0 > F64(speed) { return @angle_at(moment) }
+    moment += 0.1
+  }
+
+  none
+}
+
 // The times of a pointer's reports, from the end of the first flick, through a lead-in and this
 // many whole turns. The last report is the first one past the line.
 pub fn Flicker.reports(self, turns: Int, per_second: Int) -> List<F64> {

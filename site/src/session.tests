@@ -1,6 +1,8 @@
 import random
-import ./flicks { Flicker, hard }
+import ./bridge { Sensitivity }
+import ./flicks { Flick, Flicker, hard, ordinary }
 import ./geometry { polar }
+import ./turns { Bearing, Direction }
 
 const turn_time = 2000.0
 
@@ -108,4 +110,85 @@ test "a flick that carries the hand over the line counts in the turn where it st
   practice = play_six(Flicker { pattern: :four, flick: hard, first: 10.0 })
   expect_marks_near(practice, [14, 104, 194, 284])
   expect practice.counted == 6
+}
+
+// Compares each turn that's judged with what the hand really did, once the dial has had two laps to
+// find the circle. A turn has to have the next buzzes that were heard, each marked between its own
+// lines, and within 10 degrees of where the hand went above the threshold.
+fn expect_true_marks(flicker: Flicker, limits: Thresholds, rate: Int, report: fn(Point) -> Point) {
+  times = flicker.reports(5, rate)
+  var session = Session(flicker.pattern), onsets = List<F64?>(), marked = List<Int>(), turns = 0
+  session.take_hold(report(flicker.point_at(times[0])), times[0])
+  for time in times {
+    (was_buzzing, attempted) = (session.crank.is_buzzing, session.practice?.attempted)
+    session.move_to(report(flicker.point_at(time)), time, limits)
+    if session.crank.is_buzzing and not was_buzzing {
+      onsets.push(flicker.passed_speed_at(limits.start, time))
+    }
+
+    laps = ((flicker.angle_at(time) + 46.0) / 360.0).floor()
+    if laps < 3.0 or session.practice?.attempted == attempted { continue }
+    turns += 1
+    attempt = session.practice?.recent.last() else panic("no turn was kept")
+    for buzz in attempt.turn.buzzes {
+      onset = onsets[buzz.number] else panic("it buzzed below the threshold")
+      error = 360.0 * (laps - 1.0) + F64(buzz.from - 45) - onset
+      expect error.abs() <= 10.0
+      expect buzz.from >= 0
+      marked.push(buzz.number)
+    }
+  }
+
+  expect turns >= 2
+  expect marked == List.filled_by(marked.size, i => marked[0] + i)
+}
+
+type FlickDegrees = Int where 15 <= it <= 85
+type FlickDuration = Int where 40 <= it <= 300
+type TurnTime = Int where 1600 <= it <= 3000
+type Radius = Int where 40 <= it <= 200
+type ReportRate = Int where 60 <= it <= 1000
+
+test "any flick on any steady circle is marked where it passed the threshold" (
+  pattern: Pattern,
+  degrees: FlickDegrees,
+  duration: FlickDuration,
+  first: Bearing,
+  direction: Direction,
+  lap_time: TurnTime,
+  offset: (i8, i8),
+  radius: Radius,
+  rate: ReportRate,
+) {
+  flicker = Flicker {
+    pattern,
+    flick: Flick { degrees: F64(degrees), duration: F64(duration) },
+    first: F64(first),
+    sign: direction.sign,
+    turn_time: F64(lap_time),
+    center: pad_center + Point { x: F64(offset.0), y: F64(offset.1) },
+    radius: F64(radius),
+  }
+
+  for sensitivity in 1..=9 {
+    for per_second in [60, rate] {
+      expect_true_marks(flicker, bridge.thresholds(sensitivity), per_second, point => point)
+    }
+  }
+}
+
+test "a pointer that reports whole pixels is marked as truly" (
+  pattern: Pattern,
+  first: Bearing,
+  direction: Direction,
+  sensitivity: Sensitivity,
+) {
+  for flick in [Flick { degrees: 35.0, duration: 150.0 }, ordinary, hard] {
+    flicker = Flicker { pattern, flick, first: F64(first), sign: direction.sign }
+    for rate in [60, 125, 1000] {
+      expect_true_marks(flicker, bridge.thresholds(sensitivity), rate, point => {
+        Point { x: point.x.round(), y: point.y.round() }
+      })
+    }
+  }
 }
