@@ -7,6 +7,8 @@ pub type Crank {
   pub readonly speed: Speed,
   pub readonly is_buzzing: Bool,
   pub readonly turns: Turns,
+  // The turn that has just ended. It's held until no buzz that began in it can still be heard.
+  pub readonly pending: Turn? = none,
 }
   claim if @is_buzzing { @speed > 0 }
 
@@ -15,7 +17,7 @@ pub fn Crank.new() -> Crank {
   Crank { bearing: 240, speed: 0, is_buzzing: false, turns: Turns() }
 }
 
-// Returns any turn that this move ends.
+// A turn that this move ends becomes the pending one. If that displaces another, it's returned.
 pub fn Crank.turn_to(edit self, bearing: Bearing, speed: Speed, limits: Thresholds) -> Turn? {
   spec begins = not old @is_buzzing and speed > limits.start
   spec goes_on = old @is_buzzing and speed >= limits.stop
@@ -23,8 +25,9 @@ pub fn Crank.turn_to(edit self, bearing: Bearing, speed: Speed, limits: Threshol
   claim @turns.buzzes_begun == old @turns.buzzes_begun + (if begins { 1 } else { 0 })
 
   // No buzz is lost or repeated, even one that begins just as a turn ends.
-  claim (result?.buzzes.size else 0) + @turns.current.buzzes.size
-    == old @turns.current.buzzes.size + (if begins { 1 } else { 0 })
+  claim marks_in(result) + marks_in(@pending) + @turns.current.buzzes.size
+    == marks_in(old @pending) + old @turns.current.buzzes.size + (if begins { 1 } else { 0 })
+  claim result is none or result == old @pending
 
   // A new buzz is marked where the handle is, in the turn that the handle is now in.
   claim if begins { @turns.current.buzzes.last()?.from == @turns.position }
@@ -34,16 +37,31 @@ pub fn Crank.turn_to(edit self, bearing: Bearing, speed: Speed, limits: Threshol
   @bearing = bearing
   @speed = speed
   @is_buzzing = bridge.buzzes(was_buzzing, speed, limits)
-  ended = @turns.follow(bearing)
+  displaced = if @turns.follow(bearing) is some(ended) {
+    replace(edit @pending, some(ended))
+  } else {
+    none
+  }
+
   if @is_buzzing {
     if was_buzzing { @turns.continue_buzz() } else { @turns.begin_buzz() }
   }
 
-  ended
+  displaced
+}
+
+spec fn marks_in(turn: Turn?) -> Int { turn?.buzzes.size else 0 }
+
+// Gives up the pending turn to be judged. Nothing can be added to it after that.
+pub fn Crank.settle(edit self) -> Turn? {
+  claim result == old @pending and @pending is none
+
+  @pending.take()
 }
 
 // Leaves the handle standing at `bearing`, and returns the turn that this breaks off.
 pub fn Crank.stop_at(edit self, bearing: Bearing) -> Turn {
+  proved require @pending is none
   claim not @is_buzzing and not result.is_whole
   claim result.buzzes == old @turns.current.buzzes and @turns.current.buzzes.is_empty()
 

@@ -14,7 +14,7 @@ test "a shaky jerk leaves one mark, from where it began to where it was last hea
 test "a buzz that begins right on the line belongs to the new turn alone" {
   var crank = Crank()
   _ = crank.stop_at(300)
-  ended = crank.turn_to(315, 90, limits)
-  expect ended?.buzzes.size == 0
+  _ = crank.turn_to(315, 90, limits)
+  expect crank.settle()?.buzzes.size == 0
   expect crank.turns.current.buzzes == [Buzz { number: 0, from: 0, to: 0 }]
 }

@@ -22,7 +22,7 @@ pub view Dial(session: Session) {
     }
     <Track direction={@direction}/>
     // Earlier turns spread outward like a tree's rings, so steady playing lines up in spokes.
-    for age, turn in session.earlier_turns key age {
+    for age, turn in session.earlier_turns() key age {
       <g class="earlier" opacity={0.8 - 0.25 * F64(age)}>
         <Marks
           turn={turn}

@@ -49,6 +49,11 @@ pub fn Hand.speed(self) -> Speed {
   (degrees / 360.0 * 60_000.0 / speed_window).round().to_int_clamped(low: 0)
 }
 
+pub fn Hand.time(self) -> F64 { @latest().time }
+
+// Whether anything that the hand did before `time` still counts toward its speed.
+pub fn Hand.remembers_before(self, time: F64) -> Bool { @time() - speed_window < time }
+
 pub fn Hand.move_to(edit self, point: Point, time: F64) {
   @record(time, @degrees_to(point))
   @point = point

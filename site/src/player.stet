@@ -6,7 +6,7 @@ import ./session { Session }
 
 pub var session = Session(Pattern.two)
 pub live pattern = @session.practice?.pattern
-live streak = @session.practice?.streak else 0
+live longest_streak = @session.practice?.longest_streak else 0
 
 // Only one pointer holds the crank at a time, so a second finger can't snatch it.
 var holding_pointer: Int? = none
@@ -15,6 +15,9 @@ var holding_pointer: Int? = none
 pub fn choose(choice: Pattern?) {
   if choice == @pattern { return }
   let_go()
+
+  // Letting go may have scored a turn, which keep_best_run would come too late to see.
+  save_run()
   @session = Session(choice)
 }
 
@@ -37,10 +40,14 @@ pub fn let_go() {
   @session.let_go()
 }
 
-task keep_best_run {
-  restart on @streak
+fn save_run() {
+  if @pattern is some(pattern) { saved.record_run(pattern, @longest_streak) }
+}
 
-  if @pattern is some(pattern) { saved.record_run(pattern, @streak) }
+task keep_best_run {
+  restart on @longest_streak
+
+  save_run()
 }
 
 task watch_hand {

@@ -12,9 +12,10 @@ pub type Practice {
   pub readonly attempted: Int = 0,
   pub readonly counted: Int = 0,
   pub readonly streak: Int = 0,
+  pub readonly longest_streak: Int = 0,
   pub readonly recent: List<Attempt> = [],
 }
-  claim 0 <= @streak <= @counted <= @attempted
+  claim 0 <= @streak <= @longest_streak <= @counted <= @attempted
 
 pub fn Practice.new(pattern: Pattern) -> Practice { Practice { pattern } }
 
@@ -24,12 +25,14 @@ pub fn Practice.record(edit self, turn: Turn) {
   spec counts = (old @pattern).judge(turn) == :counted
   claim @counted == old @counted + (if counts { 1 } else { 0 })
   claim @streak == (if counts { old @streak + 1 } else { 0 })
+  claim @longest_streak == max(old @longest_streak, @streak)
   claim @attempted == old @attempted + (if turn.is_whole { 1 } else { 0 })
 
   verdict = @pattern.judge(turn)
   if verdict == :counted {
     @counted += 1
     @streak += 1
+    @longest_streak = max(@longest_streak, @streak)
   } else {
     @streak = 0
   }

@@ -9,6 +9,9 @@ with test_tabs, Speaker = SilentSpeaker {}
 // The turns that counted, the turns in a row, and the best run.
 fn tally(tab: BrowserTab) -> List<Text> { tab.texts(css(".scoreboard dd")) }
 
+// A verdict may come this long after the line.
+const verdict_delay = 150ms
+
 fn at_the_line(tab: BrowserTab, sign: Int = 1) -> Mouse {
   var mouse = grab(tab, sign: sign)
   mouse.glide_to(315)
@@ -22,10 +25,13 @@ test "clean turns build a run, a late buzz ends it, and the best run is remember
   expect tally(tab) == ["0 of 0", "0", "0"]
   mouse.play_turn([0, 180])
   mouse.play_turn([345, 210])
+  wait(verdict_delay)
   expect tab.is_visible("That counts: a clean coup de deux.")
   mouse.play_turn([0, 240])
+  wait(verdict_delay)
   expect tab.is_visible("Buzz 2 came late.")
   mouse.play_turn([0, 180])
+  wait(verdict_delay)
   expect tally(tab) == ["3 of 4", "1", "2"]
 
   expect tab.count(css("li .counted")) == 3
@@ -48,6 +54,7 @@ test "a coup de quatre counts, and a coup de deux doesn't pass for one" {
   var mouse = at_the_line(tab)
   mouse.play_turn([0, 90, 180, 270])
   mouse.play_turn([0, 180])
+  wait(verdict_delay)
   expect tab.is_visible("Only 2 buzzes of 4. Slow down between flicks.")
   expect tally(tab) == ["1 of 2", "0", "1"]
 }
@@ -60,6 +67,7 @@ test "cranking counterclockwise mirrors the sectors, and counts too" {
   var mouse = at_the_line(tab, sign: -1)
   mouse.play_turn([])
   mouse.play_turn([0, 120, 240])
+  wait(verdict_delay)
   expect number_in(tab, ".stroke-number:nth-child(2)", "x").is_near(-60.6, 0.1)
   expect marks_in(tab, "li .counted") == [0, 240, 120]
 }
@@ -89,6 +97,17 @@ test "letting go before the line scores nothing, even if the turn is then finish
   tab.pointer_up()
   tab.click("Two")
   expect tally(tab) == ["1 of 1", "0", "1"]
+}
+
+test "a turn is part of the best run even if another pattern is chosen right at the line" {
+  set_time_limit(3m)
+  tab = open_tab("/")
+  var mouse = at_the_line(tab)
+  mouse.play_turn([0, 180])
+  tab.press_in("Three", "enter")
+  expect tally(tab) == ["0 of 0", "0", "0"]
+  tab.press_in("Two", "enter")
+  expect tally(tab) == ["0 of 0", "0", "1"]
 }
 
 test "free play marks buzzes without judging them" {

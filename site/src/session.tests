@@ -2,6 +2,7 @@ import random
 import ./bridge { Sensitivity }
 import ./flicks { Flick, Flicker, hard, ordinary }
 import ./geometry { polar }
+import ./practice { Attempt }
 import ./turns { Bearing, Direction }
 
 const turn_time = 2000.0
@@ -51,15 +52,21 @@ test "scrubbing back and forth buzzes, but never makes a whole turn" {
   expect session.practice?.attempted == 0
 }
 
-// Plays six whole turns, and lets go at the first report past the last line.
-fn play_six(flicker: Flicker) -> Practice {
-  times = flicker.reports(6, each(60, 125))
+// Plays this many whole turns, up to the first report past the last line.
+fn play(flicker: Flicker, turns: Int) -> Session {
+  times = flicker.reports(turns, each(60, 125))
   var session = Session(flicker.pattern)
   session.take_hold(flicker.point_at(times[0]), times[0])
   for time in times {
     session.move_to(flicker.point_at(time), time, bridge.thresholds(5))
   }
 
+  session
+}
+
+// Lets go as soon as the sixth turn has reached the line.
+fn play_six(flicker: Flicker) -> Practice {
+  var session = play(flicker, 6)
   session.let_go()
   session.practice else panic("there's no pattern")
 }
@@ -76,7 +83,7 @@ fn expect_marks_near(practice: Practice, angles: [Int]) {
 test "flicks at each quarter count, in either direction" {
   practice = play_six(Flicker { pattern: :four, sign: each(1, -1) })
   expect_marks_near(practice, [8, 98, 188, 278])
-  expect practice.counted == 6
+  expect practice.counted == 6 and practice.longest_streak == 6
 }
 
 test "flicks in the gaps between the sectors are all strays" {
@@ -110,6 +117,24 @@ test "a flick that carries the hand over the line counts in the turn where it st
   practice = play_six(Flicker { pattern: :four, flick: hard, first: 10.0 })
   expect_marks_near(practice, [14, 104, 194, 284])
   expect practice.counted == 6
+}
+
+test "a verdict comes within 0.15 seconds and stays, whether the hand stops, goes on or turns back" {
+  var session = play(Flicker { pattern: :two }, 1)
+  hand = copy session.hand else panic("the hand let go")
+  shown = session.earlier_turns()[0]
+  degrees_per_frame = each(0.0, 3.0, 12.0, -3.0, -15.0)
+
+  // The line was crossed at most one frame ago, and nine frames are 0.15 seconds.
+  for frame in 1..=20 {
+    time = hand.time() + F64(frame) * 1000.0 / 60.0
+    point = pad_center + polar(110.0, F64(hand.bearing()) + degrees_per_frame * F64(frame))
+    if degrees_per_frame != 0.0 { session.move_to(point, time, bridge.thresholds(5)) }
+    session.wait_until(time, bridge.thresholds(5))
+    if frame >= 8 {
+      expect session.practice?.recent == [Attempt { number: 1, turn: shown, verdict: :counted }]
+    }
+  }
 }
 
 // Compares each turn that's judged with what the hand really did, once the dial has had two laps to
