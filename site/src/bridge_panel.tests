@@ -29,7 +29,7 @@ test "the chart draws the speed, and shades the time that a buzz lasted" {
   tab = open_tab("/")
   var mouse = grab(tab)
   mouse.jerk_at(0)
-  mouse.glide_to(60)
+  mouse.glide_to(75)
   expect tab.texts(css(".speed strong")) == ["50"]
   expect (tab.attribute(css("#plot polyline"), "points") else "").ends_with("500.0,100.0")
 

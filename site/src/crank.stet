@@ -1,6 +1,6 @@
 // Joins the bridge to the turns, so that each buzz that's heard is marked once.
 import ./bridge { Speed, Thresholds }
-import ./turns { Bearing, Turn, Turns }
+import ./turns { Bearing, Turn, Turns, ends_with_mark }
 
 pub type Crank {
   pub readonly bearing: Bearing,
@@ -17,8 +17,15 @@ pub fn Crank.new() -> Crank {
   Crank { bearing: 240, speed: 0, is_buzzing: false, turns: Turns() }
 }
 
+// If this move sets off a buzz, `onset` is where the hand went above the threshold.
 // A turn that this move ends becomes the pending one. If that displaces another, it's returned.
-pub fn Crank.turn_to(edit self, bearing: Bearing, speed: Speed, limits: Thresholds) -> Turn? {
+pub fn Crank.turn_to(
+  edit self,
+  bearing: Bearing,
+  speed: Speed,
+  onset: Bearing,
+  limits: Thresholds,
+) -> Turn? {
   spec begins = not old @is_buzzing and speed > limits.start
   spec goes_on = old @is_buzzing and speed >= limits.stop
   claim @is_buzzing == (begins or goes_on)
@@ -29,8 +36,13 @@ pub fn Crank.turn_to(edit self, bearing: Bearing, speed: Speed, limits: Threshol
     == marks_in(old @pending) + old @turns.current.buzzes.size + (if begins { 1 } else { 0 })
   claim result is none or result == old @pending
 
-  // A new buzz is marked where the handle is, in the turn that the handle is now in.
-  claim if begins { @turns.current.buzzes.last()?.from == @turns.position }
+  // A new buzz is marked at its onset, wherever the handle is by now.
+  spec number = old @turns.buzzes_begun
+  claim if begins {
+    ends_with_mark(@turns.current, number, onset)
+      or (@pending is some(turn) and ends_with_mark(turn, number, onset))
+  }
+
   claim (@turns.position - @turns.current.direction.sign * bearing).floor_mod(360) == 45
 
   was_buzzing = @is_buzzing
@@ -44,7 +56,7 @@ pub fn Crank.turn_to(edit self, bearing: Bearing, speed: Speed, limits: Threshol
   }
 
   if @is_buzzing {
-    if was_buzzing { @turns.continue_buzz() } else { @turns.begin_buzz() }
+    if was_buzzing { @turns.continue_buzz() } else { @turns.begin_buzz(onset, edit @pending) }
   }
 
   displaced

@@ -13,7 +13,7 @@ const flick_time = 120.0
 const flick_degrees = 60.0
 
 // A flick takes a moment to get up to speed, so it starts this many degrees before its target.
-const anticipation = 30.0
+const anticipation = 6.0
 
 // The first flick is at time 0. The hand starts before that, on the far side of the line.
 const start_time = -300.0
@@ -47,8 +47,13 @@ pub fn Demo.advance(edit self, elapsed: F64, limits: Thresholds) {
   }
 }
 
-// The hand drifts steadily round, with a smooth surge added at the start of each stroke.
+// The hand drifts steadily round, with a smooth surge added at the start of each stroke. It leads
+// in at its average speed, with no surge.
 fn hand_at(time: F64, strokes: Int) -> Point {
+  if time < 0.0 {
+    return pad_center + polar(handle_radius, 360.0 * time / turn_time - anticipation)
+  }
+
   stroke_time = turn_time / F64(strokes)
   progress = min(time.floor_mod(stroke_time) / flick_time, 1.0)
   flicks = (time / stroke_time).floor() + progress - (tau * progress).sin() / tau

@@ -53,12 +53,10 @@ pub fn Flicker.passed_speed_at(self, speed: Int, time: F64) -> F64? {
 }
 
 // The times of a pointer's reports, from the end of the first flick, through a lead-in and this
-// many whole turns. The last report is the first one past the line.
-pub fn Flicker.reports(self, turns: Int, per_second: Int) -> List<F64> {
-  var times: List<F64> = [@flick.duration]
-  while @angle_at(times[times.size - 1]) < 315.0 + 360.0 * F64(turns) {
-    times.push(@flick.duration + 1000.0 * F64(times.size) / F64(per_second))
-  }
-
-  times
+// many whole turns. They go on for `overrun` milliseconds after the first one past the last line.
+pub fn Flicker.reports(self, turns: Int, per_second: Int, overrun: Int = 0) -> List<F64> {
+  gap = 1000.0 / F64(per_second)
+  var count = 0
+  while @angle_at(@flick.duration + F64(count) * gap) < 315.0 + 360.0 * F64(turns) { count += 1 }
+  List.filled_by(count + 1 + overrun * per_second / 1000, i => @flick.duration + F64(i) * gap)
 }

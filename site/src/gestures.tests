@@ -35,11 +35,12 @@ pub fn Mouse.glide_to(edit self, bearing: Int) {
   while @bearing != bearing { @step(50ms) }
 }
 
-// Makes a buzz that begins at `bearing`, and ends up 30 degrees further on.
+// Jerks onward from `bearing`, and ends up 45 degrees further on. A real hand needs a moment to
+// speed up, so a jump this sudden is marked a degree early.
 pub fn Mouse.jerk_at(edit self, bearing: Int) {
-  @glide_to((bearing + 345) % 360)
+  @glide_to(bearing)
   @step(5ms)
-  @glide_to((bearing + 30) % 360)
+  @glide_to((bearing + 45) % 360)
 }
 
 // Starting from the line at 315, goes once round with a buzz at each bearing.

@@ -19,8 +19,8 @@ const speed_window = 60.0
 // A pointer that stops sends no event, so it's taken to have stopped after this long without one.
 const patience = 50.0
 
-// How many degrees the hand had gone clockwise in all, at some time.
-data Reading { time: F64, travel: F64 }
+// Where the hand was at some time, and how many degrees it had gone clockwise in all.
+data Reading { time: F64, bearing: F64, travel: F64 }
 
 pub type Hand {
   pub readonly point: Point,
@@ -36,32 +36,67 @@ pub fn Hand.new(point: Point, time: F64, center: Point) -> Hand {
     point,
     circle: Circle { center, radius },
     trail: [point],
-    readings: [Reading { time, travel: 0.0 }],
+    readings: [Reading { time, bearing: point.bearing_from(center), travel: 0.0 }],
   }
 }
 
-pub fn Hand.bearing(self) -> Bearing {
-  @point.bearing_from(@circle.center).round().to_int_clamped(-180, 180).floor_mod(360)
-}
+pub fn Hand.bearing(self) -> Bearing { nearest_bearing(@latest().bearing) }
 
 pub fn Hand.speed(self) -> Speed {
-  degrees = (@latest().travel - @travel_at(@latest().time - speed_window)).abs()
-  (degrees / 360.0 * 60_000.0 / speed_window).round().to_int_clamped(low: 0)
+  (@recent_travel().abs() / 360.0 * 60_000.0 / speed_window).round().to_int_clamped(low: 0)
+}
+
+// Where the hand went above `threshold`, given that its speed just has. That speed is an average,
+// so the hand is well past the place by now.
+//
+// Picture a pacer who circles at the threshold. The hand loses ground to it while it's slower, and
+// gains once it's faster, so the place is where it was furthest behind. Jitter hardly moves that,
+// though it would swamp the speed between two reports of a fast mouse.
+pub fn Hand.onset(self, threshold: Speed) -> Bearing {
+  pace = F64(threshold) * 360.0 / 60_000.0
+  sign = if @recent_travel() < 0.0 { -1.0 } else { 1.0 }
+  lags = @readings.map(reading => pace * reading.time - sign * reading.travel)
+  var worst = 0
+  for i, lag in lags {
+    if lag > lags[worst] { worst = i }
+  }
+
+  at = @readings[worst]
+  if worst == 0 or worst == lags.size - 1 { return nearest_bearing(at.bearing) }
+  (before, after) = (@readings[worst - 1], @readings[worst + 1])
+  (time_before, time_after) = (at.time - before.time, after.time - at.time)
+  gap = min(time_before, time_after)
+  if gap == 0.0 { return nearest_bearing(at.bearing) }
+
+  // The nearest report can be over 10 degrees out. So the speed is taken to rise evenly, from half
+  // a gap before it to half a gap after, and to reach the pace `delay` after it.
+  losing = (lags[worst] - lags[worst - 1]) / time_before
+  gaining = (lags[worst] - lags[worst + 1]) / time_after
+  delay = (losing / (losing + gaining) - 0.5) * gap
+  (toward, share) = if delay < 0.0 {
+    (before, -delay / time_before)
+  } else {
+    (after, delay * pace / (time_after * (pace + gaining)))
+  }
+
+  nearest_bearing(at.bearing + shorter_way(toward.bearing - at.bearing) * share)
 }
 
 pub fn Hand.time(self) -> F64 { @latest().time }
 
-// Whether anything that the hand did before `time` still counts toward its speed.
+// Whether anything that the hand did before `time` still counts toward its speed and its onset.
 pub fn Hand.remembers_before(self, time: F64) -> Bool { @time() - speed_window < time }
 
 pub fn Hand.move_to(edit self, point: Point, time: F64) {
-  @record(time, @degrees_to(point))
+  degrees = @degrees_to(point)
   @point = point
   stride = point.distance_to(@trail[@trail.size - 1])
   if stride >= trail_spacing {
     @extend_trail(point)
     @refit(stride)
   }
+
+  @record(time, degrees)
 }
 
 // Lets time pass without a move.
@@ -73,8 +108,7 @@ pub fn Hand.wait_until(edit self, time: F64) {
 // whenever the hand strayed near the center, and the bridge would buzz with no jerk.
 fn Hand.degrees_to(self, point: Point) -> F64 {
   center = @circle.center
-  angle =
-    (point.bearing_from(center) - @point.bearing_from(center) + 180.0).floor_mod(360.0) - 180.0
+  angle = shorter_way(point.bearing_from(center) - @point.bearing_from(center))
   reach = (point.distance_to(center) * @point.distance_to(center)).sqrt()
   angle * reach / @circle.radius
 }
@@ -105,16 +139,30 @@ fn Hand.latest(self) -> Reading { @readings[@readings.size - 1] }
 // An event can be stamped earlier than a frame that has already run, so time is kept from going
 // back.
 fn Hand.record(edit self, time: F64, degrees: F64) {
-  reading = Reading { time: max(time, @latest().time), travel: @latest().travel + degrees }
+  reading = Reading {
+    time: max(time, @latest().time),
+    bearing: @point.bearing_from(@circle.center),
+    travel: @latest().travel + degrees,
+  }
+
   @readings.push(reading)
   while @readings.size > 2 and @readings[1].time <= reading.time - speed_window {
     _ = @readings.remove(0)
   }
 }
 
+fn Hand.recent_travel(self) -> F64 { @latest().travel - @travel_at(@time() - speed_window) }
+
 fn Hand.travel_at(self, time: F64) -> F64 {
   index = @readings.find_last_where(reading => reading.time <= time) else return @readings[0].travel
   (before, after) = (@readings[index], @readings[index + 1])
   share = (time - before.time) / (after.time - before.time)
   before.travel + (after.travel - before.travel) * share
+}
+
+// The same angle, from -180 to 180.
+fn shorter_way(degrees: F64) -> F64 { (degrees + 180.0).floor_mod(360.0) - 180.0 }
+
+fn nearest_bearing(degrees: F64) -> Bearing {
+  shorter_way(degrees).round().to_int_clamped(-180, 180).floor_mod(360)
 }

@@ -72,7 +72,7 @@ test "wild moves, at times that repeat or go back, leave a usable circle" (
   var hand = Hand(guess, 0.0, guess)
   for (x, y, time) in moves {
     hand.move_to(guess + Point { x: F64(x), y: F64(y) }, F64(time))
-    _ = (hand.speed(), hand.bearing())
+    _ = (hand.speed(), hand.bearing(), hand.onset(80))
     expect hand.circle.center.distance_to(guess).is_finite()
     expect smallest_radius <= hand.circle.radius <= largest_radius
   }

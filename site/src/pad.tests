@@ -25,10 +25,10 @@ test "each jerk is marked where it happened, and moves outward when its turn end
   var mouse = grab(tab)
   mouse.jerk_at(30)
   mouse.jerk_at(150)
-  expect marks_in(tab, ".current") == [30, 150]
+  expect marks_in(tab, ".current") == [29, 149]
   mouse.glide_to(315)
   expect marks_in(tab, ".current").is_empty()
-  expect marks_in(tab, ".earlier") == [30, 150]
+  expect marks_in(tab, ".earlier") == [29, 149]
 }
 
 test "a speed that wavers around the threshold makes one buzz" {
@@ -65,7 +65,7 @@ test "the dial moves to wherever the hand is circling" {
   expect ((face.x + face.width / 2.0 - pad.x) * scale).is_near(360.0, 2.0)
   expect ((face.y + face.height / 2.0 - pad.y) * scale).is_near(160.0, 2.0)
   mouse.jerk_at(90)
-  expect marks_in(tab, ".current") == [90]
+  expect marks_in(tab, ".current") == [89]
 }
 
 test "a second finger can't snatch the crank, and an interrupted touch lets it go" {

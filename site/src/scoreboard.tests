@@ -35,7 +35,7 @@ test "clean turns build a run, a late buzz ends it, and the best run is remember
   expect tally(tab) == ["3 of 4", "1", "2"]
 
   expect tab.count(css("li .counted")) == 3
-  expect marks_in(tab, "li:nth-child(3) .missed") == [0, 240]
+  expect marks_in(tab, "li:nth-child(3) .missed") == [359, 239]
   expect tab.count(css(".missed .hit:first-child, .missed .stray:last-child")) == 2
   expect tab.count(css("li .hit")) == 7 and tab.count(css("li .stray")) == 1
 
@@ -69,7 +69,7 @@ test "cranking counterclockwise mirrors the sectors, and counts too" {
   mouse.play_turn([0, 120, 240])
   wait(verdict_delay)
   expect number_in(tab, ".stroke-number:nth-child(2)", "x").is_near(-60.6, 0.1)
-  expect marks_in(tab, "li .counted") == [0, 240, 120]
+  expect marks_in(tab, "li .counted") == [1, 241, 121]
 }
 
 test "a sector is drawn as wide as it's judged" {

@@ -83,7 +83,8 @@ pub fn Session.let_go(edit self) {
 
 fn Session.follow_hand(edit self, time: F64, limits: Thresholds) {
   hand = @hand else return
-  if @crank.turn_to(hand.bearing(), hand.speed(), limits) is some(displaced) { @keep(displaced) }
+  displaced = @crank.turn_to(hand.bearing(), hand.speed(), hand.onset(limits.start), limits)
+  if displaced is some(turn) { @keep(turn) }
   if @crank.pending is not none {
     since = @pending_since else hand.time()
     if hand.remembers_before(since) { @pending_since = since } else { @settle() }

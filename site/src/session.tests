@@ -15,7 +15,7 @@ fn play_roughly(pattern: Pattern, seed: Int, flick: F64) -> Session {
   stroke_time = turn_time / strokes
   while time < 10.0 * turn_time {
     flicks = (time / stroke_time).floor() + min(time.floor_mod(stroke_time) / 110.0, 1.0)
-    on_circle = polar(80.0, (360.0 - strokes * flick) * time / turn_time + flicks * flick - 25.0)
+    on_circle = polar(80.0, (360.0 - strokes * flick) * time / turn_time + flicks * flick)
     center = Point { x: 150.0 + 0.01 * time, y: 300.0 - 0.005 * time }
     tremor = Point { x: rng.float() - 0.5, y: rng.float() - 0.5 } * 3.0
     point = center + Point { x: on_circle.x * 1.15, y: on_circle.y } + tremor
@@ -52,9 +52,8 @@ test "scrubbing back and forth buzzes, but never makes a whole turn" {
   expect session.practice?.attempted == 0
 }
 
-// Plays this many whole turns, up to the first report past the last line.
-fn play(flicker: Flicker, turns: Int) -> Session {
-  times = flicker.reports(turns, each(60, 125))
+fn play(flicker: Flicker, turns: Int, overrun: Int = 0) -> Session {
+  times = flicker.reports(turns, each(60, 125), overrun: overrun)
   var session = Session(flicker.pattern)
   session.take_hold(flicker.point_at(times[0]), times[0])
   for time in times {
@@ -64,11 +63,9 @@ fn play(flicker: Flicker, turns: Int) -> Session {
   session
 }
 
-// Lets go as soon as the sixth turn has reached the line.
+// Plays on until the sixth turn's verdict is due.
 fn play_six(flicker: Flicker) -> Practice {
-  var session = play(flicker, 6)
-  session.let_go()
-  session.practice else panic("there's no pattern")
+  play(flicker, 6, overrun: 130).practice else panic("there's no pattern")
 }
 
 // The angles are degrees past the top, in the direction of the turn.
@@ -83,7 +80,13 @@ fn expect_marks_near(practice: Practice, angles: [Int]) {
 test "flicks at each quarter count, in either direction" {
   practice = play_six(Flicker { pattern: :four, sign: each(1, -1) })
   expect_marks_near(practice, [8, 98, 188, 278])
-  expect practice.counted == 6 and practice.longest_streak == 6
+  expect practice.counted == 6
+}
+
+test "a turn that's let go at the first report past the line counts, and is part of the run" {
+  var session = play(Flicker { pattern: :four }, 6)
+  session.let_go()
+  expect session.practice?.counted == 6 and session.practice?.longest_streak == 6
 }
 
 test "flicks in the gaps between the sectors are all strays" {
@@ -135,6 +138,22 @@ test "a verdict comes within 0.15 seconds and stays, whether the hand stops, goe
       expect session.practice?.recent == [Attempt { number: 1, turn: shown, verdict: :counted }]
     }
   }
+}
+
+test "a buzz sounds at the first report that takes the last 60 ms above the threshold" {
+  flicker = Flicker { pattern: :four, flick: each(Flick { ..ordinary, degrees: 55.0 }, hard) }
+  limits = bridge.thresholds(each(1..10))
+  var session = Session(none)
+  session.take_hold(flicker.point_at(-100.0), 0.0)
+  for report in 1..30 {
+    time = F64(report * 10 - 100)
+    session.move_to(flicker.point_at(time), time + 100.0, limits)
+    speed = (flicker.angle_at(time) - flicker.angle_at(time - 60.0)) / 0.36
+    expect session.crank.is_buzzing == (speed.round() > F64(limits.start))
+    if session.crank.is_buzzing { break }
+  }
+
+  expect session.crank.is_buzzing
 }
 
 // Compares each turn that's judged with what the hand really did, once the dial has had two laps to

@@ -94,13 +94,53 @@ fn Turns.start(edit self, direction: Direction, at: Position, is_whole: Bool = f
   replace(edit @current, Turn { direction, is_whole })
 }
 
-pub fn Turns.begin_buzz(edit self) {
-  claim @buzzes_begun == old @buzzes_begun + 1
-  claim @current.buzzes
-    == old @current.buzzes + [Buzz { number: old @buzzes_begun, from: @position, to: @position }]
+// Marks a buzz that's heard now, and began at `onset`. If the crank has left that place behind in
+// `pending`, which is the turn that has just ended, the buzz is that turn's.
+pub fn Turns.begin_buzz(edit self, onset: Bearing, edit pending: Turn?) {
+  spec number = old @buzzes_begun
+  claim @buzzes_begun == number + 1 and @position == old @position
 
-  @current.buzzes.push(Buzz { number: @buzzes_begun, from: @position, to: @position })
+  // Exactly one of the two turns gets the mark.
+  spec is_left_behind = ((old @current).direction.sign * onset + 45).floor_mod(360) > old @furthest
+  claim if is_left_behind and old @current.buzzes.is_empty() and old pending is some(before) {
+    @current == old @current and pending is some(after) and adds_mark(before, after, number, onset)
+  } else {
+    pending == old pending and adds_mark(old @current, @current, number, onset)
+  }
+
+  ahead = @current.direction.position_of(onset)
+  is_reached = ahead <= @furthest
+  if not is_reached and @current.buzzes.is_empty() and edit pending is some(ended) {
+    from = ended.direction.position_of(onset)
+    has_reached_line = ended.direction == @current.direction
+    ended.buzzes.push(Buzz {
+      number: @buzzes_begun,
+      from,
+      to: if has_reached_line { 359 } else { from },
+    })
+
+    @buzzes_in_ended_turns += 1
+  } else {
+    has_slipped_back = not is_reached and ahead >= 360 - slack
+    from = if has_slipped_back { ahead - 360 } else { ahead }
+    @current.buzzes.push(Buzz { number: @buzzes_begun, from, to: max(from, @position) })
+  }
+
   @buzzes_begun += 1
+}
+
+spec fn adds_mark(before: Turn, after: Turn, number: Int, bearing: Int) -> Bool {
+  buzz = after.buzzes.last() else return false
+  after.direction == before.direction
+    and after.is_whole == before.is_whole
+    and after.buzzes == before.buzzes + [buzz]
+    and ends_with_mark(after, number, bearing)
+}
+
+// Whether the turn's last buzz has this number, and lies at this bearing on the dial.
+pub spec fn ends_with_mark(turn: Turn, number: Int, bearing: Int) -> Bool {
+  buzz = turn.buzzes.last() else return false
+  buzz.number == number and (turn.direction.sign * (buzz.from - 45)).floor_mod(360) == bearing
 }
 
 // Lengthens the latest buzz. One that rings on over the line adds nothing to the new turn.

@@ -38,7 +38,8 @@ test "going well back breaks the turn off, and turns then run the other way" {
 test "a buzz that rings over the line stays in the turn where it began" {
   var turns = just_over_the_line()
   _ = turns.visit([90, 200, 300])
-  turns.begin_buzz()
+  var pending: Turn? = none
+  turns.begin_buzz(300, edit pending)
   _ = turns.visit([310])
   turns.continue_buzz()
   ended = turns.visit([330])
@@ -47,14 +48,18 @@ test "a buzz that rings over the line stays in the turn where it began" {
   expect turns.current.buzzes.is_empty()
 }
 
-type Step = move(Bearing) | begin_buzz | continue_buzz | let_go(Bearing)
+type Step = move(Bearing) | begin_buzz(Bearing) | continue_buzz | let_go(Bearing)
 
 test "every buzz is found in exactly one turn" (steps: List<Step>) {
   var turns = Turns(), all = List<Turn>()
   for step in steps {
     match step {
       :move(bearing) => all.append(turns.visit([bearing]))
-      :begin_buzz => turns.begin_buzz()
+      :begin_buzz(onset) => {
+        var pending = all.pop()
+        turns.begin_buzz(onset, edit pending)
+        if pending is some(turn) { all.push(turn) }
+      }
       :continue_buzz => turns.continue_buzz()
       :let_go(bearing) => all.push(turns.break_off(:clockwise, bearing))
     }
@@ -62,5 +67,5 @@ test "every buzz is found in exactly one turn" (steps: List<Step>) {
 
   all.push(turns.current)
   found = all.flat_map(turn => turn.buzzes.map(buzz => buzz.number))
-  expect found == List.filled_by(steps.count(step => step == :begin_buzz), i => i)
+  expect found == List.filled_by(steps.count(step => step is :begin_buzz(_)), i => i)
 }
