@@ -1,5 +1,5 @@
 #!/usr/bin/env python3
-"""Checks that the dial paints nothing on the scoreboard or the pattern buttons.
+"""Checks that the dial paints nothing on the scoreboard or the controls around the pad.
 
 A page test can't read what an SVG paints. So this drives the built site in Chromium, and compares
 pictures of those parts with the dial shown and with it hidden.
@@ -8,7 +8,7 @@ import contextlib, functools, http.server, json, math, os, shutil, signal, subpr
 import tempfile, threading, time
 
 PAD_WIDTH, PAD_HEIGHT = 520, 450
-KEPT_CLEAR = [".scoreboard", ".crank-side > header"]
+KEPT_CLEAR = [".scoreboard", ".crank-side > header", ".hover-switch"]
 
 
 class Tab:
@@ -146,14 +146,26 @@ def play_low_on_the_pad(tab):
         return check_dial(tab, x, y)
 
 
+def circle_around(tab, x, y):
+    # The press has to land on the pad, so it's on the side of the circle that faces the middle.
+    start = math.degrees(math.atan2(PAD_WIDTH / 2 - x, y - PAD_HEIGHT / 2))
+    with circling(tab, x, y, [start + 30 * step for step in range(24)]):
+        return check_dial(tab, x, y)
+
+
 def main():
     signal.signal(signal.SIGALRM, lambda *_: sys.exit("Chromium stopped answering."))
     signal.alarm(300)
     faults = []
     with open_site() as tab:
-        for width in [1280, 390]:
+        for width in [1280, 1000, 390]:
             tab.load(width, 800)
             faults += play_low_on_the_pad(tab)
+
+            # The hub never leaves the pad, so the dial reaches furthest from these edges.
+            for y in [0, PAD_HEIGHT]:
+                for x in [0, PAD_WIDTH / 2, PAD_WIDTH]:
+                    faults += circle_around(tab, x, y)
     sys.exit("\n".join(faults) or 0)
 
 
