@@ -38,9 +38,7 @@ main > header { grid-column: 1 / -1; display: flex; align-items: center; gap: 1.
 
 .panel { padding: 0.75rem 1rem; border: 1px solid var(--edge); border-radius: 14px; background: var(--panel) }
 
-/* A dial that wanders off the pad slides under the panel's other parts. */
-.crank-side { grid-area: 2 / 2 / span 2; overflow: clip }
-.crank-side > :not(.pad) { position: relative; z-index: 1 }
+.crank-side { grid-area: 2 / 2 / span 2 }
 .crank-side > header { display: flex; flex-wrap: wrap; align-items: center; justify-content: space-between; gap: 0.5rem }
 .segmented { background: #170f0a }
 .segmented button { color: var(--faint) }

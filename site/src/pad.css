@@ -1,5 +1,7 @@
 .pad { position: relative; background: radial-gradient(closest-side, #3a2718, transparent) }
-svg { display: block; width: 100%; overflow: visible; cursor: grab; touch-action: none; user-select: none }
+
+/* A dial that wanders is cut off at the pad's edge, so it can't show through what's around it. */
+svg { display: block; width: 100%; overflow: hidden; cursor: grab; touch-action: none; user-select: none }
 svg > * { pointer-events: none }
 .held svg { cursor: grabbing }
 
