@@ -19,6 +19,11 @@ const speed_window = 60.0
 // A pointer that stops sends no event, so it's taken to have stopped after this long without one.
 const patience = 50.0
 
+// A hand that starts from rest goes only a little way before its first report. If that move works
+// out faster than this, in degrees a millisecond, the hand never stopped, and its reports were
+// lost. It's 33 turns a minute, which is too slow to begin a buzz at any sensitivity.
+const fastest_start = 0.2
+
 // Where the hand was at some time, and how many degrees it had gone clockwise in all.
 data Reading { time: F64, bearing: F64, travel: F64 }
 
@@ -27,16 +32,20 @@ pub type Hand {
   pub readonly circle: Circle,
   pub readonly trail: List<Point>,
   readings: List<Reading>,
+  // Any readings after this one are only a guess that the hand has stopped.
+  last_report: Reading,
 }
 
 // A hand that takes hold at `point`. Until it has drawn some curve, it's taken to circle `center`.
 pub fn Hand.new(point: Point, time: F64, center: Point) -> Hand {
   radius = max(point.distance_to(center), smallest_first_radius)
+  first = Reading { time, bearing: point.bearing_from(center), travel: 0.0 }
   Hand {
     point,
     circle: Circle { center, radius },
     trail: [point],
-    readings: [Reading { time, bearing: point.bearing_from(center), travel: 0.0 }],
+    readings: [first],
+    last_report: first,
   }
 }
 
@@ -89,6 +98,8 @@ pub fn Hand.remembers_before(self, time: F64) -> Bool { @time() - speed_window <
 
 pub fn Hand.move_to(edit self, point: Point, time: F64) {
   degrees = @degrees_to(point)
+  seemed_stopped = @time() > @last_report.time
+  if seemed_stopped and degrees.abs() > fastest_start * (time - @time()) { @take_back_stop() }
   @point = point
   stride = point.distance_to(@trail[@trail.size - 1])
   if stride >= trail_spacing {
@@ -97,11 +108,19 @@ pub fn Hand.move_to(edit self, point: Point, time: F64) {
   }
 
   @record(time, degrees)
+  @last_report = @latest()
 }
 
 // Lets time pass without a move.
 pub fn Hand.wait_until(edit self, time: F64) {
   if time - patience > @latest().time { @record(time - patience, 0.0) }
+}
+
+// The next move is then spread over the whole silence. Crowded into its end, it would be a jerk.
+fn Hand.take_back_stop(edit self) {
+  reported = @last_report.time
+  @readings.retain(reading => reading.time <= reported)
+  if @readings.is_empty() { @readings.push(@last_report) }
 }
 
 // This measures along the rim and divides by the circle's radius. The plain angle would race

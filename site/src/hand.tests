@@ -66,6 +66,14 @@ test "a hand that stops has no speed a moment later" {
   expect hand.speed() == 0
 }
 
+test "after a second's silence, a short move is a fresh start, and a long one took the whole second" {
+  (degrees, speed) = each((9.0, 25), (-9.0, 25), (60.0, 10), (-60.0, 10))
+  var hand = Hand(guess + polar(100.0, 0.0), 0.0, guess)
+  for time in 10..=990 by 10 { hand.wait_until(F64(time)) }
+  hand.move_to(guess + polar(100.0, degrees), 1000.0)
+  expect hand.speed() == speed
+}
+
 test "wild moves, at times that repeat or go back, leave a usable circle" (
   moves: List<(i8, i8, u8)>,
 ) {

@@ -20,6 +20,17 @@ test "the handle follows the pointer, and smooth circles don't buzz" {
   expect tab.count(css(".mark")) == 0
 }
 
+test "a smooth circle doesn't buzz when the pointer misses some reports" {
+  tab = open_tab("/")
+  var mouse = grab(tab)
+  mouse.glide_to(0)
+  wait(200ms)
+  mouse.bearing = 60
+  mouse.point()
+  expect heard().speed == 50
+  expect tab.count(css(".mark")) == 0
+}
+
 test "each jerk is marked where it happened, and moves outward when its turn ends" {
   tab = open_tab("/")
   var mouse = grab(tab)

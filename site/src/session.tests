@@ -236,3 +236,136 @@ test "a pointer that reports whole pixels is marked as truly" (
     }
   }
 }
+
+const frame_time = 1000.0 / 60.0
+
+// Follows a path for this many frames. The pointer reports just before each frame, unless
+// `is_missed` says otherwise.
+fn play_patchily(
+  pattern: Pattern,
+  limits: Thresholds,
+  frames: Int,
+  path: fn(F64) -> Point,
+  is_missed: fn(Int) -> Bool,
+) -> Session {
+  var session = Session(pattern)
+  session.take_hold(path(0.0), 0.0)
+  for frame in 1..=frames {
+    time = F64(frame) * frame_time
+    if not is_missed(frame) { session.move_to(path(time), time, limits) }
+    session.wait_until(time + 4.0, limits)
+  }
+
+  session
+}
+
+// A hand that leaves the top at time 0, at this many turns a minute.
+fn steady_hand(speed: Int, time: F64) -> Point {
+  pad_center + polar(handle_radius, F64(speed) * 360.0 * time / 60_000.0)
+}
+
+test "a steady hand below the threshold never buzzes, however many reports in a row are missed" {
+  limits = bridge.thresholds(each(1, 5, 9))
+  speed = each(20, limits.start - 2) * each(1, -1)
+  for missed in 1..=12 {
+    session = play_patchily(
+      :two,
+      limits,
+      120,
+      time => steady_hand(speed, time),
+      frame => frame % 23 < missed,
+    )
+    expect session.crank.turns.buzzes_begun == 0
+  }
+}
+
+test "nor does it buzz when its reports are held up, and then come all at once" {
+  limits = bridge.thresholds(5)
+  batch = each(2..=15)
+  var session = Session(none)
+  session.take_hold(steady_hand(70, 0.0), 0.0)
+  for frame in 1..=10 * batch {
+    session.wait_until(F64(frame) * frame_time, limits)
+    if frame % batch != 0 { continue }
+    for report in frame - batch + 1..=frame {
+      time = F64(report) * frame_time
+      session.move_to(steady_hand(70, time), time, limits)
+    }
+  }
+
+  expect session.crank.turns.buzzes_begun == 0 and session.crank.speed == 70
+}
+
+test "reports that are missed between flicks, even across the line, spoil no turn" {
+  flicker = Flicker { pattern: :two }
+
+  // A flick starts every 60 frames, and the line is crossed 40 frames after every second one.
+  (from, missed) = (each(14, 25, 35, 40), each(2, 6, 16))
+  session = play_patchily(
+    :two,
+    bridge.thresholds(5),
+    841,
+    time => flicker.point_at(time),
+    frame => { from <= frame % 60 < from + missed },
+  )
+
+  practice = session.practice else panic("there's no pattern")
+  expect_marks_near(practice, [8, 188])
+  expect practice.streak == 6
+}
+
+test "two reports that are missed at any point of a flick neither split its buzz nor lose it" {
+  flicker = Flicker { pattern: :four, flick: each(ordinary, hard) }
+  from = each(0..15)
+  session = play_patchily(
+    :four,
+    bridge.thresholds(5),
+    358,
+    time => flicker.point_at(time),
+    frame => { from <= frame % 30 < from + 2 },
+  )
+
+  expect session.crank.turns.buzzes_begun == 12
+  expect session.practice?.attempted == 2 and session.practice?.counted == 2
+}
+
+test "a long silence ends a buzz as a stop would, and the buzz that follows has its own mark" {
+  (missed, buzzes) = each((2, 1), (8, 2))
+  session = play_patchily(
+    :two,
+    bridge.thresholds(5),
+    28,
+    time => steady_hand(100, time),
+    frame => { 10 <= frame < 10 + missed },
+  )
+
+  expect session.log.buzzes().size == buzzes
+  expect session.crank.turns.current.buzzes.size == buzzes
+}
+
+test "a flick from a standstill sounds as soon as its reports show that it's fast enough" {
+  // This hand has no pace of its own to speak of, and flicks at time 0. An ordinary flick then
+  // needs a sensitivity of 3.
+  flicker = Flicker { pattern: :two, flick: each(ordinary, hard), turn_time: 1e9 }
+  limits = bridge.thresholds(each(3..10))
+  phase = each(1.0, 6.0, 11.0, 16.0)
+  var session = Session(none)
+  session.take_hold(flicker.point_at(-500.0), -500.0)
+  for frame in -30..10 {
+    time = F64(frame) * frame_time + phase
+    if time > 0.0 { session.move_to(flicker.point_at(time), time, limits) }
+    session.wait_until(time + 4.0, limits)
+    if session.crank.is_buzzing {
+      speed = (flicker.angle_at(time) - flicker.angle_at(time - 60.0)) / 0.36
+      expect speed.round() > F64(limits.start)
+      break
+    }
+
+    // Nothing says when the move up to the first report was made, so that one needn't count.
+    known_speed = (flicker.angle_at(time) - flicker.angle_at(max(time - 60.0, phase))) / 0.36
+    expect known_speed.round() <= F64(limits.start)
+  }
+
+  onset = flicker.passed_speed_at(limits.start, 200.0) else panic("the flick is too gentle")
+  expect (F64(session.crank.turns.current.buzzes[0].from - 45) - onset).abs() <= 10.0
+}
