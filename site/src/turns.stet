@@ -60,6 +60,18 @@ pub fn Turns.follow(edit self, bearing: Bearing) -> Turn? {
     none => @current == old @current
   }
 
+  // A turn ends just when the hand comes round to the line, or goes back by more than 40 degrees.
+  // The next one is whole if it begins at the line, and otherwise it runs the other way.
+  spec reached = (old self).position_after(bearing)
+  claim result == (old self).turn_ended_by(bearing)
+  claim if result is none {
+    @position == reached and @furthest == max(old @furthest, reached)
+  } else {
+    @furthest == @position
+      and @current.is_whole == (reached >= 360)
+      and (@current.direction == old @current.direction) == (reached >= 360)
+  }
+
   // Rocking over the line can't complete a turn. The hand has to come from the circle's far half.
   claim if result is some(ended) and ended.is_whole {
     old @current.is_whole and old @position > 180
@@ -76,11 +88,31 @@ pub fn Turns.follow(edit self, bearing: Bearing) -> Turn? {
   none
 }
 
+// How far past the current turn's first line the hand is, once it has moved to `bearing`.
+spec fn Turns.position_after(self, bearing: Int) -> Int {
+  // It lies at that bearing, and is reached by the shorter way round.
+  claim (result - 45 - @current.direction.sign * bearing).floor_mod(360) == 0
+  claim -180 <= result - @position < 180
+
+  onward = (@current.direction.sign * bearing + 45 - @position).floor_mod(360)
+  @position + (if onward < 180 { onward } else { onward - 360 })
+}
+
+// The turn that a move to `bearing` has to end, if any.
+pub spec fn Turns.turn_ended_by(self, bearing: Int) -> Turn? {
+  reached = @position_after(bearing)
+  if reached >= 360 { return @current }
+  if @furthest - reached > 40 { return Turn { ..@current, is_whole: false } }
+  none
+}
+
 // Ends the current turn short of the line, and returns it. The next one starts at `bearing`.
 pub fn Turns.break_off(edit self, direction: Direction, bearing: Bearing) -> Turn {
   claim @buzzes_begun == old @buzzes_begun
   claim result.buzzes == old @current.buzzes and @current.buzzes.is_empty()
   claim not result.is_whole and not @current.is_whole
+  claim result.direction == old @current.direction and @current.direction == direction
+  claim @furthest == @position == (direction.sign * bearing + 45).floor_mod(360)
 
   Turn { ..@start(direction, direction.position_of(bearing)), is_whole: false }
 }
@@ -98,7 +130,7 @@ fn Turns.start(edit self, direction: Direction, at: Position, is_whole: Bool = f
 // `pending`, which is the turn that has just ended, the buzz is that turn's.
 pub fn Turns.begin_buzz(edit self, onset: Bearing, edit pending: Turn?) {
   spec number = old @buzzes_begun
-  claim @buzzes_begun == number + 1 and @position == old @position
+  claim @buzzes_begun == number + 1 and @position == old @position and @furthest == old @furthest
 
   // Exactly one of the two turns gets the mark.
   spec is_left_behind = ((old @current).direction.sign * onset + 45).floor_mod(360) > old @furthest
@@ -150,7 +182,32 @@ pub fn Turns.continue_buzz(edit self) {
     @current.buzzes[i].from == (old @current.buzzes)[i].from
   }
 
+  claim @current == Turn { ..old @current, buzzes: @current.buzzes }
+  claim @position == old @position and @furthest == old @furthest
+
   if @current.buzzes.is_empty() { return }
   edit latest = @current.buzzes[@current.buzzes.size - 1]
   latest.to = max(latest.to, @position)
+}
+
+// A hand that keeps circling is never cheated of a turn, and is never given one that it didn't
+// make. From the line, it gets one whole turn for each 360 degrees, in steps of any size short of
+// half a turn. This is here only to be proved, so nothing calls it.
+pub fn circling_makes_whole_turns(edit turns: Turns, steps: [Int]) -> List<Turn> {
+  proved require turns.current.is_whole and turns.furthest == 0 and turns.position == 0
+  proved require every step in steps { 0 <= step < 180 }
+  claim result.size == steps.sum() / 360
+  claim every turn in result { turn.is_whole }
+
+  var ended = List<Turn>()
+  for done, step in steps {
+    invariant turns.current.is_whole and turns.furthest == turns.position
+    invariant 360 * ended.size + turns.position == steps[..done].sum()
+    invariant every turn in ended { turn.is_whole }
+
+    bearing = (turns.current.direction.sign * (turns.position + step - 45)).floor_mod(360)
+    if turns.follow(bearing) is some(turn) { ended.push(turn) }
+  }
+
+  ended
 }
