@@ -23,8 +23,7 @@ pub type Verdict = counted | not_whole | too_few | too_many | early(stroke: Int)
 
 pub fn Pattern.judge(self, turn: Turn) -> Verdict {
   spec buzzes = turn.buzzes
-  spec is_in_order = every i in 0..buzzes.size { is_in_sector(self, i, buzzes[i].from) }
-  claim (result == :counted) == (turn.is_whole and buzzes.size == @strokes and is_in_order)
+  claim (result == :counted) == @is_played_in(turn)
 
   // No turn counts by leaving a sector silent, or by crowding two buzzes into one.
   claim if result == :counted {
@@ -42,6 +41,12 @@ pub fn Pattern.judge(self, turn: Turn) -> Verdict {
   }
 
   :counted
+}
+
+pub spec fn Pattern.is_played_in(self, turn: Turn) -> Bool {
+  turn.is_whole
+    and turn.buzzes.size == @strokes
+    and every i in 0..turn.buzzes.size { is_in_sector(self, i, turn.buzzes[i].from) }
 }
 
 // The sectors are written out here, so that the claims don't share the code's arithmetic.

@@ -14,10 +14,51 @@ pub type Practice {
   pub readonly streak: Int = 0,
   pub readonly longest_streak: Int = 0,
   pub readonly recent: List<Attempt> = [],
+  // Every turn that has been recorded, whole or not, from the oldest.
+  pub readonly history: ProofOnly<List<Turn>> = proof_only([]),
 }
   claim 0 <= @streak <= @longest_streak <= @counted <= @attempted
+  // The score comes from those turns, and from nothing else.
+  claim @attempted == whole_turns(@history).size
+  claim @counted == @history.count(turn => @pattern.is_played_in(turn))
+  claim @streak == latest_run(@pattern, @history)
+  claim @longest_streak == longest_run(@pattern, @history)
+  // The recent turns are the last six whole ones, each with the marks that it was judged on.
+  claim @recent.size == min(@attempted, 6)
+  claim every i, attempt in @recent {
+    attempt.number == @attempted - @recent.size + i + 1
+      and whole_turns(@history).get(attempt.number - 1) == attempt.turn
+      and attempt.verdict == @pattern.judge(attempt.turn)
+  }
+  // Nothing rewrites the past, and a verdict stays as it was given for as long as it's shown.
+  claim every method { @carries_on(old self) }
 
-pub fn Practice.new(pattern: Pattern) -> Practice { Practice { pattern } }
+pub spec fn Practice.carries_on(self, earlier: Practice) -> Bool {
+  @pattern == earlier.pattern
+    and earlier.history.is_prefix_of(@history)
+    and every was in earlier.recent {
+      every now in @recent { now.number != was.number or now == was }
+    }
+}
+
+spec fn whole_turns(turns: [Turn]) -> [Turn] { turns.filter(turn => turn.is_whole) }
+
+// How many turns in a row have counted, up to the last of these.
+spec fn latest_run(pattern: Pattern, turns: [Turn]) -> Int {
+  last = turns.last() else return 0
+  if pattern.is_played_in(last) { latest_run(pattern, turns[..turns.size - 1]) + 1 } else { 0 }
+}
+
+pub spec fn longest_run(pattern: Pattern, turns: [Turn]) -> Int {
+  if turns.is_empty() { return 0 }
+  max(longest_run(pattern, turns[..turns.size - 1]), latest_run(pattern, turns))
+}
+
+pub fn Practice.new(pattern: Pattern) -> Practice {
+  claim result.pattern == pattern and result.history.is_empty()
+
+  Practice { pattern }
+}
 
 // Part of a turn isn't an attempt, but it does end the streak. Otherwise letting go would be a way
 // to dodge a miss.
@@ -27,7 +68,9 @@ pub fn Practice.record(edit self, turn: Turn) {
   claim @streak == (if counts { old @streak + 1 } else { 0 })
   claim @longest_streak == max(old @longest_streak, @streak)
   claim @attempted == old @attempted + (if turn.is_whole { 1 } else { 0 })
+  claim @history == old @history + [turn]
 
+  @history = proof_only(@history + [turn])
   verdict = @pattern.judge(turn)
   if verdict == :counted {
     @counted += 1
