@@ -1,6 +1,6 @@
 // Joins the bridge to the turns, so that each buzz that's heard is marked once.
 import ./bridge { Speed, Thresholds }
-import ./turns { Bearing, Turn, Turns, ends_with_mark }
+import ./turns { Bearing, Turn, Turns, adds_mark, ends_with_mark }
 
 pub type Crank {
   pub readonly bearing: Bearing,
@@ -35,6 +35,18 @@ pub fn Crank.turn_to(
   claim marks_in(result) + marks_in(@pending) + @turns.current.buzzes.size
     == marks_in(old @pending) + old @turns.current.buzzes.size + (if begins { 1 } else { 0 })
   claim result is none or result == old @pending
+
+  // Only a turn that ends can displace the pending one. Whichever is left waiting stays as it was,
+  // unless it gets the new mark.
+  spec ended_turn = (old @turns).turn_ended_by(bearing)
+  spec waiting = if ended_turn is none { old @pending } else { ended_turn }
+  claim if ended_turn is none { result is none } else { result == old @pending }
+  claim @pending == waiting
+    or (begins
+      and waiting is some(before)
+      and @pending is some(after)
+      and adds_mark(before, after, old @turns.buzzes_begun, onset))
+  claim @bearing == bearing and @speed == speed
 
   // A new buzz is marked at its onset, wherever the handle is by now.
   spec number = old @turns.buzzes_begun

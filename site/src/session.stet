@@ -30,8 +30,27 @@ pub type Session {
   // Nothing buzzes once the hand has let go, and no turn is left waiting for its verdict.
   claim if @hand is none { not @crank.is_buzzing }
   claim if @hand is none { @crank.pending is none }
+  // So taking hold again throws nothing away.
+  claim if @hand is none {
+    @crank.turns.current.buzzes.is_empty() and not @crank.turns.current.is_whole
+  }
+  // The dial's earlier turns are the very ones that were judged.
+  claim if @practice is some(practice) {
+    every age, turn in @settled_turns {
+      practice.history.get(practice.history.size - 1 - age) == turn
+    }
+  }
+  // Nothing that the hand does can change the pattern, or a verdict that has been given.
+  claim every pub method {
+    match old @practice {
+      some(before) => @practice is some(after) and after.carries_on(before)
+      none => @practice is none
+    }
+  }
 
 pub fn Session.new(pattern: Pattern?) -> Session {
+  claim result.practice?.pattern == pattern and result.ended_turns().is_empty()
+
   Session { practice: pattern.map(chosen => Practice(chosen)) }
 }
 
@@ -44,6 +63,8 @@ pub fn Session.earlier_turns(self) -> List<Turn> {
 }
 
 pub fn Session.take_hold(edit self, point: Point, time: F64) {
+  claim @has_let_go_since(old self)
+
   @let_go()
   hand = Hand(point, time, pad_center)
   _ = @crank.stop_at(hand.bearing())
@@ -52,17 +73,22 @@ pub fn Session.take_hold(edit self, point: Point, time: F64) {
 }
 
 pub fn Session.move_to(edit self, point: Point, time: F64, limits: Thresholds) {
+  claim @has_moved_since(old self)
+
   if edit @hand is some(hand) { hand.move_to(point, time) }
   @follow_hand(time, limits)
 }
 
 pub fn Session.wait_until(edit self, time: F64, limits: Thresholds) {
+  claim @has_moved_since(old self)
+
   if edit @hand is some(hand) { hand.wait_until(time) }
   @follow_hand(time, limits)
 }
 
 pub fn Session.let_go(edit self) {
   claim @hand is none
+  claim @has_let_go_since(old self)
 
   // A turn that has reached the line is scored, however soon the hand lets go.
   claim if old @practice is some(before) and old @crank.pending is some(turn) and turn.is_whole {
@@ -82,6 +108,8 @@ pub fn Session.let_go(edit self) {
 }
 
 fn Session.follow_hand(edit self, time: F64, limits: Thresholds) {
+  claim @has_moved_since(old self)
+
   hand = @hand else return
   displaced = @crank.turn_to(hand.bearing(), hand.speed(), hand.onset(limits.start), limits)
   if displaced is some(turn) { @keep(turn) }
@@ -102,4 +130,45 @@ fn Session.keep(edit self, ended: Turn) {
   if edit @practice is some(practice) { practice.record(ended) }
   @settled_turns.insert(0, ended)
   @settled_turns.truncate(earlier_turns_kept)
+}
+
+// Every turn of the practice that has ended, in order: those that are scored, and then any that's
+// waiting for its verdict. Scoring that one leaves this list as it was, so it's scored just once.
+spec fn Session.ended_turns(self) -> [Turn] {
+  practice = @practice else return []
+  practice.history + listed(@crank.pending)
+}
+
+spec fn listed(turn: Turn?) -> [Turn] {
+  if turn is some(only) { [only] } else { [] }
+}
+
+// A move adds the turn that it ends, if any. No turn is lost, repeated or moved, and only the
+// newest can change, by gaining a buzz that was heard late.
+spec fn Session.has_moved_since(self, before: Session) -> Bool {
+  if before.hand is none or before.practice is none {
+    return @ended_turns() == before.ended_turns()
+  }
+
+  expected = before.ended_turns() + listed(before.crank.turns.turn_ended_by(@crank.bearing))
+  found = @ended_turns()
+  found.size == expected.size and every i in 0..found.size {
+    found[i] == expected[i] or (i == found.size - 1 and has_one_more_buzz(found[i], expected[i]))
+  }
+}
+
+spec fn has_one_more_buzz(turn: Turn, than: Turn) -> Bool {
+  turn == Turn { ..than, buzzes: turn.buzzes }
+    and than.buzzes.is_prefix_of(turn.buzzes)
+    and turn.buzzes.size == than.buzzes.size + 1
+}
+
+// Letting go scores any turn that was waiting, and then the one that it breaks off.
+spec fn Session.has_let_go_since(self, before: Session) -> Bool {
+  if before.hand is none or before.practice is none {
+    return @ended_turns() == before.ended_turns()
+  }
+
+  broken_off = Turn { ..before.crank.turns.current, is_whole: false }
+  @crank.pending is none and @ended_turns() == before.ended_turns() + [broken_off]
 }

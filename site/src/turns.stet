@@ -161,7 +161,7 @@ pub fn Turns.begin_buzz(edit self, onset: Bearing, edit pending: Turn?) {
   @buzzes_begun += 1
 }
 
-spec fn adds_mark(before: Turn, after: Turn, number: Int, bearing: Int) -> Bool {
+pub spec fn adds_mark(before: Turn, after: Turn, number: Int, bearing: Int) -> Bool {
   buzz = after.buzzes.last() else return false
   after.direction == before.direction
     and after.is_whole == before.is_whole
