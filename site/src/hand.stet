@@ -35,6 +35,7 @@ pub type Hand {
   // Any readings after this one are only a guess that the hand has stopped.
   last_report: Reading,
 }
+  claim not @readings.is_empty()
 
 // A hand that takes hold at `point`. Until it has drawn some curve, it's taken to circle `center`.
 pub fn Hand.new(point: Point, time: F64, center: Point) -> Hand {
@@ -97,6 +98,8 @@ pub fn Hand.time(self) -> F64 { @latest().time }
 pub fn Hand.remembers_before(self, time: F64) -> Bool { @time() - speed_window < time }
 
 pub fn Hand.move_to(edit self, point: Point, time: F64) {
+  claim not (@time() < time)
+
   degrees = @degrees_to(point)
   seemed_stopped = @time() > @last_report.time
   if seemed_stopped and degrees.abs() > fastest_start * (time - @time()) { @take_back_stop() }
@@ -113,6 +116,8 @@ pub fn Hand.move_to(edit self, point: Point, time: F64) {
 
 // Lets time pass without a move.
 pub fn Hand.wait_until(edit self, time: F64) {
+  claim not (@time() < time - 50.0)
+
   if time - patience > @latest().time { @record(time - patience, 0.0) }
 }
 

@@ -34,6 +34,8 @@ pub type Session {
   claim if @hand is none {
     @crank.turns.current.buzzes.is_empty() and not @crank.turns.current.is_whole
   }
+  // A turn that's waiting is always being timed.
+  claim (@pending_since is none) == (@crank.pending is none)
   // The dial's earlier turns are the very ones that were judged.
   claim if @practice is some(practice) {
     every age, turn in @settled_turns {
@@ -74,16 +76,24 @@ pub fn Session.take_hold(edit self, point: Point, time: F64) {
 
 pub fn Session.move_to(edit self, point: Point, time: F64, limits: Thresholds) {
   claim @has_moved_since(old self)
+  claim @has_followed_hand_since(old self, limits)
+  claim @has_waited_under(61.0, time)
 
   if edit @hand is some(hand) { hand.move_to(point, time) }
   @follow_hand(time, limits)
+  proof waits_are_short(time, @hand?.time() else 0.0, @pending_since else 0.0)
 }
 
 pub fn Session.wait_until(edit self, time: F64, limits: Thresholds) {
   claim @has_moved_since(old self)
+  claim @has_followed_hand_since(old self, limits)
+
+  // A verdict comes even if the pointer never reports again.
+  claim @has_waited_under(111.0, time)
 
   if edit @hand is some(hand) { hand.wait_until(time) }
   @follow_hand(time, limits)
+  proof waits_are_short(time, @hand?.time() else 0.0, @pending_since else 0.0)
 }
 
 pub fn Session.let_go(edit self) {
@@ -109,24 +119,23 @@ pub fn Session.let_go(edit self) {
 
 fn Session.follow_hand(edit self, time: F64, limits: Thresholds) {
   claim @has_moved_since(old self)
+  claim @has_followed_hand_since(old self, limits)
 
   hand = @hand else return
   displaced = @crank.turn_to(hand.bearing(), hand.speed(), hand.onset(limits.start), limits)
+  starts_wait = @crank.pending is not none and (@pending_since is none or displaced is not none)
+  if starts_wait { @pending_since = hand.time() }
   if displaced is some(turn) { @keep(turn) }
-  if @crank.pending is not none {
-    since = @pending_since else hand.time()
-    if hand.remembers_before(since) { @pending_since = since } else { @settle() }
-  }
-
+  if @pending_since is some(since) and not hand.remembers_before(since) { @settle() }
   @log.add(Sample { time, speed: @crank.speed, is_buzzing: @crank.is_buzzing })
 }
 
 fn Session.settle(edit self) {
+  @pending_since = none
   if @crank.settle() is some(ended) { @keep(ended) }
 }
 
 fn Session.keep(edit self, ended: Turn) {
-  @pending_since = none
   if edit @practice is some(practice) { practice.record(ended) }
   @settled_turns.insert(0, ended)
   @settled_turns.truncate(earlier_turns_kept)
@@ -163,6 +172,24 @@ spec fn has_one_more_buzz(turn: Turn, than: Turn) -> Bool {
     and turn.buzzes.size == than.buzzes.size + 1
 }
 
+// The crank has the hand's bearing and speed. A turn waits for just 60 ms of the hand's time, from
+// the move that ended it, since that's how long a buzz can take to be heard.
+spec fn Session.has_followed_hand_since(self, before: Session, limits: Thresholds) -> Bool {
+  hand = @hand else return before.hand is none
+  has_ended_turn = before.crank.turns.turn_ended_by(@crank.bearing) is not none
+  ended_at = if has_ended_turn { some(hand.time()) } else { before.pending_since }
+  is_too_soon = ended_at is some(time) and hand.time() - 60.0 < time
+  @crank.bearing == hand.bearing()
+    and @crank.is_buzzing == bridge.buzzes(before.crank.is_buzzing, hand.speed(), limits)
+    and if is_too_soon { @pending_since == ended_at } else { @crank.pending is none }
+}
+
+// No turn that ended `limit` or more before `now` is still waiting. The range, of some 30 years,
+// keeps rounding out of it.
+spec fn Session.has_waited_under(self, limit: F64, now: F64) -> Bool {
+  if @pending_since is some(since) and 0.0 <= now <= 1e12 { now - limit < since } else { true }
+}
+
 // Letting go scores any turn that was waiting, and then the one that it breaks off.
 spec fn Session.has_let_go_since(self, before: Session) -> Bool {
   if before.hand is none or before.practice is none {
@@ -171,4 +198,10 @@ spec fn Session.has_let_go_since(self, before: Session) -> Bool {
 
   broken_off = Turn { ..before.crank.turns.current, is_whole: false }
   @crank.pending is none and @ended_turns() == before.ended_turns() + [broken_off]
+}
+
+proof fn waits_are_short(now: F64, hand_time: F64, since: F64) {
+  spec is_waiting = 0.0 <= now <= 1e12 and hand_time - 60.0 < since
+  claim if is_waiting and not (hand_time < now) { now - 61.0 < since }
+  claim if is_waiting and not (hand_time < now - 50.0) { now - 111.0 < since }
 }
