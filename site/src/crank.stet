@@ -1,6 +1,6 @@
 // Joins the bridge to the turns, so that each buzz that's heard is marked once.
 import ./bridge { Speed, Thresholds }
-import ./turns { Bearing, Turn, Turns, adds_mark, ends_with_mark }
+import ./turns { Bearing, Buzz, Turn, Turns, adds_mark, ends_with_mark }
 
 pub type Crank {
   pub readonly bearing: Bearing,
@@ -47,6 +47,20 @@ pub fn Crank.turn_to(
       and @pending is some(after)
       and adds_mark(before, after, old @turns.buzzes_begun, onset))
   claim @bearing == bearing and @speed == speed
+
+  // A turn that goes on keeps its direction, and stays whole. The one after a whole turn is whole.
+  claim if ended_turn is none {
+    @turns.current == Turn { ..old @turns.current, buzzes: @turns.current.buzzes }
+  }
+
+  claim if ended_turn?.is_whole == true { @turns.current.is_whole }
+
+  // A mark stays where it was put.
+  claim if ended_turn is none {
+    every i, was in old @turns.current.buzzes {
+      @turns.current.buzzes.get(i) is some(now) and now == Buzz { ..was, to: now.to }
+    }
+  }
 
   // A new buzz is marked at its onset, wherever the handle is by now.
   spec number = old @turns.buzzes_begun

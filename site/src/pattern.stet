@@ -12,6 +12,8 @@ pub table Pattern | strokes: Int | reach: Int | label: Str | french_name: Str {
 pub fn Pattern.target(self, stroke: Int) -> Int { line_to_top + stroke * (360 / @strokes) }
 
 pub fn Pattern.has_sector_at(self, position: Int) -> Bool {
+  claim result == any stroke in 0..@strokes { is_in_sector(self, stroke, position) }
+
   for stroke in 0..@strokes {
     if (position - @target(stroke)).abs() <= @reach { return true }
   }
@@ -30,6 +32,18 @@ pub fn Pattern.judge(self, turn: Turn) -> Verdict {
     every stroke in 0..@strokes {
       every i in 0..buzzes.size { is_in_sector(self, stroke, buzzes[i].from) == (i == stroke) }
     }
+  }
+
+  // The reason that's given for a miss is true.
+  claim match result {
+    :counted => true
+    :not_whole => not turn.is_whole
+    :too_few => buzzes.size < @strokes
+    :too_many => buzzes.size > @strokes
+    :early(stroke) => buzzes.get(stroke) is some(buzz)
+      and every at in 0..360 { not is_in_sector(self, stroke, at) or buzz.from < at }
+    :late(stroke) => buzzes.get(stroke) is some(buzz)
+      and every at in 0..360 { not is_in_sector(self, stroke, at) or buzz.from > at }
   }
 
   if not turn.is_whole { return :not_whole }

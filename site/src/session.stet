@@ -58,6 +58,12 @@ pub fn Session.new(pattern: Pattern?) -> Session {
 
 // The last few turns that have ended, with or without a verdict yet. The newest is first.
 pub fn Session.earlier_turns(self) -> List<Turn> {
+  spec ended = @ended_turns()
+  claim result.size == min(listed(@crank.pending).size + @settled_turns.size, 3)
+  claim if @practice is not none {
+    every age, turn in result { ended.get(ended.size - 1 - age) == turn }
+  }
+
   var earlier = @settled_turns
   if @crank.pending is some(pending) { earlier.insert(0, pending) }
   earlier.truncate(earlier_turns_kept)
