@@ -41,7 +41,7 @@ pub fn let_go() {
 }
 
 fn save_run() {
-  if @pattern is some(pattern) { saved.record_run(pattern, @longest_streak) }
+  if @session.practice is some(practice) { saved.record_run(practice) }
 }
 
 task keep_best_run {

@@ -1,8 +1,10 @@
 // What the browser remembers between visits.
 import json { Json }
 import storage
+import ./best_runs { BestRuns }
 import ./bridge { Sensitivity }
 import ./pattern { Pattern }
+import ./practice { Practice }
 import ./synth { Volume }
 
 pub data Settings { sensitivity: Sensitivity = 5, volume: Volume = 70 }
@@ -19,15 +21,11 @@ pub fn set_sensitivity(sensitivity: Sensitivity) {
 
 pub fn set_volume(volume: Volume) { @stored_settings.change(it => it.volume = volume) }
 
-// The most turns in a row that have counted, by the pattern's name.
-data BestRuns { turns: Map<Text, Int> = Map() }
-BestRuns is Json
+live stored_runs = storage.slot("best_runs", BestRuns())
 
-live best_runs = storage.slot("best_runs", BestRuns {})
+pub fn best_run(pattern: Pattern) -> Int { @stored_runs.value.at(pattern) }
 
-pub fn best_run(pattern: Pattern) -> Int { @best_runs.value.turns.get(pattern.name) else 0 }
-
-pub fn record_run(pattern: Pattern, run: Int) {
-  if run <= best_run(pattern) { return }
-  @best_runs.change(it => it.turns[pattern.name] = max(run, it.turns.get(pattern.name) else 0))
+pub fn record_run(practice: Practice) {
+  if practice.longest_streak <= best_run(practice.pattern) { return }
+  @stored_runs.change(it => it.record(practice))
 }

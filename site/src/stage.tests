@@ -45,3 +45,15 @@ test "taking the crank, or leaving the tab, ends it" {
   if each(true, false) { _ = grab(tab) } else { tab.hide() }
   expect heard().speed == 0 and tab.is_visible("Show me")
 }
+
+test "however it ends, none of its turns is saved" {
+  tab = watch_demo()
+  expect tab.is_visible("1 of 1")
+  match each("Stop", "Three", "take over", "leave") {
+    "take over" => _ = grab(tab)
+    "leave" => tab.hide()
+    button => tab.click(button)
+  }
+
+  expect tab.stored(:local, "best_runs") is none
+}
