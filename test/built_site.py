@@ -89,7 +89,8 @@ def open_site():
         # Chromium wants the pipe on descriptors 3 and 4, and has no sandbox for root.
         command = ["sh", "-c", 'exec "$@" 3<&0 4>&1 >/dev/null 2>&1', "sh", program, "--headless",
                    "--remote-debugging-pipe", "--disable-background-networking", "--hide-scrollbars",
-                   "--disable-partial-raster", f"--user-data-dir={profile}"]
+                   "--disable-partial-raster", f"--user-data-dir={profile}", "--mute-audio",
+                   "--autoplay-policy=document-user-activation-required"]
         command += ["--no-sandbox"] if os.getuid() == 0 else []
         with subprocess.Popen(command, stdin=subprocess.PIPE, stdout=subprocess.PIPE) as chromium:
             try:
