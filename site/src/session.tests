@@ -369,3 +369,34 @@ test "a flick from a standstill sounds as soon as its reports show that it's fas
   onset = flicker.passed_speed_at(limits.start, 200.0) else panic("the flick is too gentle")
   expect (F64(session.crank.turns.current.buzzes[0].from - 45) - onset).abs() <= 10.0
 }
+
+// The pointer reports for some milliseconds, and then misses its reports for some more. At the
+// fastest speed here, the hand goes less than half a turn in that time.
+type Spell = Int where 0 <= it <= 200
+type Patches = List<(Spell, Spell)> where it.size <= 8
+type FrameLead = Int where 0 <= it <= 100
+
+test "no mix of missed and late reports makes a steady hand buzz" (
+  patches: Patches,
+  sensitivity: Sensitivity,
+  direction: Direction,
+  lead: FrameLead,
+) {
+  limits = bridge.thresholds(sensitivity)
+  speed = direction.sign * (limits.start - 1)
+  gap = each(2, 8, 16)
+  var session = Session(none), now = 0
+  session.take_hold(steady_hand(speed, 0.0), 0.0)
+  for (reporting, silent) in patches {
+    for since in 0..=reporting + silent by gap {
+      now += gap
+      if since <= reporting {
+        session.move_to(steady_hand(speed, F64(now)), F64(now), limits)
+      }
+
+      if now % 16 == 0 { session.wait_until(F64(now + lead), limits) }
+    }
+  }
+
+  expect session.crank.turns.buzzes_begun == 0
+}
