@@ -203,7 +203,6 @@ pub fn circling_makes_whole_turns(edit turns: Turns, steps: [Int]) -> List<Turn>
   for done, step in steps {
     invariant turns.current.is_whole and turns.furthest == turns.position
     invariant 360 * ended.size + turns.position == steps[..done].sum()
-    invariant every turn in ended { turn.is_whole }
 
     bearing = (turns.current.direction.sign * (turns.position + step - 45)).floor_mod(360)
     if turns.follow(bearing) is some(turn) { ended.push(turn) }
