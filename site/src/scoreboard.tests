@@ -36,6 +36,11 @@ test "clean turns build a run, a late buzz ends it, and the best run is remember
 
   expect tab.count(css("li .counted")) == 3
   expect marks_in(tab, "li:nth-child(3) .missed") == [359, 239]
+  expect marks_in(tab, "li:nth-child(1) .counted") == [359, 179]
+  expect marks_in(tab, "li:nth-child(2) .counted") == [344, 209]
+
+  // The dial's outermost ring is that second turn too.
+  expect marks_in(tab, ".earlier + .earlier + .earlier") == [344, 209]
   expect tab.count(css(".missed .hit:first-child, .missed .stray:last-child")) == 2
   expect tab.count(css("li .hit")) == 7 and tab.count(css("li .stray")) == 1
 
