@@ -6,9 +6,13 @@ It's written in Stet, whose pages are experimental, and it has only been tried i
 
     stet run --watch    # serves the page
     stet test           # the pointer's tests need Chromium
-    stet test --scripts # also checks what the dial paints, with Python
+    stet test --scripts # also checks what the built page paints and plays, with Python
     stet prove
     stet release        # writes the site to site/dist
+
+## An open question
+
+How long may a pointer be silent before the hand is taken to have stopped? It's 50 ms now. A pointer that stops looks just like one whose reports are lost, so a longer silence in mid-buzz can end the buzz. If the hand then turns out to be fast still, a second buzz is heard and marked. Waiting longer would make every real stop ring on, and delay its verdict.
 
 ## Playing
 
@@ -20,27 +24,48 @@ It's written in Stet, whose pages are experimental, and it has only been tried i
 
 ## The rules that it keeps
 
+The proofs are about the values behind the page, and cover calls that don't panic. They start from the bearing, speed and onset that were estimated for the hand, and stop short of what's drawn, played or stored.
+
 **A buzz begins above one speed and ends below a lower one.**
 - Proved: a buzz begins exactly when the speed goes above the upper threshold, and lasts until it goes below the lower one or the hand lets go. At any one sensitivity, no speed within 12 turns a minute of the one that began or ended a buzz can undo that. A crank with no speed never buzzes.
-- Only tested: working out the speed and the center from the pointer. The tests use shaky, oval and wandering circles.
+- Only tested: working out the speed and the center from the pointer. The tests use shaky, oval and wandering circles, and pointers that miss reports or send them late. A steady hand below the threshold doesn't buzz then either.
 
 **A buzz is marked and judged where the hand went above the upper threshold.** It's heard a moment later, since the speed is averaged over 60 ms. On a steady circle that the dial has found, with a pointer that reports 60 times a second or more, the mark is within 10° of that place. That holds for gentle and hard flicks, at any sensitivity and in either direction.
 - Proved: the mark lies at the place that was estimated, wherever the handle is by then.
 - Only tested: the estimate, and so the 10°. The tests compare it with made-up hands whose motion is known exactly. A pointer that reports whole pixels can't show just where a swell that only grazes the threshold crossed it, so that mark is now and then further out, mostly on a small circle.
 
+**A turn ends when the hand comes round to the line, or goes back by more than 40°.**
+- Proved: it ends then, and at no other move. It's whole just if it ran from line to line. A hand that circles onward from the line, in steps of less than half a turn, gets exactly one whole turn for each 360°.
+- Only tested: working out the hand's bearing from the pointer.
+
 **Each buzz belongs to exactly one turn,** which is the one that its mark lies in, even if the hand is over the line when it's heard.
-- Proved: each buzz that begins adds one mark to one turn, and no move of the crank loses or repeats a mark. If the new turn has no buzz yet and hasn't reached the mark's place, the mark goes to the turn that's waiting for its verdict.
-- Only tested: that a turn ends each time the hand comes round to the line, or reverses, and that it waits long enough for its last buzz.
+- Proved: each buzz that begins adds one mark to one turn, and no move of the crank loses or repeats a mark, or changes where one began. If the new turn has no buzz yet and hasn't reached the mark's place, the mark goes to the turn that's waiting for its verdict.
+- Proved: a turn waits 60 ms for such a buzz, unless the hand lets go or ends another turn first.
+- Only tested: that 60 ms is long enough.
+
+**Each turn that ends is scored once, and in order.**
+- Proved: no move, frame, letting go or taking hold loses, repeats or reorders a turn. That holds whether its wait runs out, the next turn displaces it or the hand lets go. The score and the runs follow from those turns alone.
+- Only tested: the handlers that pass on the pointer and the frames.
 
 **A turn's verdict comes within 0.15 seconds of the line, and never changes.**
-- Proved: letting go scores a whole turn that's waiting for its verdict, and adds it to the run if it counts.
-- Only tested: the 0.15 seconds, at 60 frames a second, and that a verdict stays as it was given.
+- Proved: a turn has its verdict by the first frame that's 111 ms or more after the report that ended it, even if the pointer falls silent. Letting go scores a whole turn that's waiting for its verdict, and adds it to the run if it counts.
+- Proved: nothing that the hand does afterward changes a verdict or its marks.
+- Only tested: the rest of the 0.15 seconds, which needs 60 reports and frames a second.
+
+**The marks that you see are the ones that were judged.**
+- Proved: the recent turns are the last six whole ones, in order, each with the marks that it was judged on and the verdict that they earn. The dial's earlier turns are the latest that ended. The test that colors a mark uses the same sectors as the verdict.
+- Only tested: drawing them.
 
 **A pattern counts only when the turn has the right number of buzzes in the right sectors.**
-- Proved: a turn counts if and only if it's whole, and has one buzz beginning in each sector, in order, and no others. Recording a turn adds to the score and the run only if it counts.
-- Only tested: that each turn is recorded once, the advice after a miss, and the saved best runs.
+- Proved: a turn counts if and only if it's whole, and has one buzz beginning in each sector, in order, and no others. Recording a turn adds to the score and the run only if it counts. The reason for a miss is true: too few buzzes, too many, or one that's early or late.
+- Only tested: putting that reason into words.
 
-It's also proved that the highest of the held keys is the note that's chosen. Everything that the page draws, its handlers and the synthesizer are only tested. Page tests use a stand-in for the speaker, so no test covers the link to the browser's audio thread in speaker.stet. That was checked once, from a spectrogram of the built page.
+**A best run never falls, and only your own turns at that pattern raise it.**
+- Proved: recording a practice makes its pattern's best run the greater of what it was and the most turns in a row that counted there. It leaves the other patterns' alone.
+- Checked by the compiler, from the limits in package.stet: only the player's file records a run, only the pad turns her crank, and her file can't read the demonstration.
+- Only tested: that each run is recorded and stored, across reloads and tabs, and that the pad passes on just the pointer's moves. A browser doesn't lock its storage, so if two tabs save within a few milliseconds, one's run may be lost.
+
+It's also proved that the highest of the held keys is the note that's chosen. Everything that the page draws, its handlers and the synthesizer are only tested. Page tests use a stand-in for the speaker, and test/page_makes_sound.py listens to the built page through the browser's audio thread. It checks the pitch, the buzz, the volume and silence, but not how soon they're heard.
 
 ## Where the brief was silent
 
@@ -50,6 +75,7 @@ It's also proved that the highest of the held keys is the note that's chosen. Ev
 - Slipping back over the line doesn't reopen a turn. Once it has its verdict, a buzz that begins there is a stray in the new one.
 - The center is fitted to about the last lap of the hand. A circle that's less than about a tenth of the pad's width across is taken for a tremor, and doesn't move it.
 - The dial is cut off at the pad's edge, so it never shows through the verdict, the scores or the buttons. A mark that's out of sight there still shows among the recent turns.
+- After a silence, a short move is taken for a start from rest. One of more than about 10° is spread over the whole silence, so a flick whose reports are all lost may go unheard. A hand that goes half a turn or more unseen is taken to have gone the other way.
 - A flick that's let go before it's heard makes no buzz, and leaves no mark.
 - Choosing another pattern starts a new score. Leaving the tab lets go of the crank and the keys.
 
@@ -59,7 +85,7 @@ It's all in site/src.
 
 | Part | Files |
 |-|-|
-| Rules | bridge, turns, crank, pattern, practice, keybox |
+| Rules | bridge, turns, crank, pattern, practice, best_runs, keybox |
 | Following a hand | geometry, hand, speed_log, session |
 | Teaching | coach, tunes, demo |
 | Sound | signal, synth, speaker |
