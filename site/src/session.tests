@@ -52,6 +52,24 @@ test "scrubbing back and forth buzzes, but never makes a whole turn" {
   expect session.practice?.attempted == 0
 }
 
+test "wide, steady circles are found and scored, though the hand fidgeted first" {
+  center = pad_center + Point { x: 30.0 }
+  spot = center + polar(150.0, 0.0)
+  var session = Session(Pattern.two)
+  session.take_hold(spot, 0.0)
+  for frame in -200..=720 {
+    time = F64(frame) * 1000.0 / 60.0
+    fidget = Point { x: (time / 150.0).sin(), y: (time / 200.0).sin() } * 30.0
+    point = if frame < 0 { spot + fidget } else { center + polar(150.0, 0.18 * time) }
+    session.move_to(point, time + 4000.0, bridge.thresholds(5))
+  }
+
+  // The first of the six laps is the lead-in.
+  expect session.practice?.attempted == 5
+  expect session.practice?.recent.all(attempt => attempt.turn.buzzes.is_empty()) == true
+  expect session.hand is some(hand) and hand.circle.center.distance_to(center) < 1.0
+}
+
 fn play(flicker: Flicker, turns: Int, overrun: Int = 0) -> Session {
   times = flicker.reports(turns, each(60, 125), overrun: overrun)
   var session = Session(flicker.pattern)
