@@ -29,6 +29,30 @@ test "it finds a circle of any size that's far from the guess, in either directi
   expect speeds.all(speed => 36 <= speed <= 44)
 }
 
+type KnownRadius = Int where 25 <= it <= 400
+type DrawnRadius = Int where 30 <= it <= 225
+type Stride = Int where 2 <= it <= 20
+
+// What the hand did earlier can leave any estimate behind. It takes one lap of that circle to
+// forget it.
+test "whatever circle it had found, it goes on to find the one that's being drawn" (
+  offset: (i8, i8),
+  known_radius: KnownRadius,
+  radius: DrawnRadius,
+  start: Bearing,
+  degrees: Stride,
+) {
+  var hand = Hand(guess + polar(F64(radius), F64(start)), 0.0, guess)
+  center = guess + Point { x: F64(offset.0), y: F64(offset.1) }
+  hand.circle = Circle { center, radius: F64(known_radius) }
+  for report in 1..=(360 * known_radius / radius + 720) / degrees {
+    hand.move_to(guess + polar(F64(radius), F64(start + degrees * report)), F64(16 * report))
+  }
+
+  expect hand.circle.radius.is_near(F64(radius), 1.0)
+  expect hand.circle.center.distance_to(guess) < 1.0
+}
+
 test "it keeps up with a center that wanders" {
   (hand, speeds) =
     follow(seconds => guess + Point { x: 25.0 * seconds } + polar(100.0, 240.0 * seconds))
