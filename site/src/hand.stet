@@ -137,16 +137,24 @@ fn Hand.degrees_to(self, point: Point) -> F64 {
   angle * reach / @circle.radius
 }
 
-// The trail keeps about one lap, so the estimate forgets where the hand used to be.
+// The trail keeps about one lap, so the estimate forgets where the hand used to be. But a lap of a
+// small estimate can be too little of a wide circle to show its center, and then the trail grows.
 fn Hand.extend_trail(edit self, point: Point) {
   @trail.push(point)
+  lap_start = @start_of_lap(@circle.radius)
+  shows_center = fit_circle(@trail[lap_start..]) is not none
+  @trail.remove_range(0, if shows_center { lap_start } else { @start_of_lap(largest_radius) })
+}
+
+// Where the trail's latest lap begins, on a circle of this radius.
+fn Hand.start_of_lap(self, radius: F64) -> Int {
   var length = 0.0, oldest = @trail.size - 1
-  while oldest > 0 and length < tau * @circle.radius {
+  while oldest > 0 and length < tau * radius {
     length += @trail[oldest].distance_to(@trail[oldest - 1])
     oldest -= 1
   }
 
-  @trail.remove_range(0, oldest)
+  oldest
 }
 
 // The estimate eases toward each new fit, and covers most of the way in a sixth of a turn.
