@@ -1,4 +1,4 @@
-import test_tabs { css, open_tab }
+import test_tabs { css, open_tab, wait }
 import ./ears { SilentSpeaker, heard }
 import ./gestures { grab, number_in }
 import ./speaker { Speaker }
@@ -37,4 +37,21 @@ test "the chart draws the speed, and shades the time that a buzz lasted" {
   // old.
   expect number_in(tab, "#plot rect", "width").is_near(12.5, 0.1)
   expect 474.9 <= number_in(tab, "#plot rect", "x") <= 476.5
+}
+
+test "the chart doesn't shade the time between letting go in mid-buzz and taking hold again" {
+  tab = open_tab("/")
+  var mouse = grab(tab)
+  mouse.glide_to(0)
+  mouse.step(5ms)
+  mouse.step(20ms)
+  mouse.step(20ms)
+  expect heard().is_buzzing
+  tab.pointer_up()
+  wait(2s)
+  tab.pointer_down()
+  wait(100ms)
+
+  // The buzz lasted 40 ms, and the last sample may have been 12 ms old.
+  expect 3.5 <= number_in(tab, "#plot rect", "width") <= 5.1
 }
