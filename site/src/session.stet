@@ -34,6 +34,9 @@ pub type Session {
   claim if @hand is none {
     @crank.turns.current.buzzes.is_empty() and not @crank.turns.current.is_whole
   }
+  // The chart ends in a buzz just while one sounds, and ends at rest once the hand has let go.
+  claim (@log.samples.last()?.is_buzzing else false) == @crank.is_buzzing
+  claim if @hand is none { (@log.samples.last()?.speed else 0) == 0 }
   // A turn that's waiting is always being timed.
   claim (@pending_since is none) == (@crank.pending is none)
   // The dial's earlier turns are the very ones that were judged.
@@ -72,6 +75,9 @@ pub fn Session.earlier_turns(self) -> List<Turn> {
 
 pub fn Session.take_hold(edit self, point: Point, time: F64) {
   claim @has_let_go_since(old self)
+
+  // The chart stays at rest for all the time that nobody held the crank.
+  claim @log.samples.last() is some(sample) and sample.speed == 0 and not (sample.time < time)
 
   @let_go()
   hand = Hand(point, time, pad_center)
