@@ -54,4 +54,9 @@ test "the chart doesn't shade the time between letting go in mid-buzz and taking
 
   // The buzz lasted 40 ms, and the last sample may have been 12 ms old.
   expect 3.5 <= number_in(tab, "#plot rect", "width") <= 5.1
+
+  // The line drops to 0 at once, and stays there for the two seconds.
+  points = (tab.attribute(css("#plot polyline"), "points") else "").words().list()
+  dropped = points.find_last_where(point => not point.ends_with(",150.0")) else panic("it's flat")
+  expect points[dropped + 1] == "{points[dropped].cut(',').0},150.0"
 }

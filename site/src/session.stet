@@ -35,8 +35,8 @@ pub type Session {
     @crank.turns.current.buzzes.is_empty() and not @crank.turns.current.is_whole
   }
   // The chart ends in a buzz just while one sounds, and ends at rest once the hand has let go.
-  claim (@log.samples.last()?.is_buzzing else false) == @crank.is_buzzing
-  claim if @hand is none { (@log.samples.last()?.speed else 0) == 0 }
+  claim @log.ends_in_buzz() == @crank.is_buzzing
+  claim if @hand is none { @log.ends_at_rest() }
   // A turn that's waiting is always being timed.
   claim (@pending_since is none) == (@crank.pending is none)
   // The dial's earlier turns are the very ones that were judged.
@@ -82,6 +82,7 @@ pub fn Session.take_hold(edit self, point: Point, time: F64) {
   @let_go()
   hand = Hand(point, time, pad_center)
   _ = @crank.stop_at(hand.bearing())
+  @log.add_rest(time)
   @hand = hand
   @settled_turns.clear()
 }
@@ -125,7 +126,9 @@ pub fn Session.let_go(edit self) {
 
   if @hand is none { return }
   @settle()
-  @keep(@crank.stop_at(@crank.bearing))
+  broken_off = @crank.stop_at(@crank.bearing)
+  @log.add_rest(@log.latest_time())
+  @keep(broken_off)
   @hand = none
 }
 
@@ -135,11 +138,11 @@ fn Session.follow_hand(edit self, time: F64, limits: Thresholds) {
 
   hand = @hand else return
   displaced = @crank.turn_to(hand.bearing(), hand.speed(), hand.onset(limits.start), limits)
+  @log.add(Sample { time, speed: @crank.speed, is_buzzing: @crank.is_buzzing })
   starts_wait = @crank.pending is not none and (@pending_since is none or displaced is not none)
   if starts_wait { @pending_since = hand.time() }
   if displaced is some(turn) { @keep(turn) }
   if @pending_since is some(since) and not hand.remembers_before(since) { @settle() }
-  @log.add(Sample { time, speed: @crank.speed, is_buzzing: @crank.is_buzzing })
 }
 
 fn Session.settle(edit self) {

@@ -14,14 +14,38 @@ pub fn SpeedLog.new() -> SpeedLog { SpeedLog {} }
 
 pub fn SpeedLog.latest_time(self) -> F64 { @samples.last()?.time else 0.0 }
 
-pub fn SpeedLog.add(edit self, sample: Sample) {
-  time = max(sample.time, @latest_time())
-  if @samples.last()?.is_buzzing == sample.is_buzzing and time - @latest_time() < least_gap {
-    return
-  }
+pub spec fn SpeedLog.ends_in_buzz(self) -> Bool {
+  opaque
 
-  @samples.push(Sample { ..sample, time })
+  @samples.last()?.is_buzzing else false
+}
+
+pub spec fn SpeedLog.ends_at_rest(self) -> Bool {
+  opaque
+
+  (@samples.last()?.speed else 0) == 0
+}
+
+pub fn SpeedLog.add(edit self, sample: Sample) {
+  claim @ends_in_buzz() == sample.is_buzzing
+
+  is_crowded = sample.time - @latest_time() < least_gap
+  if is_crowded and @samples.last()?.is_buzzing == sample.is_buzzing { return }
+  @push(sample)
+}
+
+// The crank stands still at `time`. The chart joins each sample to the next, so a rest needs one of
+// these at each end, however crowded they are.
+pub fn SpeedLog.add_rest(edit self, time: F64) {
+  claim @ends_at_rest() and not @ends_in_buzz()
+
+  @push(Sample { time, speed: 0, is_buzzing: false })
+}
+
+fn SpeedLog.push(edit self, sample: Sample) {
+  time = max(sample.time, @latest_time())
   @samples.retain(kept => kept.time >= time - span)
+  @samples.push(Sample { ..sample, time })
 }
 
 // When each buzz began and ended.
