@@ -65,11 +65,31 @@ class Tab:
         self.call("Input.dispatchMouseEvent",
                   type=kind, x=x, y=y, button="left", clickCount=1, timestamp=self.clock)
 
+    def key(self, kind, letter):
+        self.call("Input.dispatchKeyEvent", type=kind, key=letter.lower(), code=f"Key{letter}",
+                  windowsVirtualKeyCode=ord(letter))
+
+    def click(self, selector):
+        box = self.box(selector)
+        for kind in ["mousePressed", "mouseReleased"]:
+            self.call("Input.dispatchMouseEvent", type=kind, button="left", clickCount=1,
+                      x=box["x"] + box["width"] / 2, y=box["y"] + box["height"] / 2)
+
     def picture(self, selector):
         box = self.box(selector)
         clip = {"x": box["x"], "y": box["y"] + self.run("scrollY"),
                 "width": box["width"], "height": box["height"], "scale": 1}
         return self.call("Page.captureScreenshot", clip=clip)["data"]
+
+
+def wait_for(what, look, is_right):
+    """The page runs in real time, so this waits for three right answers in a row."""
+    deadline, in_a_row = time.monotonic() + 20, 0
+    while in_a_row < 3:
+        found = look()
+        in_a_row = in_a_row + 1 if is_right(found) else 0
+        assert time.monotonic() < deadline, f"expected {what}, but found {found}"
+        time.sleep(0.1)
 
 
 @contextlib.contextmanager

@@ -4,9 +4,9 @@
 Page tests use a stand-in for the speaker. This uses the real one, with its audio thread, under the
 browser's rule that sound has to wait for a press.
 """
-import contextlib, math, time
+import contextlib, math
 
-from built_site import PAD_HEIGHT, PAD_WIDTH, open_site
+from built_site import PAD_HEIGHT, PAD_WIDTH, open_site, wait_for
 
 # This runs before the page's own code, and puts an analyser in front of its output.
 EAR = """
@@ -59,16 +59,6 @@ def note_c(sound):
     return music(sound) and not buzz(sound) and sound["c"] > 10 * sound["g"]
 
 
-def wait_for(what, look, is_right):
-    """The audio thread runs in real time, so this waits for three right answers in a row."""
-    deadline, in_a_row = time.monotonic() + 20, 0
-    while in_a_row < 3:
-        found = look()
-        in_a_row = in_a_row + 1 if is_right(found) else 0
-        assert time.monotonic() < deadline, f"expected {what}, but found {found}"
-        time.sleep(0.1)
-
-
 def expect_sound(tab, kind):
     wait_for(kind.__name__, lambda: tab.run("listen()"), lambda sound: sound and kind(sound))
 
@@ -97,18 +87,6 @@ def crank(tab, start, end, turns_a_minute):
         tab.mouse("mouseMoved", *on_ring(degrees))
 
 
-def key(tab, kind, letter):
-    tab.call("Input.dispatchKeyEvent", type=kind, key=letter.lower(), code=f"Key{letter}",
-             windowsVirtualKeyCode=ord(letter))
-
-
-def click(tab, selector):
-    box = tab.box(selector)
-    for kind in ["mousePressed", "mouseReleased"]:
-        tab.call("Input.dispatchMouseEvent", type=kind, button="left", clickCount=1,
-                 x=box["x"] + box["width"] / 2, y=box["y"] + box["height"] / 2)
-
-
 def set_volume(tab, volume):
     tab.on(".volume input", f"value = {volume}")
     tab.on(".volume input", "dispatchEvent(new Event('input', {bubbles: true}))")
@@ -120,9 +98,9 @@ def each_control_is_heard(tab):
         expect_sound(tab, silence)
         crank(tab, 0, 40, turns_a_minute=40)
         expect_sound(tab, open_string)
-        key(tab, "keyDown", "D")
+        tab.key("keyDown", "D")
         expect_sound(tab, note_c)
-        key(tab, "keyUp", "D")
+        tab.key("keyUp", "D")
         expect_sound(tab, open_string)
         crank(tab, 40, 160, turns_a_minute=120)
         expect_sound(tab, buzz)
@@ -142,12 +120,12 @@ def a_key_or_a_tap_brings_back_suspended_sound(tab):
         expect_notice(tab, "Tap once to turn on the sound.")
 
     with page(tab, EAR):
-        click(tab, "button.demo")
+        tab.click("button.demo")
         expect_sound(tab, music)
         suspend()
-        key(tab, "keyDown", "D")
+        tab.key("keyDown", "D")
         expect_sound(tab, music)
-        key(tab, "keyUp", "D")
+        tab.key("keyUp", "D")
 
         # A browser allows a finger to start sound only as it lifts.
         box = tab.box(".remark")
@@ -165,7 +143,7 @@ def a_browser_with_no_sound_says_so(tab):
     no_audio_thread = "Worklet.prototype.addModule = () => Promise.reject(new DOMException())"
     for fault in [no_web_audio, no_audio_thread]:
         with page(tab, fault):
-            click(tab, "#pad")
+            tab.click("#pad")
             expect_notice(tab, "The sound couldn't start in this browser.")
 
 
