@@ -1,4 +1,5 @@
 // The row of keys on the screen, and the computer's keys that play them.
+import browser
 import ./keybox { Key, Note, note_name }
 import ./melody
 
@@ -14,8 +15,13 @@ pub fn key_up(event: KeyEvent) {
   if event.key == "Meta" { melody.release_all() } else { melody.release(:keyboard(event.code)) }
 }
 
+// The page doesn't hear a key come up while a context menu is open. The pad and the keys have none.
+fn let_go_for_context_menus() {
+  document.on_contextmenu(event => if not event.default_prevented { melody.release_all() })
+}
+
 pub view Keyboard(held: [Note], next: Note?) {
-  <div class="keyboard" role="group" aria-label="Melody keys">
+  <div class="keyboard" role="group" aria-label="Melody keys" on.mount={let_go_for_context_menus()}>
     for key in keybox.keys {
       <KeyButton this={key} is_down={held.has(key.note)} is_next={next == key.note}/>
     }

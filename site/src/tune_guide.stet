@@ -11,6 +11,10 @@ pub view TuneGuide(place: Int) {
       aria-label="Tune"
       value={melody.tune?.name else "none"}
       on.change={melody.choose(Tune.from_name(value))}
+      // The open list takes the keyboard, so the page wouldn't hear a key come up. The keys that
+      // open it differ from one system to another, but none of them plays a note.
+      on.pointerdown={melody.release_all()}
+      on.keydown={if keybox.note_for_code(event.code) is none { melody.release_all() }}
     >
       for tune in Tune.all { <option value={tune.name}>{tune.title}</option> }
       <option value="none">"No tune"</option>
