@@ -140,6 +140,10 @@ pub fn Turns.begin_buzz(edit self, onset: Bearing, edit pending: Turn?) {
     pending == old pending and adds_mark(old @current, @current, number, onset)
   }
 
+  // A mark late in a turn is never taken for a slip behind its first line, at the same bearing.
+  claim if not is_left_behind { @current.buzzes.last() is some(mark) and mark.from >= 0 }
+  claim if pending != old pending { pending?.buzzes.last() is some(mark) and mark.from >= 0 }
+
   ahead = @current.direction.position_of(onset)
   is_reached = ahead <= @furthest
   if not is_reached and @current.buzzes.is_empty() and edit pending is some(ended) {
