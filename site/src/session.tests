@@ -40,6 +40,26 @@ test "a rough hand that never flicks never buzzes" {
   expect session.practice?.attempted == 9 and session.practice?.counted == 0
 }
 
+// Halfway between the thresholds is where the least tremor would reach them both.
+test "a tremor of a pixel either way doesn't make a buzz stutter on the dial's ring" {
+  limits = bridge.thresholds(each(1..10))
+  hertz = each(4..=12)
+  var session = Session(none)
+  session.take_hold(steady_hand(0, 0.0), 0.0)
+  for frame in 1..240 {
+    time = F64(frame) * frame_time
+
+    // A flick of 30 degrees sets off the buzz.
+    angle = F64(limits.start + limits.stop) / 2.0 * 0.006 * time + min(time, 60.0) / 2.0
+    tremor = Point { x: (F64(hertz) * 0.36 * time).to_radians().sin() }
+    point = pad_center + polar(handle_radius, angle) + tremor
+    session.move_to(Point { x: point.x.round(), y: point.y.round() }, time, limits)
+    expect frame < 4 or session.crank.is_buzzing
+  }
+
+  expect session.crank.turns.buzzes_begun == 1
+}
+
 test "scrubbing back and forth buzzes, but never makes a whole turn" {
   var session = Session(Pattern.two)
   session.take_hold(pad_center + polar(110.0, 0.0), 0.0)
