@@ -6,13 +6,19 @@ It's written in Stet, whose pages are experimental, and it has only been tried i
 
     stet run --watch    # serves the page
     stet test           # the pointer's tests need Chromium
-    stet test --scripts # also checks what the built page paints and plays, with Python
+    stet test --scripts # also checks the built page's picture, sound and keys, with Python
     stet prove
     stet release        # writes the site to site/dist
 
-## An open question
+## Open questions
 
-How long may a pointer be silent before the hand is taken to have stopped? It's 50 ms now. A pointer that stops looks just like one whose reports are lost, so a longer silence in mid-buzz can end the buzz. If the hand then turns out to be fast still, a second buzz is heard and marked. Waiting longer would make every real stop ring on, and delay its verdict.
+The figures come from made-up hands. Distances are in 520ths of the pad's width, which are about pixels on a laptop.
+
+1. **How much tremor should a buzz survive?** The gap between the thresholds is narrowest at sensitivity 9, and the same tremor is a larger share of a small circle. At a pace halfway between the thresholds, a fast tremor of 2 pixels either way is harmless on the dial's ring. On a circle half that size, it makes about five buzzes a second at sensitivity 9, and 3 pixels make over three at the usual setting. A wider gap would need a deeper lull after each flick, and a longer average would make buzzes late.
+2. **Should the bridge be silent until the circle is found?** For about the first half lap, the radius is a guess. A wide circle that starts near the middle of the pad can then read up to twice its speed, and buzz with no flick. That also happens when a small circle suddenly widens. Waiting would cost any real flick in that time.
+3. **How long may a pointer be silent before the hand is taken to have stopped?** It's 50 ms now. A pointer that stops looks just like one whose reports are lost, so a silence of 100 ms in mid-buzz can split it into two, each heard and marked. Waiting longer would make every real stop ring on, and delay its verdict.
+4. **Is a long move after a silence a jerk, or lost reports?** One of more than about 10° is now spread over the whole silence, so a steady hand never buzzes there. But a flick whose reports are all lost may go unheard. And one from a dead stop is marked up to 30° late if it takes only 40 ms. At 30 reports a second, slower ones can be late or unheard too.
+5. **Should the keyboard be able to crank?** Without a pointer, she can play the melody over "Show me", but can't buzz or practice. The reasons for earlier misses are also shown only on hovering.
 
 ## Playing
 
@@ -28,14 +34,14 @@ The proofs are about the values behind the page, and cover calls that don't pani
 
 **A buzz begins above one speed and ends below a lower one.**
 - Proved: a buzz begins exactly when the speed goes above the upper threshold, and lasts until it goes below the lower one or the hand lets go. At any one sensitivity, no speed within 12 turns a minute of the one that began or ended a buzz can undo that. A crank with no speed never buzzes.
-- Only tested: working out the speed and the center from the pointer. The tests use shaky, oval and wandering circles, and pointers that miss reports or send them late. A steady hand below the threshold doesn't buzz then either.
+- Only tested: working out the speed and the center from the pointer. The tests use shaky, oval and wandering circles, and find the center from any earlier estimate. On a circle that the dial has found, a steady hand below the threshold doesn't buzz, even if its pointer misses reports or sends them late. A tremor can outrun the 12 turns a minute, as the first open question says.
 
-**A buzz is marked and judged where the hand went above the upper threshold.** It's heard a moment later, since the speed is averaged over 60 ms. On a steady circle that the dial has found, with a pointer that reports 60 times a second or more, the mark is within 10° of that place. That holds for gentle and hard flicks, at any sensitivity and in either direction.
-- Proved: the mark lies at the place that was estimated, wherever the handle is by then.
-- Only tested: the estimate, and so the 10°. The tests compare it with made-up hands whose motion is known exactly. A pointer that reports whole pixels can't show just where a swell that only grazes the threshold crossed it, so that mark is now and then further out, mostly on a small circle.
+**A buzz is marked and judged where the hand went above the upper threshold.** It's heard a moment later, since the speed is averaged over 60 ms. On a steady circle that the dial has found, with a pointer that reports 60 times a second or more, the mark is within 10° of that place. That holds for gentle and hard flicks, at any sensitivity and in either direction, but not for the sharpest from a dead stop.
+- Proved: the mark lies at the place that the crank is given, wherever the handle is by then.
+- Only tested: estimating that place and passing it on, and so the 10°. The tests compare it with made-up hands whose motion is known exactly. A pointer that reports whole pixels can't show just where a swell that only grazes the threshold crossed it, so that mark is now and then further out, mostly on a small circle.
 
 **A turn ends when the hand comes round to the line, or goes back by more than 40°.**
-- Proved: it ends then, and at no other move. It's whole just if it ran from line to line. A hand that circles onward from the line, in steps of less than half a turn, gets exactly one whole turn for each 360°.
+- Proved: it ends then, and at no other move. It's whole just if it ran from line to line. A hand that has come round to the line and circles onward, in steps of less than half a turn, gets exactly one whole turn for each 360°.
 - Only tested: working out the hand's bearing from the pointer.
 
 **Each buzz belongs to exactly one turn,** which is the one that its mark lies in, even if the hand is over the line when it's heard.
@@ -65,7 +71,7 @@ The proofs are about the values behind the page, and cover calls that don't pani
 - Checked by the compiler, from the limits in package.stet: only the player's file records a run, only the pad turns her crank, and her file can't read the demonstration.
 - Only tested: that each run is recorded and stored, across reloads and tabs, and that the pad passes on just the pointer's moves. A browser doesn't lock its storage, so if two tabs save within a few milliseconds, one's run may be lost.
 
-It's also proved that the highest of the held keys is the note that's chosen. Everything that the page draws, its handlers and the synthesizer are only tested. Page tests use a stand-in for the speaker, and test/page_makes_sound.py listens to the built page through the browser's audio thread. It checks the pitch, the buzz, the volume and silence, but not how soon they're heard.
+It's also proved that the highest of the held keys is the note that's chosen, that the chart's record ends in a buzz just while one sounds, and that it's at rest on letting go and on taking hold. Everything that the page draws, its handlers and the synthesizer are only tested. Page tests use a stand-in for the speaker, and test/page_makes_sound.py listens to the built page through the browser's audio thread. It checks the pitch, the buzz, the volume and silence, but not how soon they're heard.
 
 ## Where the brief was silent
 
@@ -73,11 +79,11 @@ It's also proved that the highest of the held keys is the note that's chosen. Ev
 - Sectors are 80°, 70° and 60° wide, for two, three and four buzzes. Only where a buzz begins is judged.
 - A whole turn runs from line to line. Letting go, or going back by more than 40°, breaks it off. That ends the run, but isn't scored as an attempt.
 - Slipping back over the line doesn't reopen a turn. Once it has its verdict, a buzz that begins there is a stray in the new one.
-- The center is fitted to about the last lap of the hand. A circle that's less than about a tenth of the pad's width across is taken for a tremor, and doesn't move it.
+- The center is fitted to about the last lap of the circle that was found, or to more if that's too straight to show a center. So a much smaller circle can take up to five laps to find. A circle that's less than about a tenth of the pad's width across is taken for a tremor, and doesn't move it.
 - The dial is cut off at the pad's edge, so it never shows through the verdict, the scores or the buttons. A mark that's out of sight there still shows among the recent turns.
-- After a silence, a short move is taken for a start from rest. One of more than about 10° is spread over the whole silence, so a flick whose reports are all lost may go unheard. A hand that goes half a turn or more unseen is taken to have gone the other way.
+- After a silence, a short move is taken for a start from rest. A hand that goes half a turn or more unseen is taken to have gone the other way.
 - A flick that's let go before it's heard makes no buzz, and leaves no mark.
-- Choosing another pattern starts a new score. Leaving the tab lets go of the crank and the keys.
+- Choosing another pattern starts a new score. Leaving the tab lets go of the crank and the keys. Opening the list of tunes or a context menu lets go of the keys, since the page wouldn't hear them come up.
 
 ## The code
 
