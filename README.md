@@ -10,15 +10,11 @@ It's written in Stet, whose pages are experimental, and it has only been tried i
     stet prove
     stet release        # writes the site to site/dist
 
-## Open questions
+The figures below come from made-up hands. Distances are in 520ths of the pad's width, which are about pixels on a laptop. The dial's ring is 220 across, and "the small circle" is 110. An ordinary flick adds 50° over 130 ms.
 
-The figures come from made-up hands. Distances are in 520ths of the pad's width, which are about pixels on a laptop.
+## Open question
 
-1. **How much tremor should a buzz survive?** The gap between the thresholds is narrowest at sensitivity 9, and the same tremor is a larger share of a small circle. At a pace halfway between the thresholds, a fast tremor of 2 pixels either way is harmless on the dial's ring. On a circle half that size, it makes about five buzzes a second at sensitivity 9, and 3 pixels make over three at the usual setting. A wider gap would need a deeper lull after each flick, and a longer average would make buzzes late.
-2. **Should the bridge be silent until the circle is found?** For about the first half lap, the radius is a guess. A wide circle that starts near the middle of the pad can then read up to twice its speed, and buzz with no flick. That also happens when a small circle suddenly widens. Waiting would cost any real flick in that time.
-3. **How long may a pointer be silent before the hand is taken to have stopped?** It's 50 ms now. A pointer that stops looks just like one whose reports are lost, so a silence of 100 ms in mid-buzz can split it into two, each heard and marked. Waiting longer would make every real stop ring on, and delay its verdict.
-4. **Is a long move after a silence a jerk, or lost reports?** One of more than about 10° is now spread over the whole silence, so a steady hand never buzzes there. But a flick whose reports are all lost may go unheard. And one from a dead stop is marked up to 30° late if it takes only 40 ms. At 30 reports a second, slower ones can be late or unheard too.
-5. **Should the keyboard be able to crank?** Without a pointer, she can play the melody over "Show me", but can't buzz or practice. The reasons for earlier misses are also shown only on hovering.
+**Should a gentle flick be heard late, or not at all?** A buzz may come 20 ms after its speed passes the threshold, and ordinary flicks keep to that. But above sensitivity 5, a gentler one from a pace near the lower threshold can still look just like a tremor by then. It's heard as soon as it can be told from one, and marked where it began, which can be about 100 ms late on the small circle and 40 ms on the ring. Sounding it sooner would let a tremor buzz between flicks, and dropping it would lose flicks that are plain a moment later.
 
 ## Playing
 
@@ -30,14 +26,18 @@ The figures come from made-up hands. Distances are in 520ths of the pad's width,
 
 ## The rules that it keeps
 
-The proofs are about the values behind the page, and cover calls that don't panic. They start from the bearing, speed and onset that were estimated for the hand, and stop short of what's drawn, played or stored.
+The proofs are about the values behind the page, and cover calls that don't panic. They start from the bearing, speeds and onset that were estimated for the hand, and stop short of what's drawn, played or stored.
 
-**A buzz begins above one speed and ends below a lower one.**
-- Proved: a buzz begins exactly when the speed goes above the upper threshold, and lasts until it goes below the lower one or the hand lets go. At any one sensitivity, no speed within 12 turns a minute of the one that began or ended a buzz can undo that. A crank with no speed never buzzes.
-- Only tested: working out the speed and the center from the pointer. The tests use shaky, oval and wandering circles, and find the center from any earlier estimate. On a circle that the dial has found, a steady hand below the threshold doesn't buzz, even if its pointer misses reports or sends them late. A tremor can outrun the 12 turns a minute, as the first open question says.
+**A buzz begins only above one speed, and ends only below a lower one or on letting go.** Crossing a threshold counts once it's more than a tremor could do. So to end a buzz, the hand's own pace has to drop below the middle of the two thresholds. To begin one, it has to pass that middle, or else the slowest that it has gone since the last buzz.
+- Proved: a buzz begins and ends just then. At any one sensitivity, no speed within 12 turns a minute of the one that began or ended a buzz can undo that. A crank with no speed never buzzes.
+- Only tested: working out the speed, the bounds on the hand's own pace and the center from the pointer. The tests use shaky, oval and wandering circles, and find the center from any earlier estimate. On a circle that the dial has found, a steady hand with no tremor doesn't buzz below the threshold, even if its pointer misses reports or sends them late.
+
+**A hand at a steady pace begins one buzz at most, however long it goes on.** That's on a circle that the dial has found, at least 110 across, with 60 or more reports a second. It holds at every sensitivity, for a tremor of up to 3 either way, in any direction, 4 to 12 times a second.
+- Proved: the crank begins one buzz at most, for as long as the bounds that it's given have one pace between them, and it isn't told that a hand above the middle speed is standing still.
+- Only tested: that such a tremor leaves the hand's pace between those bounds.
 
 **A buzz is marked and judged where the hand went above the upper threshold.** It's heard a moment later, since the speed is averaged over 60 ms. On a steady circle that the dial has found, with a pointer that reports 60 times a second or more, the mark is within 10° of that place. That holds for gentle and hard flicks, at any sensitivity and in either direction, but not for the sharpest from a dead stop.
-- Proved: the mark lies at the place that the crank is given, wherever the handle is by then.
+- Proved: the mark lies at the place that the crank was given as the speed passed the threshold, wherever the handle is by the time that it's heard. The exception is a buzz that's still in doubt at a verdict, which starts afresh.
 - Only tested: estimating that place and passing it on, and so the 10°. The tests compare it with made-up hands whose motion is known exactly. A pointer that reports whole pixels can't show just where a swell that only grazes the threshold crossed it, so that mark is now and then further out, mostly on a small circle.
 
 **A turn ends when the hand comes round to the line, or goes back by more than 40°.**
@@ -46,8 +46,8 @@ The proofs are about the values behind the page, and cover calls that don't pani
 
 **Each buzz belongs to exactly one turn,** which is the one that its mark lies in, even if the hand is over the line when it's heard.
 - Proved: each buzz that begins adds one mark to one turn, and no move of the crank loses or repeats a mark, or changes where one began. If the new turn has no buzz yet and hasn't reached the mark's place, the mark goes to the turn that's waiting for its verdict.
-- Proved: a turn waits 60 ms for such a buzz, unless the hand lets go or ends another turn first.
-- Only tested: that 60 ms is long enough.
+- Proved: a turn waits at least 60 ms for such a buzz, unless the hand lets go or ends another turn first.
+- Only tested: that it waits up to 110 ms for one that may yet be a tremor, that this is long enough, and that a swell which is still in doubt then isn't marked in the wrong turn.
 
 **Each turn that ends is scored once, and in order.**
 - Proved: no move, frame, letting go or taking hold loses, repeats or reorders a turn. That holds whether its wait runs out, the next turn displaces it or the hand lets go. The score and the runs follow from those turns alone.
@@ -72,6 +72,15 @@ The proofs are about the values behind the page, and cover calls that don't pani
 - Only tested: that each run is recorded and stored, across reloads and tabs, and that the pad passes on just the pointer's moves. A browser doesn't lock its storage, so if two tabs save within a few milliseconds, one's run may be lost.
 
 It's also proved that the highest of the held keys is the note that's chosen, that the chart's record ends in a buzz just while one sounds, and that it's at rest on letting go and on taking hold. Everything that the page draws, its handlers and the synthesizer are only tested. Page tests use a stand-in for the speaker, and test/page_makes_sound.py listens to the built page through the browser's audio thread. It checks the pitch, the buzz, the volume and silence, but not how soon they're heard.
+
+## Limits
+
+- **Telling a flick from a tremor takes a moment.** A buzz may be heard up to 20 ms after the speed passes the upper threshold, apart from the gentle flicks of the open question. A hand that stops dead may ring for up to 60 ms after its speed falls below the lower one.
+- **A flick or a lull that's too slight to tell from a tremor may go unheard,** though the chart shows it crossing a threshold. A flick has to gain about 8 along the rim on the pace before it, which is 4° on the ring and 8° on the small circle. A lull has to lose as much to a hand at the middle speed.
+- **The bridge can sound before the circle is found.** For about the first half lap, the radius is a guess. A wide circle that starts near the middle of the pad can then read up to twice its speed, and buzz with no flick. That also happens when a small circle suddenly widens.
+- **50 ms of silence is the sign of a stop,** since a real stop mustn't ring on. A pointer that stops looks just like one whose reports are lost, so a silence of 100 ms in mid-buzz can split it into two, each heard and marked.
+- **A move of more than about 10° after a silence is spread over all of it,** so a steady hand never buzzes there. But a flick whose reports are all lost may go unheard. And one from a dead stop is marked up to 30° late if it takes only 40 ms. At 30 reports a second, slower ones can be late or unheard too.
+- **The keyboard doesn't crank.** Without a pointer, you can play the melody over "Show me", but can't buzz or practice. The reasons for earlier misses are shown only on hovering.
 
 ## Where the brief was silent
 

@@ -17,27 +17,61 @@ pub fn thresholds(sensitivity: Sensitivity) -> Thresholds {
   Thresholds { start, stop: start * 7 / 10 }
 }
 
-pub fn buzzes(was_buzzing: Bool, speed: Speed, limits: Thresholds) -> Bool {
-  claim if speed > limits.start { result }
-  claim if speed < limits.stop { not result }
-  claim if limits.stop <= speed <= limits.start { result == was_buzzing }
+// A tremor can swing the `speed` of the moment across that gap. Tremor aside, the hand has lately
+// gone as fast as `reached`, and as slowly as `dropped_to`. If it's steady, its pace lies between.
+pub data Motion { speed: Speed, reached: Speed, dropped_to: Speed }
+
+// Crossing a threshold only counts if it's more than a tremor. To end a buzz, the hand has to have
+// dropped below the middle of the gap. To begin one, it has to have passed either the middle or its
+// `lull`, which is the lowest speed that it has dropped to since the last buzz.
+pub fn buzzes(was_buzzing: Bool, lull: Speed, motion: Motion, limits: Thresholds) -> Bool {
+  claim if result and not was_buzzing { motion.speed > limits.start }
+  claim if was_buzzing and not result { motion.speed < limits.stop }
+  claim if motion.speed > limits.start {
+    result == (was_buzzing or motion.reached > lull or motion.reached > middle_of(limits))
+  }
+
+  claim if 0 < motion.speed < limits.stop {
+    result == (was_buzzing and motion.dropped_to >= middle_of(limits))
+  }
 
   // A crank that stands still is never left buzzing.
-  claim if speed == 0 { not result }
+  claim if motion.speed == 0 { not result }
 
-  if was_buzzing { speed >= limits.stop } else { speed > limits.start }
+  middle = limits.stop + (limits.start - limits.stop) / 2
+  if was_buzzing {
+    motion.speed >= limits.stop or (motion.speed > 0 and motion.dropped_to >= middle)
+  } else {
+    motion.speed > limits.start and motion.reached > min(lull, middle)
+  }
 }
 
+pub spec fn middle_of(limits: Thresholds) -> Int { (limits.start + limits.stop) / 2 }
+
 // Once a buzz has begun or ended, no speed within 12 turns a minute of that one can undo it.
-pub proof fn jitter_cannot_stutter(was: Bool, speed: Speed, later: Speed, setting: Sensitivity) {
+pub proof fn jitter_cannot_stutter(
+  was: Bool,
+  lulls: (Speed, Speed),
+  first: Motion,
+  later: Motion,
+  setting: Sensitivity,
+) {
   spec limits = thresholds(setting)
-  spec now = buzzes(was, speed, limits)
-  claim if now != was and speed - 12 <= later <= speed + 12 { buzzes(now, later, limits) == now }
+  spec now = buzzes(was, lulls.0, first, limits)
+  claim if now != was and first.speed - 12 <= later.speed <= first.speed + 12 {
+    buzzes(now, lulls.1, later, limits) == now
+  }
 }
 
 // Whatever makes the bridge buzz still does when it's more sensitive.
-pub proof fn looser_buzzes_sooner(was: Bool, speed: Speed, tight: Sensitivity, loose: Sensitivity) {
-  claim if tight <= loose and buzzes(was, speed, thresholds(tight)) {
-    buzzes(was, speed, thresholds(loose))
+pub proof fn looser_buzzes_sooner(
+  was: Bool,
+  lull: Speed,
+  motion: Motion,
+  tight: Sensitivity,
+  loose: Sensitivity,
+) {
+  claim if tight <= loose and buzzes(was, lull, motion, thresholds(tight)) {
+    buzzes(was, lull, motion, thresholds(loose))
   }
 }

@@ -1,3 +1,5 @@
+import ./helpers { sure }
+
 expect thresholds(1) == Thresholds { start: 120, stop: 84 }
 expect thresholds(5) == Thresholds { start: 80, stop: 56 }
 expect thresholds(9) == Thresholds { start: 40, stop: 28 }
@@ -6,7 +8,7 @@ expect thresholds(9) == Thresholds { start: 40, stop: 28 }
 fn listen(speeds: [Speed]) -> Text {
   var heard = "", is_buzzing = false
   for speed in speeds {
-    is_buzzing = buzzes(is_buzzing, speed, thresholds(5))
+    is_buzzing = buzzes(is_buzzing, 0, sure(speed), thresholds(5))
     heard.add(if is_buzzing { "Z" } else { "." })
   }
 

@@ -1,11 +1,15 @@
 // Joins the bridge to the turns, so that each buzz that's heard is marked once.
-import ./bridge { Speed, Thresholds }
+import ./bridge { Motion, Speed, Thresholds }
 import ./turns { Bearing, Buzz, Turn, Turns, adds_mark, ends_with_mark }
 
 pub type Crank {
   pub readonly bearing: Bearing,
   pub readonly speed: Speed,
   pub readonly is_buzzing: Bool,
+  // The lowest speed that the hand has dropped to since the last buzz. It starts from rest.
+  pub readonly lull: Speed = 0,
+  // Where the hand went above the threshold, for as long as that may be only a tremor.
+  pub readonly doubtful_onset: Bearing? = none,
   pub readonly turns: Turns,
   // The turn that has just ended. It's held until no buzz that began in it can still be heard.
   pub readonly pending: Turn? = none,
@@ -17,18 +21,21 @@ pub fn Crank.new() -> Crank {
   Crank { bearing: 240, speed: 0, is_buzzing: false, turns: Turns() }
 }
 
-// If this move sets off a buzz, `onset` is where the hand went above the threshold.
+// If this move takes the speed above the threshold, `onset` is where the hand went above it.
 // A turn that this move ends becomes the pending one. If that displaces another, it's returned.
 pub fn Crank.turn_to(
   edit self,
   bearing: Bearing,
-  speed: Speed,
+  motion: Motion,
   onset: Bearing,
   limits: Thresholds,
 ) -> Turn? {
-  spec begins = not old @is_buzzing and speed > limits.start
-  spec goes_on = old @is_buzzing and speed >= limits.stop
-  claim @is_buzzing == (begins or goes_on)
+  spec sounds = bridge.buzzes(old @is_buzzing, old @lull, motion, limits)
+  spec begins = sounds and not old @is_buzzing
+  spec began_at = old @doubtful_onset else onset
+  claim @is_buzzing == sounds
+  claim @lull
+    == (if old @is_buzzing { motion.dropped_to } else { min(old @lull, motion.dropped_to) })
   claim @turns.buzzes_begun == old @turns.buzzes_begun + (if begins { 1 } else { 0 })
 
   // No buzz is lost or repeated, even one that begins just as a turn ends.
@@ -45,8 +52,8 @@ pub fn Crank.turn_to(
     or (begins
       and waiting is some(before)
       and @pending is some(after)
-      and adds_mark(before, after, old @turns.buzzes_begun, onset))
-  claim @bearing == bearing and @speed == speed
+      and adds_mark(before, after, old @turns.buzzes_begun, began_at))
+  claim @bearing == bearing and @speed == motion.speed
 
   // A turn that goes on keeps its direction, and stays whole. The one after a whole turn is whole.
   claim if ended_turn is none {
@@ -62,19 +69,24 @@ pub fn Crank.turn_to(
     }
   }
 
-  // A new buzz is marked at its onset, wherever the handle is by now.
+  // A new buzz is marked at its onset, however long it was in doubt and wherever the handle is now.
+  spec is_in_doubt = motion.speed > limits.start and not sounds
+  claim @doubtful_onset == (if is_in_doubt { some(began_at) } else { none })
   spec number = old @turns.buzzes_begun
   claim if begins {
-    ends_with_mark(@turns.current, number, onset)
-      or (@pending is some(turn) and ends_with_mark(turn, number, onset))
+    ends_with_mark(@turns.current, number, began_at)
+      or (@pending is some(turn) and ends_with_mark(turn, number, began_at))
   }
 
   claim (@turns.position - @turns.current.direction.sign * bearing).floor_mod(360) == 45
 
   was_buzzing = @is_buzzing
   @bearing = bearing
-  @speed = speed
-  @is_buzzing = bridge.buzzes(was_buzzing, speed, limits)
+  @speed = motion.speed
+  @is_buzzing = bridge.buzzes(was_buzzing, @lull, motion, limits)
+  @lull = if was_buzzing { motion.dropped_to } else { min(@lull, motion.dropped_to) }
+  first_onset = @doubtful_onset.take() else onset
+  if @speed > limits.start and not @is_buzzing { @doubtful_onset = first_onset }
   displaced = if @turns.follow(bearing) is some(ended) {
     replace(edit @pending, some(ended))
   } else {
@@ -82,7 +94,7 @@ pub fn Crank.turn_to(
   }
 
   if @is_buzzing {
-    if was_buzzing { @turns.continue_buzz() } else { @turns.begin_buzz(onset, edit @pending) }
+    if was_buzzing { @turns.continue_buzz() } else { @turns.begin_buzz(first_onset, edit @pending) }
   }
 
   displaced
@@ -90,10 +102,12 @@ pub fn Crank.turn_to(
 
 spec fn marks_in(turn: Turn?) -> Int { turn?.buzzes.size else 0 }
 
-// Gives up the pending turn to be judged. Nothing can be added to it after that.
+// Gives up the pending turn to be judged. Nothing can be added to it after that, so an onset that's
+// still in doubt is forgotten.
 pub fn Crank.settle(edit self) -> Turn? {
-  claim result == old @pending and @pending is none
+  claim result == old @pending and @pending is none and @doubtful_onset is none
 
+  @doubtful_onset = none
   @pending.take()
 }
 
@@ -106,5 +120,30 @@ pub fn Crank.stop_at(edit self, bearing: Bearing) -> Turn {
   @bearing = bearing
   @speed = 0
   @is_buzzing = false
+  @lull = 0
   @turns.break_off(@turns.current.direction, bearing)
+}
+
+// A hand that keeps one pace begins one buzz at most, whatever went before and however long it goes
+// on. Its speed may swing by any amount, short of bringing a fast hand to a standstill. Each move
+// is a bearing, a motion and an onset. This is here only to be proved, so nothing calls it.
+pub fn steady_hand_buzzes_once(
+  edit crank: Crank,
+  pace: Speed,
+  moves: [(Bearing, Motion, Bearing)],
+  limits: Thresholds,
+) {
+  proved require every move in moves { move.1.reached <= pace <= move.1.dropped_to }
+  proved require every move in moves { move.1.speed > 0 or pace <= bridge.middle_of(limits) }
+  claim crank.turns.buzzes_begun <= old crank.turns.buzzes_begun + 1
+
+  spec earlier = crank.turns.buzzes_begun
+  for (bearing, motion, onset) in moves {
+    invariant earlier <= crank.turns.buzzes_begun <= earlier + 1
+    invariant if crank.turns.buzzes_begun > earlier and not crank.is_buzzing {
+      pace <= crank.lull and pace <= bridge.middle_of(limits)
+    }
+
+    _ = crank.turn_to(bearing, motion, onset, limits)
+  }
 }

@@ -1,7 +1,7 @@
 // Follows a hand that circles freely, to estimate the circle that it's on and how fast it's going.
 // Distances are in the pad's units, and times are in milliseconds.
 import math { tau }
-import ./bridge { Speed }
+import ./bridge { Motion, Speed }
 import ./geometry { Circle, Point, fit_circle }
 import ./turns { Bearing }
 
@@ -24,6 +24,20 @@ const patience = 50.0
 // lost. It's 33 turns a minute, which is too slow to begin a buzz at any sensitivity.
 const fastest_start = 0.2
 
+// A tremor of 3 either way, reported in whole units, can add this much to a move or take it away.
+// It's allowed for as on a circle of `smallest_steady_radius` at least, so a tiny one isn't numb.
+const tremor_span = 7.5
+const smallest_steady_radius = 55.0
+
+// A tremor across the rim makes the way along it count for more or less, by up to this much time.
+const tremor_time = 3.0
+
+// The hand's own pace is read from waypoints that go back this long. A fast mouse reports more
+// often than that needs, so one is dropped if its neighbors are within `waypoint_gap` of each
+// other.
+const pace_window = 500.0
+const waypoint_gap = 12.0
+
 // Where the hand was at some time, and how many degrees it had gone clockwise in all.
 data Reading { time: F64, bearing: F64, travel: F64 }
 
@@ -32,6 +46,7 @@ pub type Hand {
   pub readonly circle: Circle,
   pub readonly trail: List<Point>,
   readings: List<Reading>,
+  waypoints: List<Reading>,
   // Any readings after this one are only a guess that the hand has stopped.
   last_report: Reading,
 }
@@ -46,6 +61,7 @@ pub fn Hand.new(point: Point, time: F64, center: Point) -> Hand {
     circle: Circle { center, radius },
     trail: [point],
     readings: [first],
+    waypoints: [first],
     last_report: first,
   }
 }
@@ -53,7 +69,29 @@ pub fn Hand.new(point: Point, time: F64, center: Point) -> Hand {
 pub fn Hand.bearing(self) -> Bearing { nearest_bearing(@latest().bearing) }
 
 pub fn Hand.speed(self) -> Speed {
-  (@recent_travel().abs() / 360.0 * 60_000.0 / speed_window).round().to_int_clamped(low: 0)
+  turns_a_minute(@recent_travel().abs(), speed_window).round().to_int_clamped(low: 0)
+}
+
+// A tremor goes nowhere, so the longer a move, the less of its speed can be tremor. This tries the
+// move from each waypoint that's no earlier than `since`, and keeps the tightest bounds.
+pub fn Hand.motion(self, since: F64) -> Motion {
+  claim result.speed == @speed()
+
+  latest = @latest()
+  doubt = (tremor_span / max(@circle.radius, smallest_steady_radius)).to_degrees()
+  var reached = 0.0, dropped_to = F64.infinity()
+  for waypoint in @waypoints {
+    (degrees, time) = ((latest.travel - waypoint.travel).abs(), latest.time - waypoint.time)
+    if waypoint.time < since or time <= tremor_time { continue }
+    reached = max(reached, turns_a_minute(degrees - doubt, time + tremor_time))
+    dropped_to = min(dropped_to, turns_a_minute(degrees + doubt, time - tremor_time))
+  }
+
+  Motion {
+    speed: @speed(),
+    reached: reached.floor().to_int_clamped(low: 0),
+    dropped_to: dropped_to.ceil().to_int_clamped(low: 0),
+  }
 }
 
 // Where the hand went above `threshold`, given that its speed just has. That speed is an average,
@@ -181,6 +219,13 @@ fn Hand.record(edit self, time: F64, degrees: F64) {
   while @readings.size > 2 and @readings[1].time <= reading.time - speed_window {
     _ = @readings.remove(0)
   }
+
+  @waypoints.retain(waypoint => waypoint.time >= reading.time - pace_window)
+  if @waypoints is [.., before, _] and reading.time - before.time < waypoint_gap {
+    _ = @waypoints.pop()
+  }
+
+  @waypoints.push(reading)
 }
 
 fn Hand.recent_travel(self) -> F64 { @latest().travel - @travel_at(@time() - speed_window) }
@@ -191,6 +236,8 @@ fn Hand.travel_at(self, time: F64) -> F64 {
   share = (time - before.time) / (after.time - before.time)
   before.travel + (after.travel - before.travel) * share
 }
+
+fn turns_a_minute(degrees: F64, time: F64) -> F64 { degrees / 360.0 * 60_000.0 / time }
 
 // The same angle, from -180 to 180.
 fn shorter_way(degrees: F64) -> F64 { (degrees + 180.0).floor_mod(360.0) - 180.0 }

@@ -1,3 +1,4 @@
+import ./bridge { Motion, Speed }
 import ./turns { Buzz, Position, Turn }
 
 // A whole clockwise turn, with a buzz at each of these positions.
@@ -6,3 +7,6 @@ pub fn turn_with(positions: [Position]) -> Turn {
     List.filled_by(positions.size, i => Buzz { number: i, from: positions[i], to: positions[i] })
   Turn { direction: :clockwise, is_whole: true, buzzes }
 }
+
+// A speed that owes nothing to a tremor.
+pub fn sure(speed: Speed) -> Motion { Motion { speed, reached: speed, dropped_to: speed } }

@@ -16,6 +16,9 @@ pub const handle_radius = 110.0
 
 const earlier_turns_kept = 3
 
+// A turn waits no longer than this for a buzz that's in doubt, so that its verdict is still prompt.
+const longest_wait = 110.0
+
 pub type Session {
   pub readonly hand: Hand? = none,
   pub readonly crank: Crank = Crank(),
@@ -26,6 +29,8 @@ pub type Session {
   settled_turns: List<Turn> = [],
   // When the crank's pending turn ended.
   pending_since: F64? = none,
+  // What the hand did before the latest buzz began or ended says nothing about the next change.
+  listening_since: F64 = 0.0,
 }
   // Nothing buzzes once the hand has let go, and no turn is left waiting for its verdict.
   claim if @hand is none { not @crank.is_buzzing }
@@ -84,13 +89,14 @@ pub fn Session.take_hold(edit self, point: Point, time: F64) {
   _ = @crank.stop_at(hand.bearing())
   @log.add_rest(time)
   @hand = hand
+  @listening_since = time
   @settled_turns.clear()
 }
 
 pub fn Session.move_to(edit self, point: Point, time: F64, limits: Thresholds) {
   claim @has_moved_since(old self)
   claim @has_followed_hand_since(old self, limits)
-  claim @has_waited_under(61.0, time)
+  claim @has_waited_under(if @crank.doubtful_onset is none { 61.0 } else { 111.0 }, time)
 
   if edit @hand is some(hand) { hand.move_to(point, time) }
   @follow_hand(time, limits)
@@ -135,14 +141,28 @@ pub fn Session.let_go(edit self) {
 fn Session.follow_hand(edit self, time: F64, limits: Thresholds) {
   claim @has_moved_since(old self)
   claim @has_followed_hand_since(old self, limits)
+  claim if @pending_since is some(since) and @hand is some(hand) {
+    hand.time() - 60.0 < since or (@crank.doubtful_onset is not none and time - 110.0 < since)
+  }
 
   hand = @hand else return
-  displaced = @crank.turn_to(hand.bearing(), hand.speed(), hand.onset(limits.start), limits)
+  (was_buzzing, motion) = (@crank.is_buzzing, hand.motion(@listening_since))
+  displaced = @crank.turn_to(hand.bearing(), motion, hand.onset(limits.start), limits)
+  if @crank.is_buzzing != was_buzzing { @listening_since = hand.time() }
   @log.add(Sample { time, speed: @crank.speed, is_buzzing: @crank.is_buzzing })
   starts_wait = @crank.pending is not none and (@pending_since is none or displaced is not none)
   if starts_wait { @pending_since = hand.time() }
   if displaced is some(turn) { @keep(turn) }
-  if @pending_since is some(since) and not hand.remembers_before(since) { @settle() }
+  since = @pending_since else return
+  if hand.remembers_before(since) { return }
+  if @crank.doubtful_onset is not none {
+    if time - longest_wait < since { return }
+
+    // That rise can't be marked in its own turn any more, so only what follows may start a buzz.
+    @listening_since = hand.time()
+  }
+
+  @settle()
 }
 
 fn Session.settle(edit self) {
@@ -187,16 +207,20 @@ spec fn has_one_more_buzz(turn: Turn, than: Turn) -> Bool {
     and turn.buzzes.size == than.buzzes.size + 1
 }
 
-// The crank has the hand's bearing and speed. A turn waits for just 60 ms of the hand's time, from
-// the move that ended it, since that's how long a buzz can take to be heard.
+// The crank has the hand's bearing and motion. A turn waits for 60 ms of the hand's time, from the
+// move that ended it, since that's how long a buzz can take to be heard. It only waits longer while
+// one is in doubt.
 spec fn Session.has_followed_hand_since(self, before: Session, limits: Thresholds) -> Bool {
   hand = @hand else return before.hand is none
   has_ended_turn = before.crank.turns.turn_ended_by(@crank.bearing) is not none
   ended_at = if has_ended_turn { some(hand.time()) } else { before.pending_since }
   is_too_soon = ended_at is some(time) and hand.time() - 60.0 < time
+  is_waiting = is_too_soon or @crank.doubtful_onset is not none
+  motion = hand.motion(before.listening_since)
   @crank.bearing == hand.bearing()
-    and @crank.is_buzzing == bridge.buzzes(before.crank.is_buzzing, hand.speed(), limits)
-    and if is_too_soon { @pending_since == ended_at } else { @crank.pending is none }
+    and @crank.is_buzzing
+      == bridge.buzzes(before.crank.is_buzzing, before.crank.lull, motion, limits)
+    and if is_waiting { @pending_since == ended_at } else { @crank.pending is none }
 }
 
 // No turn that ended `limit` or more before `now` is still waiting. The range, of some 30 years,
@@ -219,4 +243,5 @@ proof fn waits_are_short(now: F64, hand_time: F64, since: F64) {
   spec is_waiting = 0.0 <= now <= 1e12 and hand_time - 60.0 < since
   claim if is_waiting and not (hand_time < now) { now - 61.0 < since }
   claim if is_waiting and not (hand_time < now - 50.0) { now - 111.0 < since }
+  claim if 0.0 <= now <= 1e12 and now - 110.0 < since { now - 111.0 < since }
 }

@@ -276,6 +276,36 @@ test "a pointer that reports whole pixels is marked as truly" (
   }
 }
 
+// These swells pass the threshold well before they can be told from a tremor.
+test "a buzz that's in doubt at the line is marked in its own turn, or isn't heard" {
+  swell = each(
+    Flick { degrees: 18.0, duration: 300.0 },
+    Flick { degrees: 20.0, duration: 400.0 },
+    Flick { degrees: 25.0, duration: 550.0 },
+  )
+
+  rate = each(60, 125)
+  for first in 260..320 {
+    flicker = Flicker { pattern: :two, flick: swell, first: F64(first), radius: 55.0 }
+    expect_true_marks(flicker, bridge.thresholds(9), rate, point => point)
+  }
+}
+
+test "a turn waits for a buzz that's briefly in doubt" {
+  swell = Flick { degrees: 20.0, duration: 300.0 }
+  for first in 260..320 {
+    flicker = Flicker { pattern: :two, flick: swell, first: F64(first), radius: 55.0 }
+    var session = Session(none), earlier = 0
+    session.take_hold(flicker.point_at(0.0), 0.0)
+    for time in 8..8000 by 8 {
+      session.move_to(flicker.point_at(F64(time)), F64(time), bridge.thresholds(9))
+      if time < 4000 { earlier = session.crank.turns.buzzes_begun }
+    }
+
+    expect session.crank.turns.buzzes_begun == earlier + 4
+  }
+}
+
 const frame_time = 1000.0 / 60.0
 
 // Follows a path for this many frames. The pointer reports just before each frame, unless
