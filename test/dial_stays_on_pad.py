@@ -52,6 +52,8 @@ def play_low_on_the_pad(tab):
     with circling(tab, x, y, [quarter_flicks(report * 1000 / 60) for report in range(230)]):
         remark = tab.on(".remark", "textContent")
         assert remark == "That counts: a clean coup de quatre.", remark
+        third = tab.box("#pad .earlier .mark:nth-child(3) circle")
+        assert third["bottom"] <= tab.pad["bottom"], "the third buzz's mark is out of sight"
         return check_dial(tab, x, y)
 
 
