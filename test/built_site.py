@@ -59,8 +59,8 @@ class Tab:
         scale = self.pad["width"] / PAD_WIDTH
         return self.pad["x"] + x * scale, self.pad["y"] + y * scale
 
-    def mouse(self, kind, x, y):
-        self.clock += 1 / 60
+    def mouse(self, kind, x, y, seconds=1 / 60):
+        self.clock += seconds
         x, y = self.in_window(x, y)
         self.call("Input.dispatchMouseEvent",
                   type=kind, x=x, y=y, button="left", clickCount=1, timestamp=self.clock)
