@@ -62,6 +62,11 @@ The proofs are about the values behind the page, and cover calls that don't pani
 - Proved: the recent turns are the last six whole ones, in order, each with the marks that it was judged on and the verdict that they earn. The dial's earlier turns are the latest that ended. The test that colors a mark uses the same sectors as the verdict.
 - Only tested: drawing them.
 
+**The whole dial is in sight, wherever you circle.** Its hub is at your center whenever that's at least 100 from every edge of the pad, and otherwise stops there. Away from the middle it shrinks smoothly, to 45% at the least, though its marks and numbers shrink less. It never shows through the verdict, the scores or the buttons.
+- Proved: the hub's place, that the room which the dial is given lies inside the pad, and that it's the full size in the middle.
+- Checked by the compiler: only the pad's file uses that placement.
+- Only tested: that every shape is drawn within that room and can be read on a phone, that it shrinks smoothly, and that turns count near the edges.
+
 **A pattern counts only when the turn has the right number of buzzes in the right sectors.**
 - Proved: a turn counts if and only if it's whole, and has one buzz beginning in each sector, in order, and no others. Recording a turn adds to the score and the run only if it counts. The reason for a miss is true: too few buzzes, too many, or one that's early or late.
 - Only tested: putting that reason into words.
@@ -89,7 +94,6 @@ It's also proved that the highest of the held keys is the note that's chosen, th
 - A whole turn runs from line to line. Letting go, or going back by more than 40°, breaks it off. That ends the run, but isn't scored as an attempt.
 - Slipping back over the line doesn't reopen a turn. Once it has its verdict, a buzz that begins there is a stray in the new one.
 - The center is fitted to about the last lap of the circle that was found, or to more if that's too straight to show a center. So a much smaller circle can take up to five laps to find. A circle that's less than about a tenth of the pad's width across is taken for a tremor, and doesn't move it.
-- The dial is cut off at the pad's edge, so it never shows through the verdict, the scores or the buttons. A mark that's out of sight there still shows among the recent turns.
 - After a silence, a short move is taken for a start from rest. A hand that goes half a turn or more unseen is taken to have gone the other way.
 - A flick that's let go before it's heard makes no buzz, and leaves no mark.
 - Choosing another pattern starts a new score. Leaving the tab lets go of the crank and the keys. Opening the list of tunes or a context menu lets go of the keys, since the page wouldn't hear them come up.
@@ -100,7 +104,7 @@ It's all in site/src.
 
 | Part | Files |
 |-|-|
-| Rules | bridge, turns, crank, pattern, practice, best_runs, keybox |
+| Rules | bridge, turns, crank, pattern, practice, best_runs, keybox, placement |
 | Following a hand | geometry, hand, speed_log, session |
 | Teaching | coach, tunes, demo |
 | Sound | signal, synth, speaker |

@@ -13,4 +13,7 @@ limits site
   only site/src/stage may use site/src/demo.stet
   only site/src/app, site/src/pad may use site/src/stage.stet
 
+  // Where the dial is drawn is a matter for the pad's picture alone.
+  only site/src/pad may use site/src/placement.stet
+
 ui site/

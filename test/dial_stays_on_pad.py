@@ -24,11 +24,7 @@ def circling(tab, x, y, angles):
 
 
 def check_dial(tab, x, y):
-    """Returns what's wrong with a dial that should be centered at (x, y)."""
-    hub = tab.box("#pad .hub")
-    center = (hub["x"] + hub["width"] / 2, hub["y"] + hub["height"] / 2)
-    faults = ["the hub is elsewhere"] if math.dist(center, tab.in_window(x, y)) > 2 else []
-
+    """Returns what's wrong with the dial of a hand that circles (x, y)."""
     parts = ["#pad", *KEPT_CLEAR]
     shown = {part: tab.picture(part) for part in parts}
 
@@ -36,9 +32,9 @@ def check_dial(tab, x, y):
     tab.on("#pad .dial", "style.cssText = 'fill-opacity: 0; stroke-opacity: 0'")
     painted = [part for part in parts if tab.picture(part) != shown[part]]
     tab.on("#pad .dial", "style.cssText = ''")
-    if painted != ["#pad"]:
-        faults.append(f"the dial shows in {painted}")
-    return [f"{tab.run('innerWidth')} wide, circling ({x:g}, {y:g}): {fault}" for fault in faults]
+    if painted == ["#pad"]:
+        return []
+    return [f"{tab.run('innerWidth')} wide, circling ({x:g}, {y:g}): the dial shows in {painted}"]
 
 
 def quarter_flicks(ms):
@@ -71,7 +67,7 @@ def main():
             tab.load(width, 800)
             faults += play_low_on_the_pad(tab)
 
-            # The hub never leaves the pad, so the dial reaches furthest from these edges.
+            # The dial comes nearest to the other parts from these edges.
             for y in [0, PAD_HEIGHT]:
                 for x in [0, PAD_WIDTH / 2, PAD_WIDTH]:
                     faults += circle_around(tab, x, y)

@@ -5,10 +5,10 @@
 .arrow { fill: none; stroke: #fff1d659; stroke-width: 2.5; stroke-linecap: round; stroke-linejoin: round }
 
 .sector { fill: #d9a44129; stroke: #d9a44166 }
-.stroke-number { fill: var(--brass); font-size: 28px; text-anchor: middle; dominant-baseline: central }
+.stroke-number { fill: var(--brass); text-anchor: middle; dominant-baseline: central }
 
-.line path { stroke: var(--faint); stroke-width: 1.5; stroke-dasharray: 3 4 }
-.line text { fill: var(--faint); font-size: 14px; font-style: italic; text-anchor: middle }
+.line path { stroke: var(--faint); stroke-dasharray: 3 4 }
+.line text { fill: var(--faint); font-style: italic; text-anchor: middle }
 
 .mark { color: var(--buzz) }
 .mark path { fill: none; stroke: currentColor; stroke-linecap: round; opacity: 0.4 }

@@ -1,4 +1,5 @@
-// The crank seen end on, with each buzz marked around it. It's drawn around the origin.
+// The crank seen end on, with each buzz marked around it. It's drawn around the origin, and has to
+// stay within placement's `dial_reach` of it.
 import ./geometry { polar }
 import ./pattern { Pattern }
 import ./session { Session, handle_radius }
@@ -8,7 +9,10 @@ import ./turns { Direction, Turn }
 const face_radius = 172.0
 const mark_radius = 152.0
 
-pub view Dial(session: Session) {
+// The dial is shown at `scale`. Its numbers and marks shrink less than the rest, and its small print
+// not at all, so that they can still be read.
+pub view Dial(session: Session, scale: F64) {
+  live boost = 1.0 / scale.sqrt()
   live crank = session.crank
   live direction = @crank.turns.current.direction
   live pattern = session.practice?.pattern
@@ -18,9 +22,9 @@ pub view Dial(session: Session) {
     <circle class="ticks" r={face_radius - 3.0} pathLength="72"/>
     if @pattern is some(pattern) {
       <Sectors pattern={pattern} direction={@direction} inner={36.0} outer={face_radius - 2.0}/>
-      <StrokeNumbers pattern={pattern} direction={@direction}/>
+      <StrokeNumbers pattern={pattern} direction={@direction} size={28.0 * @boost}/>
     }
-    <Track direction={@direction}/>
+    <Track direction={@direction} scale={scale}/>
     // Earlier turns spread outward like a tree's rings, so steady playing lines up in spokes.
     for age, turn in session.earlier_turns() key age {
       <g class="earlier" opacity={0.8 - 0.25 * F64(age)}>
@@ -28,12 +32,12 @@ pub view Dial(session: Session) {
           turn={turn}
           pattern={@pattern}
           radius={face_radius + 13.0 * F64(age + 1)}
-          size={4.5}
+          size={4.5 * @boost}
         />
       </g>
     }
     <g class="current">
-      <Marks turn={@crank.turns.current} pattern={@pattern} radius={mark_radius} size={9.0}/>
+      <Marks turn={@crank.turns.current} pattern={@pattern} radius={mark_radius} size={9.0 * @boost}/>
     </g>
     <Handle bearing={@crank.bearing}/>
   </g>
@@ -49,8 +53,8 @@ pub view Sectors(pattern: Pattern, direction: Direction, inner: F64, outer: F64)
   </g>
 }
 
-view StrokeNumbers(pattern: Pattern, direction: Direction) {
-  <g>
+view StrokeNumbers(pattern: Pattern, direction: Direction, size: F64) {
+  <g font-size={size}>
     for stroke in 0..pattern.strokes {
       spot = polar(70.0, angle_of(pattern.target(stroke), direction))
       <text class="stroke-number" x={spot.x} y={spot.y}>"{stroke + 1}"</text>
@@ -59,7 +63,7 @@ view StrokeNumbers(pattern: Pattern, direction: Direction) {
 }
 
 // The handle's path, with arrows for the direction and the line where a turn begins.
-view Track(direction: Direction) {
+view Track(direction: Direction, scale: F64) {
   <circle class="track" r={handle_radius}/>
   for position in [0, 90, 180, 270] {
     <path
@@ -69,8 +73,8 @@ view Track(direction: Direction) {
     />
   }
   <g class="line" transform="rotate({angle_of(0, direction)})">
-    <path d="M 0 -126 V -216"/>
-    <text y="-223">"new turn"</text>
+    <path d="M 0 -126 V -216" stroke-width={1.5 / scale}/>
+    <text y="-223" font-size={14.0 / scale}>"new turn"</text>
   </g>
 }
 

@@ -1,12 +1,12 @@
 .pad { position: relative; background: radial-gradient(closest-side, #3a2718, transparent) }
 
-/* A dial that wanders is cut off at the pad's edge, so it can't show through what's around it. */
+/* The trail of a drag that leaves the pad is cut off, so it can't show through what's around it. */
 svg { display: block; width: 100%; overflow: hidden; cursor: grab; touch-action: none; user-select: none }
 svg > * { pointer-events: none }
 .held svg { cursor: grabbing }
 
 /* The dial glides home when it's let go, and follows the hand at once while it's held. */
-.center { transition: translate 0.4s ease-out }
+.center { transition: translate 0.4s ease-out, scale 0.4s ease-out }
 .held .center { transition: none }
 
 .trail { fill: none; stroke: #fff1d640; stroke-width: 2; stroke-linejoin: round }

@@ -1,6 +1,7 @@
 // The area in which the pointer circles. The dial follows the center that's estimated for the hand.
 import ./dial { Dial }
 import ./geometry { Point }
+import ./placement { place_dial }
 import ./player
 import ./session { Session, pad_center, pad_height, pad_width }
 import ./shapes
@@ -28,7 +29,7 @@ fn set_hovering(is_on: Bool) {
 }
 
 pub view Pad(session: Session) {
-  live center = session.hand?.circle.center else pad_center
+  live placement = place_dial(session.hand?.circle.center else pad_center)
   live hint = if stage.is_demonstrating {
     "Play along, or press the dial to take over."
   } else if session.hand is none {
@@ -50,12 +51,12 @@ pub view Pad(session: Session) {
       on.pointercancel={player.lift(event.id)}
       on.contextmenu={event.prevent_default()}
     >
-      // A drag may leave the pad, but the dial stays in sight.
       <g
         class="center"
-        style.translate="{@center.x.clamp(0.0, pad_width)}px {@center.y.clamp(0.0, pad_height)}px"
+        style.translate="{@placement.hub.x}px {@placement.hub.y}px"
+        style.scale="{@placement.scale()}"
       >
-        <Dial session={session}/>
+        <Dial session={session} scale={@placement.scale()}/>
       </g>
       if session.hand is some(hand) {
         <polyline class="trail" points={hand.trail.map(shapes.coordinates).join(" ")}/>

@@ -122,6 +122,19 @@ test "flicks at each quarter count, in either direction" {
   expect practice.counted == 6
 }
 
+test "flicks at each quarter count near the pad's edges, once the circle is found" {
+  (x, y, radius) = each((260.0, 337.0, 78.0), (410.0, 225.0, 78.0), (65.0, 65.0, 55.0))
+  flicker = Flicker { pattern: :four, center: Point { x, y }, radius }
+  var session = Session(Pattern.four)
+  session.take_hold(flicker.point_at(0.0), 0.0)
+  for time in flicker.reports(7, each(60, 125), overrun: 130) {
+    point = flicker.point_at(time)
+    session.move_to(Point { x: point.x.round(), y: point.y.round() }, time, bridge.thresholds(5))
+  }
+
+  expect (session.practice?.streak else 0) >= 6
+}
+
 test "a turn that's let go at the first report past the line counts, and is part of the run" {
   var session = play(Flicker { pattern: :four }, 6)
   session.let_go()
