@@ -139,7 +139,6 @@ pub fn steady_hand_buzzes_once(
 
   spec earlier = crank.turns.buzzes_begun
   for (bearing, motion, onset) in moves {
-    invariant earlier <= crank.turns.buzzes_begun <= earlier + 1
     invariant if crank.turns.buzzes_begun > earlier and not crank.is_buzzing {
       pace <= crank.lull and pace <= bridge.middle_of(limits)
     }

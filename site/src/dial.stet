@@ -9,8 +9,8 @@ import ./turns { Direction, Turn }
 const face_radius = 172.0
 const mark_radius = 152.0
 
-// The dial is shown at `scale`. Its numbers and marks shrink less than the rest, and its small print
-// not at all, so that they can still be read.
+// The dial is shown at `scale`. Its numbers and marks shrink less than the rest, and its small
+// print not at all, so that they can still be read.
 pub view Dial(session: Session, scale: F64) {
   live boost = 1.0 / scale.sqrt()
   live crank = session.crank
@@ -37,7 +37,12 @@ pub view Dial(session: Session, scale: F64) {
       </g>
     }
     <g class="current">
-      <Marks turn={@crank.turns.current} pattern={@pattern} radius={mark_radius} size={9.0 * @boost}/>
+      <Marks
+        turn={@crank.turns.current}
+        pattern={@pattern}
+        radius={mark_radius}
+        size={9.0 * @boost}
+      />
     </g>
     <Handle bearing={@crank.bearing}/>
   </g>

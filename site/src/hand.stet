@@ -32,9 +32,8 @@ const smallest_steady_radius = 55.0
 // A tremor across the rim makes the way along it count for more or less, by up to this much time.
 const tremor_time = 3.0
 
-// The hand's own pace is read from waypoints that go back this long. A fast mouse reports more
-// often than that needs, so one is dropped if its neighbors are within `waypoint_gap` of each
-// other.
+// The hand's own pace is read from waypoints that go back this long. A fast mouse gives more than
+// it needs, so one is dropped if its two neighbors are less than `waypoint_gap` apart.
 const pace_window = 500.0
 const waypoint_gap = 12.0
 
