@@ -145,6 +145,8 @@ fn Session.follow_hand(edit self, time: F64, limits: Thresholds) {
     hand.time() - 60.0 < since or (@crank.doubtful_onset is not none and time - 110.0 < since)
   }
 
+  claim if old @practice is some(before) { @practice is some(after) and after.carries_on(before) }
+
   hand = @hand else return
   (was_buzzing, motion) = (@crank.is_buzzing, hand.motion(@listening_since))
   displaced = @crank.turn_to(hand.bearing(), motion, hand.onset(limits.start), limits)
