@@ -14,7 +14,7 @@ The figures below come from made-up hands. Distances are in 520ths of the pad's 
 
 ## Open question
 
-**Should a gentle flick be heard late, or not at all?** A buzz may come 20 ms after its speed passes the threshold, and ordinary flicks keep to that. But above sensitivity 5, a gentler one from a pace near the lower threshold can still look just like a tremor by then. It's heard as soon as it can be told from one, and marked where it began, which can be about 100 ms late on the small circle and 40 ms on the ring. Sounding it sooner would let a tremor buzz between flicks, and dropping it would lose flicks that are plain a moment later.
+**Should a gentle flick be heard late, or not at all?** A buzz may come 20 ms after its speed passes the threshold, and ordinary flicks keep to that. But above sensitivity 5, a gentler one from a pace near the lower threshold can still look just like a tremor by then. It's heard as soon as it can be told from one, which can be about 100 ms late on the small circle and 40 ms on the ring. It's still marked where it began. Sounding it sooner would let a tremor buzz between flicks, and dropping it would lose flicks that are plain a moment later.
 
 ## Playing
 
@@ -29,12 +29,12 @@ The figures below come from made-up hands. Distances are in 520ths of the pad's 
 The proofs are about the values behind the page, and cover calls that don't panic. They start from the bearing, speeds and onset that were estimated for the hand, and stop short of what's drawn, played or stored.
 
 **A buzz begins only above one speed, and ends only below a lower one or on letting go.** Crossing a threshold counts once it's more than a tremor could do. So to end a buzz, the hand's own pace has to drop below the middle of the two thresholds. To begin one, it has to pass that middle, or else the slowest that it has gone since the last buzz.
-- Proved: a buzz begins and ends just then. At any one sensitivity, no speed within 12 turns a minute of the one that began or ended a buzz can undo that. A crank with no speed never buzzes.
+- Proved: a buzz begins and ends just then, going by the bounds on that pace which the crank is given. At any one sensitivity, no speed within 12 turns a minute of the one that began or ended a buzz can undo that. A crank with no speed never buzzes.
 - Only tested: working out the speed, the bounds on the hand's own pace and the center from the pointer. The tests use shaky, oval and wandering circles, and find the center from any earlier estimate. On a circle that the dial has found, a steady hand with no tremor doesn't buzz below the threshold, even if its pointer misses reports or sends them late.
 
 **A hand at a steady pace begins one buzz at most, however long it goes on.** That's on a circle that the dial has found, at least 110 across, with 60 or more reports a second. It holds at every sensitivity, for a tremor of up to 3 either way, in any direction, 4 to 12 times a second.
 - Proved: the crank begins one buzz at most, for as long as the bounds that it's given have one pace between them, and it isn't told that a hand above the middle speed is standing still.
-- Only tested: that such a tremor leaves the hand's pace between those bounds.
+- Only tested: working out those bounds, and so the promise itself. The tests count the buzzes of hands with all kinds of such tremors.
 
 **A buzz is marked and judged where the hand went above the upper threshold.** It's heard a moment later, since the speed is averaged over 60 ms. On a steady circle that the dial has found, with a pointer that reports 60 times a second or more, the mark is within 10° of that place. That holds for gentle and hard flicks, at any sensitivity and in either direction, but not for the sharpest from a dead stop.
 - Proved: the mark lies at the place that the crank was given as the speed passed the threshold, wherever the handle is by the time that it's heard. The exception is a buzz that's still in doubt at a verdict, which starts afresh.
