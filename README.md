@@ -12,17 +12,14 @@ It's written in Stet, whose pages are experimental, and it has only been tried i
 
 The figures below come from made-up hands. Distances are in 520ths of the pad's width, which are about pixels on a laptop. The dial's ring is 220 across, and "the small circle" is 110. An ordinary flick adds 50° over 130 ms.
 
-## Open question
-
-**Should a gentle flick be heard late, or not at all?** A buzz may come 20 ms after its speed passes the threshold, and ordinary flicks keep to that. But above sensitivity 5, a gentler one from a pace near the lower threshold can still look just like a tremor by then. It's heard as soon as it can be told from one, which can be about 100 ms late on the small circle and 40 ms on the ring. It's still marked where it began. Sounding it sooner would let a tremor buzz between flicks, and dropping it would lose flicks that are plain a moment later.
-
 ## Playing
 
 - **Crank.** Press on the dial and draw slow circles, in either direction. The dial finds the center of your circle and follows it. On a trackpad, turn on "Crank without holding the button".
 - **Buzz.** Flick onward, and then ease off. The chart shows your speed against the bridge's two thresholds, which Sensitivity moves.
-- **Practice.** Choose two, three or four buzzes per turn. Each turn gets a verdict, and your best run at each pattern is remembered.
+- **Practice.** Choose two, three or four buzzes per turn. Each turn gets a verdict, and your best run at each pattern is remembered. Tap a recent turn, or choose it with Tab and Enter, to see its reason.
+- **Keep time** gives a click for each stroke, at 20 to 50 turns a minute, and a guide to follow round the dial. Each turn's first click is stronger. The page then also says which turns were in time, how far ahead or behind each stroke tends to fall, and your fastest tempo at each pattern.
 - **Melody.** Use the keys on the screen, or A to K and the row above. There are three tunes to follow.
-- **Show me** cranks the pattern and plays the tune. Touch a key, and it leaves the melody to you. It never adds to your score.
+- **Show me** cranks the pattern and plays the tune, at your tempo if you're keeping time. Touch a key, and it leaves the melody to you. It never adds to your score.
 
 ## The rules that it keeps
 
@@ -76,16 +73,23 @@ The proofs are about the values behind the page, and cover calls that don't pani
 - Checked by the compiler, from the limits in package.stet: only the player's file records a run, only the pad turns her crank, and her file can't read the demonstration.
 - Only tested: that each run is recorded and stored, across reloads and tabs, and that the pad passes on just the pointer's moves. A browser doesn't lock its storage, so if two tabs save within a few milliseconds, one's run may be lost.
 
+**The beat never drifts, and never changes a buzz, a mark, whether a turn counts or how best runs are earned.**
+
+**A turn is in time just when it counts and each buzz began within 80 ms of its own click.** The first buzz belongs to the nearest strong click, or the earlier of two equally near, and the others to the clicks that follow. That comes with the turn's verdict, and never changes.
+
+**"Fastest in time" never falls.** Only six of your own turns in a row, in time at that pattern and tempo, raise it.
+
 It's also proved that the highest of the held keys is the note that's chosen, that the chart's record ends in a buzz just while one sounds, and that it's at rest on letting go and on taking hold. Everything that the page draws, its handlers and the synthesizer are only tested. Page tests use a stand-in for the speaker, and test/page_makes_sound.py listens to the built page through the browser's audio thread. It checks the pitch, the buzz, the volume and silence, but not how soon they're heard.
 
 ## Limits
 
-- **Telling a flick from a tremor takes a moment.** A buzz may be heard up to 20 ms after the speed passes the upper threshold, apart from the gentle flicks of the open question. A hand that stops dead may ring for up to 60 ms after its speed falls below the lower one.
+- **Telling a flick from a tremor takes a moment.** A buzz may be heard up to 20 ms after the speed passes the upper threshold. A hand that stops dead may ring for up to 60 ms after its speed falls below the lower one.
+- **A gentle flick can be heard later than that.** Above sensitivity 5, one from a pace near the lower threshold can still look just like a tremor after 20 ms. It's heard as soon as it can be told from one, which can be about 100 ms late on the small circle and 40 ms on the ring. It's still marked and timed where it began.
 - **A flick or a lull that's too slight to tell from a tremor may go unheard,** though the chart shows it crossing a threshold. A flick has to gain about 8 along the rim on the pace before it, which is 4° on the ring and 8° on the small circle. A lull has to lose as much to a hand at the middle speed.
 - **The bridge can sound before the circle is found.** For about the first half lap, the radius is a guess. A wide circle that starts near the middle of the pad can then read up to twice its speed, and buzz with no flick. That also happens when a small circle suddenly widens.
 - **50 ms of silence is the sign of a stop,** since a real stop mustn't ring on. A pointer that stops looks just like one whose reports are lost, so a silence of 100 ms in mid-buzz can split it into two, each heard and marked.
 - **A move of more than about 10° after a silence is spread over all of it,** so a steady hand never buzzes there. But a flick whose reports are all lost may go unheard. And one from a dead stop is marked up to 30° late if it takes only 40 ms. At 30 reports a second, slower ones can be late or unheard too.
-- **The keyboard doesn't crank.** Without a pointer, you can play the melody over "Show me", but can't buzz or practice. The reasons for earlier misses are shown only on hovering.
+- **The keyboard doesn't crank.** Without a pointer, you can play the melody over "Show me", but can't buzz or practice.
 
 ## Where the brief was silent
 
@@ -96,7 +100,8 @@ It's also proved that the highest of the held keys is the note that's chosen, th
 - The center is fitted to about the last lap of the circle that was found, or to more if that's too straight to show a center. So a much smaller circle can take up to five laps to find. A circle that's less than about a tenth of the pad's width across is taken for a tremor, and doesn't move it.
 - After a silence, a short move is taken for a start from rest. A hand that goes half a turn or more unseen is taken to have gone the other way.
 - A flick that's let go before it's heard makes no buzz, and leaves no mark.
-- Choosing another pattern starts a new score. Leaving the tab lets go of the crank and the keys. Opening the list of tunes or a context menu lets go of the keys, since the page wouldn't hear them come up.
+- Changing the pattern, the tempo or "Keep time" starts a new score, and restarts the beat on a strong click.
+- Leaving the tab or its window lets go of the crank and the keys, and silences the beat. Coming back restarts the beat, and keeps the score. Opening the list of tunes or a context menu lets go of the keys, since the page wouldn't hear them come up.
 
 ## The code
 
