@@ -1,6 +1,6 @@
 // Joins the bridge to the turns, so that each buzz that's heard is marked once.
 import ./bridge { Motion, Speed, Thresholds }
-import ./turns { Bearing, Buzz, Turn, Turns, adds_mark, ends_with_mark }
+import ./turns { Bearing, Buzz, Onset, Turn, Turns, adds_mark, ends_with_mark }
 
 pub type Crank {
   pub readonly bearing: Bearing,
@@ -9,7 +9,7 @@ pub type Crank {
   // The lowest speed that the hand has dropped to since the last buzz. It starts from rest.
   pub readonly lull: Speed = 0,
   // Where the hand went above the threshold, for as long as that may be only a tremor.
-  pub readonly doubtful_onset: Bearing? = none,
+  pub readonly doubtful_onset: Onset? = none,
   pub readonly turns: Turns,
   // The turn that has just ended. It's held until no buzz that began in it can still be heard.
   pub readonly pending: Turn? = none,
@@ -21,13 +21,13 @@ pub fn Crank.new() -> Crank {
   Crank { bearing: 240, speed: 0, is_buzzing: false, turns: Turns() }
 }
 
-// If this move takes the speed above the threshold, `onset` is where the hand went above it.
+// If this move takes the speed above the threshold, `onset` is where and when the hand did so.
 // A turn that this move ends becomes the pending one. If that displaces another, it's returned.
 pub fn Crank.turn_to(
   edit self,
   bearing: Bearing,
   motion: Motion,
-  onset: Bearing,
+  onset: Onset,
   limits: Thresholds,
 ) -> Turn? {
   spec sounds = bridge.buzzes(old @is_buzzing, old @lull, motion, limits)
@@ -130,7 +130,7 @@ pub fn Crank.stop_at(edit self, bearing: Bearing) -> Turn {
 pub fn steady_hand_buzzes_once(
   edit crank: Crank,
   pace: Speed,
-  moves: [(Bearing, Motion, Bearing)],
+  moves: [(Bearing, Motion, Onset)],
   limits: Thresholds,
 ) {
   proved require every move in moves { move.1.reached <= pace <= move.1.dropped_to }

@@ -40,16 +40,21 @@ pub fn Flicker.point_at(self, time: F64) -> Point {
   @center + polar(@radius, F64(@sign) * @angle_at(time))
 }
 
-// The angle at which the latest flick went above `speed`, in turns a minute, if it has by `time`.
-pub fn Flicker.passed_speed_at(self, speed: Int, time: F64) -> F64? {
+// When the latest flick went above `speed`, in turns a minute, if it has by `time`.
+pub fn Flicker.passed_speed_when(self, speed: Int, time: F64) -> F64? {
   var moment = (time / @stroke_time()).floor() * @stroke_time()
   while moment < time {
     degrees = @angle_at(moment + 0.05) - @angle_at(moment - 0.05)
-    if degrees / 360.0 * 600_000.0 > F64(speed) { return @angle_at(moment) }
+    if degrees / 360.0 * 600_000.0 > F64(speed) { return moment }
     moment += 0.1
   }
 
   none
+}
+
+// The angle at which it did.
+pub fn Flicker.passed_speed_at(self, speed: Int, time: F64) -> F64? {
+  @angle_at(try @passed_speed_when(speed, time))
 }
 
 // The times of a pointer's reports, from the end of the first flick, through a lead-in and this

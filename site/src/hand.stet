@@ -3,7 +3,7 @@
 import math { tau }
 import ./bridge { Motion, Speed }
 import ./geometry { Circle, Point, fit_circle }
-import ./turns { Bearing }
+import ./turns { Bearing, Onset }
 
 // The trail is spaced by distance, so that slow stretches and tremors don't outweigh the rest.
 const trail_spacing = 10.0
@@ -93,13 +93,13 @@ pub fn Hand.motion(self, since: F64) -> Motion {
   }
 }
 
-// Where the hand went above `threshold`, given that its speed just has. That speed is an average,
-// so the hand is well past the place by now.
+// Where and when the hand went above `threshold`, given that its speed just has. That speed is an
+// average, so the hand is well past the place by now.
 //
 // Picture a pacer who circles at the threshold. The hand loses ground to it while it's slower, and
 // gains once it's faster, so the place is where it was furthest behind. Jitter hardly moves that,
 // though it would swamp the speed between two reports of a fast mouse.
-pub fn Hand.onset(self, threshold: Speed) -> Bearing {
+pub fn Hand.onset(self, threshold: Speed) -> Onset {
   pace = F64(threshold) * 360.0 / 60_000.0
   sign = if @recent_travel() < 0.0 { -1.0 } else { 1.0 }
   lags = @readings.map(reading => pace * reading.time - sign * reading.travel)
@@ -109,11 +109,11 @@ pub fn Hand.onset(self, threshold: Speed) -> Bearing {
   }
 
   at = @readings[worst]
-  if worst == 0 or worst == lags.size - 1 { return nearest_bearing(at.bearing) }
+  if worst == 0 or worst == lags.size - 1 { return nearest_onset(at.bearing, at.time) }
   (before, after) = (@readings[worst - 1], @readings[worst + 1])
   (time_before, time_after) = (at.time - before.time, after.time - at.time)
   gap = min(time_before, time_after)
-  if gap == 0.0 { return nearest_bearing(at.bearing) }
+  if gap == 0.0 { return nearest_onset(at.bearing, at.time) }
 
   // The nearest report can be over 10 degrees out. So the speed is taken to rise evenly, from half
   // a gap before it to half a gap after, and to reach the pace `delay` after it.
@@ -126,7 +126,7 @@ pub fn Hand.onset(self, threshold: Speed) -> Bearing {
     (after, delay * pace / (time_after * (pace + gaining)))
   }
 
-  nearest_bearing(at.bearing + shorter_way(toward.bearing - at.bearing) * share)
+  nearest_onset(at.bearing + shorter_way(toward.bearing - at.bearing) * share, at.time + delay)
 }
 
 pub fn Hand.time(self) -> F64 { @latest().time }
@@ -243,4 +243,9 @@ fn shorter_way(degrees: F64) -> F64 { (degrees + 180.0).floor_mod(360.0) - 180.0
 
 fn nearest_bearing(degrees: F64) -> Bearing {
   shorter_way(degrees).round().to_int_clamped(-180, 180).floor_mod(360)
+}
+
+fn nearest_onset(degrees: F64, time: F64) -> Onset {
+  whole_time = time.round().to_int() else panic("a report has no usable time")
+  Onset { bearing: nearest_bearing(degrees), time: whole_time }
 }

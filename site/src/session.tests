@@ -450,6 +450,8 @@ test "a flick from a standstill sounds as soon as its reports show that it's fas
 
   onset = flicker.passed_speed_at(limits.start, 200.0) else panic("the flick is too gentle")
   expect (F64(session.crank.turns.current.buzzes[0].from - 45) - onset).abs() <= 10.0
+  passed = flicker.passed_speed_when(limits.start, 200.0) else panic("the flick is too gentle")
+  expect F64(session.crank.turns.current.buzzes[0].time).is_near(passed, 20.0)
 }
 
 // The pointer reports for some milliseconds, and then misses its reports for some more. At the

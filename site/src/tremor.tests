@@ -259,6 +259,61 @@ test "so is any ordinary or hard flick" (
   }
 }
 
+test "an ordinary or hard flick is timed within 20 ms of when the hand passed the threshold" (
+  pattern: Pattern,
+  sensitivity: Sensitivity,
+  direction: Direction,
+  turn_time: TurnTime,
+  radius: Radius,
+  rate: ReportRate,
+) {
+  for flick in [ordinary, hard] {
+    flicker = Flicker { pattern, flick, sign: direction.sign, turn_time: F64(turn_time) }
+    for (size, per_second) in [(small_radius, 60), (F64(radius), rate)] {
+      sized = Flicker { ..flicker, radius: size }
+      expect_true_times(sized, Tremor { size: 0.0 }, sensitivity, per_second)
+    }
+  }
+}
+
+test "so is a trembling hand's, at the beat's slowest and fastest" (
+  hertz: HertzTenths,
+  sway: Sway,
+) {
+  tremor = Tremor { size: 3.0, hertz: F64(hertz) / 10.0, sway }
+  for pattern in Pattern.all {
+    for turn_time in [1200.0, 3000.0] {
+      expect_true_times(Flicker { pattern, turn_time }, tremor, 5, 60)
+    }
+  }
+}
+
+// Compares the times of the buzzes in the last two of five laps with what the hand really did.
+fn expect_true_times(flicker: Flicker, tremor: Tremor, sensitivity: Sensitivity, rate: Int) {
+  limits = bridge.thresholds(sensitivity)
+  var session = Session(flicker.pattern)
+  follow(
+    edit session,
+    limits,
+    rate,
+    5.0 * flicker.turn_time + 100.0,
+    time => tremor.report(flicker.radius, F64(flicker.sign) * flicker.angle_at(time), time),
+    (_, _) => {},
+  )
+
+  recent = session.practice?.recent else []
+  for lap, attempt in recent[recent.size - 2..] {
+    // An ordinary flick can be too slow to buzz at the lowest sensitivities.
+    expect sensitivity < 3 or attempt.verdict == :counted
+    for buzz in attempt.turn.buzzes {
+      strokes = flicker.pattern.strokes
+      began = (F64(3 + lap) + F64(buzz.from * strokes / 360) / F64(strokes)) * flicker.turn_time
+      passed = flicker.passed_speed_when(limits.start, began + 200.0) else panic("it's too gentle")
+      expect F64(buzz.time).is_near(passed, 20.0)
+    }
+  }
+}
+
 type Wait = Int where 0 <= it <= 400
 
 test "a hand that stops dead rings for at most 60 ms after its speed has fallen" (

@@ -26,8 +26,11 @@ fn Direction.position_of(self, bearing: Bearing) -> Position {
   (@sign * bearing + line_to_top).floor_mod(360)
 }
 
-// Buzzes are numbered from 0, in the order that they began.
-pub data Buzz { key number: Int, from: Position, to: Position }
+// Where and when the hand went above the upper threshold. The time is in milliseconds.
+pub data Onset { bearing: Bearing, time: Int }
+
+// Buzzes are numbered from 0, in the order that they began. The `time` is their onset's.
+pub data Buzz { key number: Int, from: Position, to: Position, time: Int }
 
 // A turn is whole if it began at the line, and hasn't been broken off before reaching it again.
 pub data Turn { direction: Direction, is_whole: Bool, buzzes: List<Buzz> = [] }
@@ -128,12 +131,13 @@ fn Turns.start(edit self, direction: Direction, at: Position, is_whole: Bool = f
 
 // Marks a buzz that's heard now, and began at `onset`. If the crank has left that place behind in
 // `pending`, which is the turn that has just ended, the buzz is that turn's.
-pub fn Turns.begin_buzz(edit self, onset: Bearing, edit pending: Turn?) {
+pub fn Turns.begin_buzz(edit self, onset: Onset, edit pending: Turn?) {
   spec number = old @buzzes_begun
   claim @buzzes_begun == number + 1 and @position == old @position and @furthest == old @furthest
 
   // Exactly one of the two turns gets the mark.
-  spec is_left_behind = ((old @current).direction.sign * onset + 45).floor_mod(360) > old @furthest
+  spec is_left_behind =
+    ((old @current).direction.sign * onset.bearing + 45).floor_mod(360) > old @furthest
   claim if is_left_behind and old @current.buzzes.is_empty() and old pending is some(before) {
     @current == old @current and pending is some(after) and adds_mark(before, after, number, onset)
   } else {
@@ -144,39 +148,43 @@ pub fn Turns.begin_buzz(edit self, onset: Bearing, edit pending: Turn?) {
   claim if not is_left_behind { @current.buzzes.last() is some(mark) and mark.from >= 0 }
   claim if pending != old pending { pending?.buzzes.last() is some(mark) and mark.from >= 0 }
 
-  ahead = @current.direction.position_of(onset)
+  ahead = @current.direction.position_of(onset.bearing)
   is_reached = ahead <= @furthest
   if not is_reached and @current.buzzes.is_empty() and edit pending is some(ended) {
-    from = ended.direction.position_of(onset)
+    from = ended.direction.position_of(onset.bearing)
     has_reached_line = ended.direction == @current.direction
     ended.buzzes.push(Buzz {
       number: @buzzes_begun,
       from,
       to: if has_reached_line { 359 } else { from },
+      time: onset.time,
     })
 
     @buzzes_in_ended_turns += 1
   } else {
     has_slipped_back = not is_reached and ahead >= 360 - slack
     from = if has_slipped_back { ahead - 360 } else { ahead }
-    @current.buzzes.push(Buzz { number: @buzzes_begun, from, to: max(from, @position) })
+    to = max(from, @position)
+    @current.buzzes.push(Buzz { number: @buzzes_begun, from, to, time: onset.time })
   }
 
   @buzzes_begun += 1
 }
 
-pub spec fn adds_mark(before: Turn, after: Turn, number: Int, bearing: Int) -> Bool {
+pub spec fn adds_mark(before: Turn, after: Turn, number: Int, onset: Onset) -> Bool {
   buzz = after.buzzes.last() else return false
   after.direction == before.direction
     and after.is_whole == before.is_whole
     and after.buzzes == before.buzzes + [buzz]
-    and ends_with_mark(after, number, bearing)
+    and ends_with_mark(after, number, onset)
 }
 
-// Whether the turn's last buzz has this number, and lies at this bearing on the dial.
-pub spec fn ends_with_mark(turn: Turn, number: Int, bearing: Int) -> Bool {
+// Whether the turn's last buzz has this number, and the onset's time and place on the dial.
+pub spec fn ends_with_mark(turn: Turn, number: Int, onset: Onset) -> Bool {
   buzz = turn.buzzes.last() else return false
-  buzz.number == number and (turn.direction.sign * (buzz.from - 45)).floor_mod(360) == bearing
+  buzz.number == number
+    and buzz.time == onset.time
+    and (turn.direction.sign * (buzz.from - 45)).floor_mod(360) == onset.bearing
 }
 
 // Lengthens the latest buzz. One that rings on over the line adds nothing to the new turn.

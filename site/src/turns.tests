@@ -1,3 +1,5 @@
+import ./helpers { onset_at }
+
 // Visits each bearing, and returns the turns that ended on the way.
 fn Turns.visit(edit self, bearings: [Bearing]) -> List<Turn> {
   var ended = List<Turn>()
@@ -39,12 +41,12 @@ test "a buzz that rings over the line stays in the turn where it began" {
   var turns = just_over_the_line()
   _ = turns.visit([90, 200, 300])
   var pending: Turn? = none
-  turns.begin_buzz(300, edit pending)
+  turns.begin_buzz(onset_at(300), edit pending)
   _ = turns.visit([310])
   turns.continue_buzz()
   ended = turns.visit([330])
   turns.continue_buzz()
-  expect ended[0].buzzes == [Buzz { number: 0, from: 345, to: 355 }]
+  expect ended[0].buzzes == [Buzz { number: 0, from: 345, to: 355, time: 0 }]
   expect turns.current.buzzes.is_empty()
 }
 
@@ -55,9 +57,9 @@ test "every buzz is found in exactly one turn" (steps: List<Step>) {
   for step in steps {
     match step {
       :move(bearing) => all.append(turns.visit([bearing]))
-      :begin_buzz(onset) => {
+      :begin_buzz(bearing) => {
         var pending = all.pop()
-        turns.begin_buzz(onset, edit pending)
+        turns.begin_buzz(onset_at(bearing), edit pending)
         if pending is some(turn) { all.push(turn) }
       }
       :continue_buzz => turns.continue_buzz()
