@@ -8,6 +8,13 @@ pub fn turn_with(positions: [Position]) -> Turn {
   Turn { direction: :clockwise, is_whole: true, buzzes }
 }
 
+// A whole clockwise turn, with a buzz in the middle of each sector at each of these times.
+pub fn turn_at(times: [Int]) -> Turn {
+  var turn = turn_with(List.filled_by(times.size, i => 45 + i * 360 / times.size))
+  for i, time in times { turn.buzzes[i].time = time }
+  turn
+}
+
 // A speed that owes nothing to a tremor.
 pub fn sure(speed: Speed) -> Motion { Motion { speed, reached: speed, dropped_to: speed } }
 
