@@ -1,4 +1,5 @@
 // Puts a verdict into words that say what to change.
+import ./beat { Timing }
 import ./pattern { Pattern }
 import ./practice { Attempt }
 
@@ -12,12 +13,24 @@ pub fn remark(attempt: Attempt, pattern: Pattern) -> Text {
   count = attempt.turn.buzzes.size
   buzzes = count.with_noun("buzz", "buzzes")
   match attempt.verdict {
-    :counted => "That counts: a clean {pattern.french_name}."
+    :counted => remark_on_timing(attempt.timing, pattern)
     :too_few if count == 0 => "No new buzz. Ease off, and then flick harder."
     :too_few => "Only {buzzes} of {pattern.strokes}. Slow down between flicks."
     :too_many => "{buzzes}, not {pattern.strokes}. Try a lower sensitivity."
     :early(stroke) => "Buzz {stroke + 1} came early."
     :late(stroke) => "Buzz {stroke + 1} came late."
     :not_whole => "That was only part of a turn."
+  }
+}
+
+fn remark_on_timing(timing: Timing?, pattern: Pattern) -> Text {
+  match timing {
+    none => "That counts: a clean {pattern.french_name}."
+    some(:in_time) => "In time: a clean {pattern.french_name}."
+    some(:off_beat(stroke, lag)) => {
+      side = if lag < 0 { "ahead of" } else { "behind" }
+      "Right places, but buzz {stroke + 1} was {lag.abs()} ms {side} the beat."
+    }
+    some(:no_beat) => "Right places, but the beat wasn’t playing."
   }
 }

@@ -1,11 +1,14 @@
 // The score of one spell of practice at one pattern.
+import ./beat { Tempo, Timing }
 import ./pattern { Pattern, Verdict }
+import ./timekeeping { Played, Timekeeping, is_in_time }
 import ./turns { Turn }
 
 pub const attempts_kept = 6
 
-// An attempt is a whole turn. They're numbered from 1.
-pub data Attempt { key number: Int, turn: Turn, verdict: Verdict }
+// An attempt is a whole turn. They're numbered from 1. One that counts has a timing, if the
+// practice keeps time.
+pub data Attempt { key number: Int, turn: Turn, verdict: Verdict, timing: Timing? = none }
 
 pub type Practice {
   pub readonly pattern: Pattern,
@@ -14,6 +17,8 @@ pub type Practice {
   pub readonly streak: Int = 0,
   pub readonly longest_streak: Int = 0,
   pub readonly recent: List<Attempt> = [],
+  // This is none unless the player is keeping time.
+  pub readonly timekeeping: Timekeeping? = none,
   // Every turn that has been recorded, whole or not, from the oldest.
   pub readonly history: ProofOnly<List<Turn>> = proof_only([]),
 }
@@ -30,11 +35,16 @@ pub type Practice {
       and whole_turns(@history).get(attempt.number - 1) == attempt.turn
       and attempt.verdict == @pattern.judge(attempt.turn)
   }
+  // The score for timing is of the same turns.
+  claim if @timekeeping is some(timed) {
+    timed.pattern == @pattern and timed.history.map(played => played.turn) == @history
+  }
   // Nothing rewrites the past, and a verdict stays as it was given for as long as it's shown.
   claim every method { @carries_on(old self) }
 
 pub spec fn Practice.carries_on(self, earlier: Practice) -> Bool {
   @pattern == earlier.pattern
+    and @timekeeping?.tempo == earlier.timekeeping?.tempo
     and earlier.history.is_prefix_of(@history)
     and every was in earlier.recent {
       every now in @recent { now.number != was.number or now == was }
@@ -54,21 +64,36 @@ pub spec fn longest_run(pattern: Pattern, turns: [Turn]) -> Int {
   max(longest_run(pattern, turns[..turns.size - 1]), latest_run(pattern, turns))
 }
 
-pub fn Practice.new(pattern: Pattern) -> Practice {
+pub fn Practice.new(pattern: Pattern, tempo: Tempo? = none) -> Practice {
   claim result.pattern == pattern and result.history.is_empty()
+  claim result.timekeeping?.tempo == tempo
 
-  Practice { pattern }
+  Practice { pattern, timekeeping: tempo.map(chosen => Timekeeping(pattern, chosen)) }
 }
 
 // Part of a turn isn't an attempt, but it does end the streak. Otherwise letting go would be a way
 // to dodge a miss.
-pub fn Practice.record(edit self, turn: Turn) {
+pub fn Practice.record(edit self, turn: Turn, beat_start: Int? = none) {
   spec counts = (old @pattern).judge(turn) == :counted
   claim @counted == old @counted + (if counts { 1 } else { 0 })
   claim @streak == (if counts { old @streak + 1 } else { 0 })
   claim @longest_streak == max(old @longest_streak, @streak)
   claim @attempted == old @attempted + (if turn.is_whole { 1 } else { 0 })
   claim @history == old @history + [turn]
+
+  // A turn's timing comes with its verdict.
+  spec played = Played { turn, beat_start }
+  claim if old @timekeeping is some(before) {
+    @timekeeping is some(after) and after.history == before.history + [played]
+  }
+
+  claim if turn.is_whole {
+    @recent.last() is some(attempt) and match @timekeeping {
+      some(timed) => (attempt.timing is not none) == counts
+        and (attempt.timing == some(:in_time)) == is_in_time(@pattern, timed.tempo, played)
+      none => attempt.timing is none
+    }
+  }
 
   @history = proof_only(@history + [turn])
   verdict = @pattern.judge(turn)
@@ -80,9 +105,10 @@ pub fn Practice.record(edit self, turn: Turn) {
     @streak = 0
   }
 
+  timing = if edit @timekeeping is some(timed) { timed.record(turn, beat_start) } else { none }
   if turn.is_whole {
     @attempted += 1
-    @recent.push(Attempt { number: @attempted, turn, verdict })
+    @recent.push(Attempt { number: @attempted, turn, verdict, timing })
     if @recent.size > attempts_kept { _ = @recent.remove(0) }
   }
 }
