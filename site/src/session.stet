@@ -1,4 +1,5 @@
 // One player at the instrument: her hand, the crank that it turns, and what she has played lately.
+import ./beat { Beat, Tempo }
 import ./bridge { Thresholds }
 import ./crank { Crank }
 import ./geometry { Point }
@@ -25,6 +26,10 @@ pub type Session {
   pub readonly log: SpeedLog = SpeedLog(),
   // This is none in free play.
   pub readonly practice: Practice?,
+  // This is none unless she's keeping time.
+  pub readonly tempo: Tempo?,
+  // When the beat's first click is heard. It's none while the beat is silent.
+  beat_start: Int? = none,
   // The newest is first.
   settled_turns: List<Turn> = [],
   // When the crank's pending turn ended.
@@ -50,6 +55,8 @@ pub type Session {
       practice.history.get(practice.history.size - 1 - age) == turn
     }
   }
+  // Turns are timed at the tempo that's played.
+  claim if @practice is some(practice) { practice.timekeeping?.tempo == @tempo }
   // Nothing that the hand does can change the pattern, or a verdict that has been given.
   claim every pub method {
     match old @practice {
@@ -58,10 +65,23 @@ pub type Session {
     }
   }
 
-pub fn Session.new(pattern: Pattern?) -> Session {
+pub fn Session.new(pattern: Pattern?, tempo: Tempo? = none) -> Session {
   claim result.practice?.pattern == pattern and result.ended_turns().is_empty()
+  claim result.tempo == tempo
 
-  Session { practice: pattern.map(chosen => Practice(chosen)) }
+  Session { practice: pattern.map(chosen => Practice(chosen, tempo: tempo)), tempo }
+}
+
+// Free play has one click a turn.
+pub fn Session.beat(self) -> Beat? {
+  Beat { tempo: try @tempo, strokes: @practice?.pattern.strokes else 1, start: try @beat_start }
+}
+
+// Starts the beat afresh, or silences it. That changes no buzz, no mark and no score.
+pub fn Session.set_beat_start(edit self, start: Int?) {
+  claim identical(self, Session { ..old self, beat_start: start })
+
+  @beat_start = start
 }
 
 // The last few turns that have ended, with or without a verdict yet. The newest is first.
@@ -173,7 +193,7 @@ fn Session.settle(edit self) {
 }
 
 fn Session.keep(edit self, ended: Turn) {
-  if edit @practice is some(practice) { practice.record(ended) }
+  if edit @practice is some(practice) { practice.record(ended, beat_start: @beat_start) }
   @settled_turns.insert(0, ended)
   @settled_turns.truncate(earlier_turns_kept)
 }

@@ -1,0 +1,113 @@
+// Whole practices to a beat, from the pointer's reports to the score.
+import ./beat { Tempo, Timing }
+import ./coach
+import ./pattern { Pattern }
+import ./practice { Attempt, Practice }
+import ./rhythms { Rhythm, behind_clicks, on_clicks }
+import ./session { Session }
+import ./timekeeping { Timekeeping }
+
+fn scores(session: Session) -> (Practice, Timekeeping) {
+  practice = session.practice else panic("there's no pattern")
+  (practice, practice.timekeeping else panic("there's no tempo"))
+}
+
+fn expect_habits(timed: Timekeeping, lags: [Int]) {
+  habits = timed.habits() else panic("there are no habits yet")
+  expect habits.size == lags.size
+  for i, lag in lags { expect (habits[i] - lag).abs() <= 20 }
+}
+
+fn expect_off_beat(attempt: Attempt, stroke: Int, lag: Int) {
+  expect attempt.timing is some(:off_beat(named, by_ms))
+    and named == stroke
+    and (by_ms - lag).abs() <= 20
+}
+
+test "flicks on their own clicks are in time, at every pattern and tempo, in either direction" {
+  (pattern, tempo) = (each(Pattern.two, Pattern.three, Pattern.four), each(20..=50))
+  rhythm = Rhythm { ..on_clicks(pattern, tempo, 6), sign: each(1, -1) }
+  (practice, timed) = scores(rhythm.play_at(tempo))
+  expect (practice.counted, practice.attempted, timed.in_time, timed.streak) == (6, 6, 6, 6)
+  expect_habits(timed, List.filled(pattern.strokes, 0))
+}
+
+test "flicks 50 ms behind their clicks are in time, but not those 110 ms or a whole click behind" {
+  (lag, in_time) = each((50, 6), (110, 0), (500, 0))
+  (practice, timed) = scores(behind_clicks(:four, 30, 6, (_, _) => F64(lag)).play_at(30))
+  expect (practice.counted, practice.longest_streak, timed.in_time) == (6, 6, in_time)
+  expect_habits(timed, [lag, lag, lag, lag])
+}
+
+// The turns take 1.5 and 2.5 seconds alternately.
+fn lurching() -> Rhythm {
+  behind_clicks(:four, 30, 6, (turn, stroke) => {
+    -125.0 * F64(if turn % 2 == 0 { stroke } else { 4 - stroke })
+  })
+}
+
+test "lurching turns count, but none is in time" {
+  (practice, timed) = scores(lurching().play_at(30))
+  expect (practice.counted, practice.attempted, timed.in_time) == (6, 6, 0)
+  for i, attempt in practice.recent {
+    if i % 2 == 0 { expect_off_beat(attempt, 3, -375) } else { expect_off_beat(attempt, 0, -500) }
+  }
+}
+
+test "with no tempo, they count with no word of timing" {
+  session = lurching().play_at(none)
+  expect session.beat() is none and session.practice?.timekeeping is none
+  expect session.practice?.recent.map(attempt => coach.remark(attempt, :four))
+    == List.filled(6, "That counts: a clean coup de quatre.")
+}
+
+test "flicks on their clicks but outside their sectors aren't in time, and make no habits" {
+  (practice, timed) = scores(Rhythm { ..on_clicks(:four, 30, 6), past: 35.0 }.play_at(30))
+  expect (practice.counted, practice.attempted, timed.in_time) == (0, 6, 0)
+  for attempt in practice.recent { expect coach.remark(attempt, :four) == "Buzz 1 came late." }
+  expect timed.turns_needed_for_habits() == 5
+}
+
+test "one bad buzz ends a run, but isn't a habit" {
+  turns = each(4, 5)
+  rhythm = behind_clicks(:four, 30, turns, (turn, stroke) => {
+    [0.0, -50.0, if turn == 2 { 200.0 } else { 50.0 }, 0.0][stroke]
+  })
+
+  (practice, timed) = scores(rhythm.play_at(30))
+  expect_off_beat(practice.recent[2], 2, 200)
+  if turns == 4 {
+    expect timed.turns_needed_for_habits() == 1 and timed.habits() is none
+  } else {
+    expect_habits(timed, [0, -50, 50, 0])
+    expect (practice.counted, timed.in_time, timed.streak) == (5, 4, 2)
+  }
+}
+
+test "a beat that starts afresh times the turns that follow, and leaves the earlier ones alone" {
+  var session = on_clicks(:four, 30, 2).play_at(30)
+  session.let_go()
+  session.set_beat_start(70_700)
+  on_clicks(:four, 30, 1).play_in(edit session, 72_700)
+  (practice, timed) = scores(session)
+  expect practice.recent.map(attempt => attempt.timing) == List.filled(3, some(Timing.in_time))
+  expect (timed.in_time, timed.streak) == (3, 1)
+}
+
+test "the beat never changes a buzz, a mark, a verdict or a run" (
+  pattern: Pattern,
+  tempo: Tempo,
+  lags: (i8, i8, i8),
+  past: i8,
+) {
+  uneven = behind_clicks(pattern, 30, 3, (turn, stroke) => {
+    F64([lags.0, lags.1, lags.2][(turn + stroke) % 3])
+  })
+
+  rhythm = Rhythm { ..uneven, past: F64(past) / 4.0 }
+  (timed, plain) = (rhythm.play_at(tempo), rhythm.play_at(none))
+  expect timed.crank == plain.crank and timed.log == plain.log
+  expect timed.practice?.longest_streak == plain.practice?.longest_streak
+  expect timed.practice?.recent.map(attempt => Attempt { ..attempt, timing: none })
+    == plain.practice?.recent
+}
