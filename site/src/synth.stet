@@ -18,6 +18,10 @@ pub data Controls {
   volume: Volume = 70,
 }
 
+// The synthesizer's input is silent but for a short pulse, of one of these heights, at each click.
+pub const strong_cue = 1.0
+pub const weak_cue = 0.5
+
 pub type Synth {
   rate: F64,
   controls: Controls = Controls {},
@@ -32,6 +36,7 @@ pub type Synth {
   room: List<Echo>,
   key_click: Resonance,
   key_blow: F64 = 0.0,
+  woodblock: Woodblock = Woodblock {},
   noise: random.Rng = random.new(1),
 }
 
@@ -55,6 +60,7 @@ pub fn Synth.set(edit self, controls: Controls) {
   @controls = controls
 }
 
+// The block comes with the input in it.
 pub fn Synth.fill(edit self, edit block: [F32]) {
   melody_target = hertz_of(@controls.note)
   drone_target = hertz_of(@controls.keynote)
@@ -65,7 +71,9 @@ pub fn Synth.fill(edit self, edit block: [F32]) {
     for edit echo in @room { wet += 0.07 * echo.next(dry) }
 
     // This bends loud peaks smoothly, so that none of them clips.
-    sample = F32(wet / (1.0 + wet * wet).sqrt() * @volume.toward(volume_target))
+    instrument = wet / (1.0 + wet * wet).sqrt()
+    mixed = @woodblock.over(instrument, F64(sample), @rate)
+    sample = F32(mixed * @volume.toward(volume_target))
   }
 }
 
@@ -125,4 +133,23 @@ fn Dog.next(edit self, is_buzzing: Bool, is_struck: Bool, hiss: F64) -> F64 {
   var sound = 0.0
   for edit resonance in @soundboard { sound += resonance.next(blow) }
   sound
+}
+
+// The beat's click. A strong one is louder, higher and longer.
+type Woodblock { last_cue: F64 = 0.0, is_strong: Bool = false, level: F64 = 0.0, phase: F64 = 0.0 }
+
+// The instrument makes way for a click, which then stands out even from a buzz, and can't clip.
+fn Woodblock.over(edit self, instrument: F64, cue: F64, rate: F64) -> F64 {
+  if cue > @last_cue {
+    @is_strong = cue > weak_cue
+    @level = if @is_strong { 0.95 } else { 0.65 }
+    @phase = 0.0
+  }
+
+  @last_cue = cue
+  if @level < 1e-4 { return instrument }
+  (hertz, seconds) = if @is_strong { (2000.0, 0.035) } else { (1600.0, 0.022) }
+  @phase += hertz / rate
+  @level *= 1.0 - 1.0 / (seconds * rate)
+  instrument * (1.0 - @level) + @level * (tau * @phase).sin()
 }

@@ -4,7 +4,11 @@ const rate = 48_000.0
 fn Synth.play(edit self, controls: Controls, tenths: Int = 4) -> List<F32> {
   var block = List.filled(4800, F32(0.0))
   @set(controls)
-  for _ in 0..tenths { @fill(edit block) }
+  for _ in 0..tenths {
+    block.fill(0.0)
+    @fill(edit block)
+  }
+
   block
 }
 
@@ -63,4 +67,33 @@ test "the loudest playing doesn't clip, and a volume of 0 is silent" {
   wild = Controls { speed: 5000, is_buzzing: true, note: 14, volume: 100 }
   expect sound_of(wild).all(sample => sample.abs() < 1.0)
   expect loudness(sound_of(Controls { ..wild, volume: 0 })) == 0.0
+}
+
+// The first 30 ms after a cue.
+fn click_over(controls: Controls, cue: F64) -> List<F32> {
+  var synth = Synth(rate), block = List.filled_by(1440, i => F32(if i < 96 { cue } else { 0.0 }))
+  _ = synth.play(controls)
+  synth.fill(edit block)
+  block
+}
+
+test "a click sounds with the wheel at rest, and a strong one is louder" {
+  (weak, strong) = (click_over(Controls {}, weak_cue), click_over(Controls {}, strong_cue))
+  expect loudness(weak) > 0.1 and loudness(strong) > 1.5 * loudness(weak)
+}
+
+test "a click stands out from any note, even in a buzz" {
+  controls = Controls { speed: 120, is_buzzing: true, note: each(0..=14), keynote: each(0, 2, 5) }
+  (cue, hertz) = each((weak_cue, 1600.0), (strong_cue, 2000.0))
+  (click, plain) = (click_over(controls, cue), click_over(controls, 0.0))
+  expect strength(click, hertz) > 4.0 * strength(plain, hertz)
+  expect loudness(click) > loudness(plain)
+}
+
+test "clicks follow the volume, and don't clip" {
+  wild = Controls { speed: 5000, is_buzzing: true, note: 14, volume: 100 }
+  expect click_over(wild, strong_cue).all(sample => sample.abs() < 1.0)
+  full = loudness(click_over(Controls { volume: 100 }, strong_cue))
+  expect loudness(click_over(Controls { volume: 50 }, strong_cue)).is_near(full / 4.0, 0.001)
+  expect loudness(click_over(Controls { volume: 0 }, strong_cue)) == 0.0
 }
