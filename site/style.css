@@ -22,7 +22,7 @@ h2 { margin: 0; font-size: 1.2rem; font-weight: 500 }
 /* The keys are on the left and the crank is on the right, as a player's hands are. */
 main {
   display: grid;
-  grid-template: auto auto 1fr auto / minmax(0, 7fr) minmax(0, 5.3fr);
+  grid-template: auto auto auto 1fr auto / minmax(0, 7fr) minmax(0, 5.3fr);
   gap: 0.75rem 1.5rem;
   max-width: 84rem;
   margin: 0 auto;
@@ -38,7 +38,7 @@ main > header { grid-column: 1 / -1; display: flex; align-items: center; gap: 1.
 
 .panel { padding: 0.75rem 1rem; border: 1px solid var(--edge); border-radius: 14px; background: var(--panel) }
 
-.crank-side { grid-area: 2 / 2 / span 2 }
+.crank-side { grid-area: 2 / 2 / span 3 }
 .crank-side > header { display: flex; flex-wrap: wrap; align-items: center; justify-content: space-between; gap: 0.5rem }
 .segmented { background: #170f0a }
 .segmented button { color: var(--faint) }

@@ -1,9 +1,11 @@
 import icons { Icon }
+import ./beat_panel { BeatPanel }
 import ./bridge_panel { BridgePanel }
 import ./instrument { Instrument }
 import ./keyboard { Keyboard }
 import ./keybox
 import ./melody
+import ./metronome
 import ./pad { HoverSwitch, Pad }
 import ./player
 import ./primer { Primer }
@@ -32,12 +34,34 @@ task play_sound {
 
 // A key or a button that's let go in another window is never reported, and a hidden tab gets no
 // frames. Either would leave a note droning.
-task let_go_on_leaving {
+fn leave() {
+  stage.stop_demo()
+  player.let_go()
+  melody.release_all()
+
+  // This comes after letting go, so that a turn which has reached the line is still timed.
+  metronome.leave()
+}
+
+task follow_visibility {
   loop {
-    await Window.wait_for(["blur", "visibilitychange"])
-    stage.stop_demo()
-    player.let_go()
-    melody.release_all()
+    await Window.wait_for(["visibilitychange"])
+    leave()
+    if Window.is_visible() { metronome.come_back() }
+  }
+}
+
+task leave_on_blur {
+  loop {
+    await Window.wait_for(["blur"])
+    leave()
+  }
+}
+
+task come_back_on_focus {
+  loop {
+    await Window.wait_for(["focus"])
+    if Window.is_visible() { metronome.come_back() }
   }
 }
 
@@ -68,6 +92,7 @@ view Page() {
       <Scoreboard practice={stage.session.practice}/>
       <HoverSwitch/>
     </section>
+    <BeatPanel/>
     <BridgePanel log={stage.session.log} speed={stage.session.crank.speed}/>
     <Primer/>
   </main>

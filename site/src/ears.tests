@@ -1,4 +1,6 @@
 // Stands in for the speaker in page tests, so that they can check what would have been heard.
+import test_tabs { BrowserTab }
+import ./beat { Beat }
 import ./speaker { Speaker }
 import ./synth { Controls }
 
@@ -7,8 +9,19 @@ pub data SilentSpeaker {}
 pub SilentSpeaker is Speaker {
   fn wake(self) {}
   fn play(self, _controls: Controls) {}
+  fn prepare_beat(self) -> Speaker.prepare_beat { :ready(200.0) }
+  fn play_beat(self, _beat: Beat?) {}
 }
 
 pub fn heard() -> Controls {
   Speaker.play.calls.last()?.args.controls else panic("nothing has been played")
+}
+
+pub fn heard_beat() -> Beat? { try Speaker.play_beat.calls.last()?.args.beat }
+
+// A stand-in can't be called while its page unloads, so this first has the page fall silent.
+pub fn come_again(tab: BrowserTab) {
+  tab.hide()
+  tab.reload()
+  tab.show()
 }

@@ -3,8 +3,13 @@ import ./turns { Bearing, Buzz, Onset, Position, Turn }
 
 // A whole clockwise turn, with a buzz at each of these positions.
 pub fn turn_with(positions: [Position]) -> Turn {
-  buzzes =
-    List.filled_by(positions.size, i => Buzz { number: i, from: positions[i], to: positions[i], time: 0 })
+  buzzes = List.filled_by(positions.size, i => Buzz {
+    number: i,
+    from: positions[i],
+    to: positions[i],
+    time: 0,
+  })
+
   Turn { direction: :clockwise, is_whole: true, buzzes }
 }
 

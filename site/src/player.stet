@@ -1,4 +1,5 @@
 // The state of the crank, and of whoever is turning it.
+import ./beat { Tempo }
 import ./geometry { Point }
 import ./pattern { Pattern }
 import ./saved
@@ -6,20 +7,27 @@ import ./session { Session }
 
 pub var session = Session(Pattern.two)
 pub live pattern = @session.practice?.pattern
+pub live tempo = @session.tempo
+pub live beat = @session.beat()
 live longest_streak = @session.practice?.longest_streak else 0
 
 // Only one pointer holds the crank at a time, so a second finger can't snatch it.
 var holding_pointer: Int? = none
 
-// A new pattern starts a new score.
 pub fn choose(choice: Pattern?) {
-  if choice == @pattern { return }
+  if choice != @pattern { start_new_score(choice, @tempo) }
+}
+
+// The new score's beat is silent until it's given a start.
+pub fn start_new_score(new_pattern: Pattern?, new_tempo: Tempo?) {
   let_go()
 
   // Letting go may have scored a turn, which keep_best_run would come too late to see.
   save_run()
-  @session = Session(choice)
+  @session = Session(new_pattern, tempo: new_tempo)
 }
+
+pub fn set_beat_start(start: Int?) { @session.set_beat_start(start) }
 
 pub fn take_hold(pointer: Int, point: Point, time: F64) {
   if @holding_pointer is not none { return }

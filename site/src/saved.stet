@@ -1,13 +1,14 @@
 // What the browser remembers between visits.
 import json { Json }
 import storage
+import ./beat { Tempo }
 import ./best_runs { BestRuns }
 import ./bridge { Sensitivity }
 import ./pattern { Pattern }
 import ./practice { Practice }
 import ./synth { Volume }
 
-pub data Settings { sensitivity: Sensitivity = 5, volume: Volume = 70 }
+pub data Settings { sensitivity: Sensitivity = 5, volume: Volume = 70, tempo: Tempo = 30 }
 pub Settings is Json
 
 live stored_settings = storage.slot("settings", Settings {})
@@ -20,6 +21,8 @@ pub fn set_sensitivity(sensitivity: Sensitivity) {
 }
 
 pub fn set_volume(volume: Volume) { @stored_settings.change(it => it.volume = volume) }
+
+pub fn set_tempo(tempo: Tempo) { @stored_settings.change(it => it.tempo = tempo) }
 
 live stored_runs = storage.slot("best_runs", BestRuns())
 

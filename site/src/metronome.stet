@@ -1,0 +1,47 @@
+// The state of "Keep time": its switch and tempo, and when the beat starts and stops.
+import browser
+import ./beat { Tempo }
+import ./player
+import ./saved
+import ./speaker { Speaker }
+
+// This is read only as the page opens, so that another tab can't cut a practice short.
+pub var tempo: Tempo = saved.settings.tempo
+pub live is_on = player.tempo is not none
+
+var is_away = false
+
+pub fn switch(on: Bool) {
+  player.start_new_score(player.pattern, if on { @tempo } else { none })
+}
+
+pub fn set_tempo(choice: Tempo) {
+  @tempo = choice
+  saved.set_tempo(choice)
+  switch(@is_on)
+}
+
+pub fn leave() {
+  @is_away = true
+  player.set_beat_start(none)
+}
+
+pub fn come_back() { @is_away = false }
+
+// The first click is put far enough ahead to be heard.
+task start_beat {
+  run while @is_on and not @is_away
+
+  loop {
+    await until player.beat is none
+    :ready(lead) = await Speaker.prepare_beat() else return
+    start = (window.performance.now() + lead).ceil().to_int() else panic("the clock has no time")
+    player.set_beat_start(start)
+  }
+}
+
+task play_beat {
+  restart on player.beat
+
+  Speaker.play_beat(player.beat)
+}

@@ -1,0 +1,85 @@
+import test_tabs { BrowserTab, css, open_tab, wait }
+import ./ears { SilentSpeaker, come_again, heard_beat }
+import ./gestures { grab }
+import ./speaker { Speaker }
+
+with test_tabs, Speaker = SilentSpeaker {}
+
+fn keeping_time() -> BrowserTab {
+  tab = open_tab("/")
+  tab.set_frame_rate(10)
+  tab.click("Keep time")
+  tab
+}
+
+fn beat_start() -> Int { heard_beat()?.start else panic("there's no beat") }
+
+test "the switch is off at every visit, and the tempo is remembered" {
+  tab = open_tab("/")
+  expect not tab.is_checked("Keep time") and heard_beat() is none
+  expect tab.value("Tempo") == "30"
+  expect tab.attribute("Tempo", "min") == "20" and tab.attribute("Tempo", "max") == "50"
+  tab.click("Keep time")
+  tab.type("Tempo", "50")
+  expect heard_beat()?.tempo == 50
+  come_again(tab)
+  expect not tab.is_checked("Keep time") and heard_beat() is none
+  expect tab.texts(css(".rate")) == ["50 turns a minute"]
+}
+
+test "there's a click for each stroke, and one a turn in free play" {
+  tab = keeping_time()
+  for (label, strokes) in [("Two", 2), ("Three", 3), ("Four", 4), ("Free", 1)] {
+    tab.click(label)
+    expect heard_beat()?.strokes == strokes
+  }
+
+  tab.click("Keep time")
+  expect heard_beat() is none
+}
+
+test "a change restarts the beat, but the same pattern, the volume and the sensitivity don't" {
+  tab = keeping_time()
+  first = beat_start()
+  wait(700ms)
+  tab.click("Two")
+  tab.type("Volume", "20")
+  tab.type("Sensitivity", "6")
+  expect beat_start() == first
+  match each("switch", "tempo", "pattern") {
+    "switch" => for _ in 0..2 { tab.click("Keep time") }
+    "tempo" => tab.type("Tempo", "31")
+    else => tab.click("Four")
+  }
+
+  expect beat_start() == first + 700
+}
+
+test "changing the switch or the tempo starts a new score, and keeps the best run" {
+  set_time_limit(3m)
+  tab = open_tab("/")
+  var mouse = grab(tab)
+  mouse.glide_to(315)
+  mouse.play_turn([0, 180])
+
+  // The turn is still waiting for its verdict.
+  if each(true, false) { tab.press_in("Keep time", "space") } else { tab.press_in("Tempo", "up") }
+  expect tab.texts(css(".scoreboard dd"))[..3] == ["0 of 0", "0", "1"]
+}
+
+test "leaving the tab silences the beat, and coming back restarts it" {
+  tab = keeping_time()
+  first = beat_start()
+  tab.hide()
+  wait(1300ms)
+  expect heard_beat() is none
+  tab.show()
+  expect beat_start() == first + 1300 and tab.is_checked("Keep time")
+}
+
+test "another tab's tempo leaves this one's beat alone" {
+  tab = keeping_time()
+  before = heard_beat()
+  tab.store(:local, "settings", `{"sensitivity":7,"volume":70,"tempo":44}`)
+  expect tab.value("Sensitivity") == "7" and tab.value("Tempo") == "30" and heard_beat() == before
+}
