@@ -10,6 +10,7 @@
   --buzz: #ffc84a;
   --hit: #8fd6a0;
   --miss: #f58b73;
+  --beat: #8fb8d6;
   --panel: #251910;
   --edge: #46321f;
 }

@@ -39,6 +39,8 @@ def find_faults(tab, x, y):
     across = tab.box("#pad .face")["width"] * PAD_WIDTH / tab.pad["width"]
     if (x, y) == (PAD_WIDTH / 2, PAD_HEIGHT / 2) and abs(across - 344) > 0.5:
         faults.append(f"the dial is {across} across")
+    if tab.box("#pad .dial .guide")["width"] < 12:
+        faults.append("the guide is too small to follow")
     if tab.run(SMALLEST_TEXT) < 9 or tab.box("#pad .earlier circle")["width"] < 4:
         faults.append("the dial is too small to read")
     return [f"{tab.run('innerWidth')} wide, circling ({x}, {y}): {fault}" for fault in faults]
@@ -68,6 +70,7 @@ def main():
     with open_site() as tab:
         for width in [1280, 390]:
             tab.load(width, 800)
+            tab.on(".keep-time input", "click()")
             faults += circle_around(tab, 65, 65, radius=55)
             for x, y in inside + edges:
                 faults += circle_around(tab, x, y)

@@ -22,3 +22,5 @@
 .slot { stroke: #5c3f14; stroke-width: 2.5; stroke-linecap: round }
 .knob { fill: var(--ivory); stroke: #b9a583; stroke-width: 2 }
 .buzzing .knob { fill: var(--buzz) }
+
+.guide circle { fill: var(--beat); fill-opacity: 0.18; stroke: var(--beat) }

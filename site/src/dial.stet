@@ -10,8 +10,8 @@ const face_radius = 172.0
 const mark_radius = 152.0
 
 // The dial is shown at `scale`. Its numbers and marks shrink less than the rest, and its small
-// print not at all, so that they can still be read.
-pub view Dial(session: Session, scale: F64) {
+// print not at all, so that they can still be read. A beat's `guide` is in degrees past the top.
+pub view Dial(session: Session, scale: F64, guide: F64?) {
   live boost = 1.0 / scale.sqrt()
   live crank = session.crank
   live direction = @crank.turns.current.direction
@@ -45,6 +45,7 @@ pub view Dial(session: Session, scale: F64) {
       />
     </g>
     <Handle bearing={@crank.bearing}/>
+    if guide is some(degrees) { <Guide bearing={F64(@direction.sign) * degrees} boost={@boost}/> }
   </g>
 }
 
@@ -103,5 +104,12 @@ view Handle(bearing: Int) {
     <path class="slot" d="M -7 0 H 7 M 0 -7 V 7"/>
     <circle class="knob" cy={-handle_radius} r="19"/>
     <circle class="hub" cy={-handle_radius} r="5"/>
+  </g>
+}
+
+// A ring that's wider than the handle's knob, so that both show when the hand is keeping up.
+view Guide(bearing: F64, boost: F64) {
+  <g class="guide" transform="rotate({bearing.to_fixed(1)})">
+    <circle cy={-handle_radius} r="25" stroke-width={3.5 * boost}/>
   </g>
 }

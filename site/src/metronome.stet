@@ -11,6 +11,14 @@ pub live is_on = player.tempo is not none
 
 var is_away = false
 
+// The page's time in milliseconds. It's kept up to date while there's a beat.
+pub var now = 0.0
+
+// How many degrees past the top the guide is, in the direction of the turn.
+pub live guide = guide_at(@now)
+
+fn guide_at(time: F64) -> F64? { 360.0 * (try player.beat).turns_by(time).floor_mod(1.0) }
+
 pub fn switch(on: Bool) {
   player.start_new_score(player.pattern, if on { @tempo } else { none })
 }
@@ -35,8 +43,8 @@ task start_beat {
   loop {
     await until player.beat is none
     :ready(lead) = await Speaker.prepare_beat() else return
-    start = (window.performance.now() + lead).ceil().to_int() else panic("the clock has no time")
-    player.set_beat_start(start)
+    @now = window.performance.now()
+    player.set_beat_start((@now + lead).ceil().to_int() else panic("the clock has no time"))
   }
 }
 
@@ -44,4 +52,10 @@ task play_beat {
   restart on player.beat
 
   Speaker.play_beat(player.beat)
+}
+
+task follow_frames {
+  run while player.beat is not none
+
+  loop { @now = await Window.next_frame() }
 }

@@ -83,3 +83,43 @@ test "another tab's tempo leaves this one's beat alone" {
   tab.store(:local, "settings", `{"sensitivity":7,"volume":70,"tempo":44}`)
   expect tab.value("Sensitivity") == "7" and tab.value("Tempo") == "30" and heard_beat() == before
 }
+
+fn guide_bearing(tab: BrowserTab) -> F64 {
+  transform = tab.attribute(css(".guide"), "transform") else panic("there's no guide")
+  transform[7..transform.size - 1].to_float() else panic("{transform} isn't a rotation")
+}
+
+fn expect_guide_near(tab: BrowserTab, bearing: Int) {
+  expect ((guide_bearing(tab) - F64(bearing) + 180.0).floor_mod(360.0) - 180.0).abs() <= 10.0
+}
+
+test "the guide passes the middle of each sector on its click" {
+  (label, strokes, rate) = each(("Free", 1, 20), ("Two", 2, 30), ("Three", 3, 37), ("Four", 4, 50))
+  tab = open_tab("/")
+  tab.click(label)
+  tab.type("Tempo", "{rate}")
+  expect tab.count(css(".guide")) == 0
+  tab.click("Keep time")
+
+  // The stand-in for the speaker asks for 200 ms before the first click.
+  wait(200ms)
+  for click in 0..=2 * strokes {
+    expect_guide_near(tab, click * 360 / strokes)
+    wait(1m / (rate * strokes))
+  }
+
+  tab.click("Keep time")
+  expect tab.count(css(".guide")) == 0
+}
+
+test "the guide goes the way that the player does" {
+  set_time_limit(3m)
+  tab = open_tab("/")
+  tab.click("Keep time")
+  var mouse = grab(tab, sign: -1)
+
+  // This takes 300 ms, so the first click was 100 ms ago, and a quarter turn takes 500.
+  mouse.glide_to(0)
+  wait(400ms)
+  expect_guide_near(tab, 270)
+}

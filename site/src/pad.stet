@@ -1,6 +1,7 @@
 // The area in which the pointer circles. The dial follows the center that's estimated for the hand.
 import ./dial { Dial }
 import ./geometry { Point }
+import ./metronome
 import ./placement { place_dial }
 import ./player
 import ./session { Session, pad_center, pad_height, pad_width }
@@ -56,7 +57,7 @@ pub view Pad(session: Session) {
         style.translate="{@placement.hub.x}px {@placement.hub.y}px"
         style.scale="{@placement.scale()}"
       >
-        <Dial session={session} scale={@placement.scale()}/>
+        <Dial session={session} scale={@placement.scale()} guide={metronome.guide}/>
       </g>
       if session.hand is some(hand) {
         <polyline class="trail" points={hand.trail.map(shapes.coordinates).join(" ")}/>
