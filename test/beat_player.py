@@ -1,0 +1,105 @@
+"""Listens to the built page's clicks, and plays to them, for the scripts about the beat."""
+import math, time
+
+from built_site import PAD_HEIGHT, PAD_WIDTH
+
+# This runs before the page's own code. It notes each sound that breaks a silence, with its peak and
+# the page's time at which the browser says that it's heard.
+EAR = """
+window.clicks = [];
+const RECORDER = `registerProcessor("ear", class extends AudioWorkletProcessor {
+  quiet = 1e9;
+  process([[samples = []]]) {
+    samples.forEach((sample, i) => {
+      const size = Math.abs(sample), seconds = (currentFrame + i) / sampleRate;
+      if (size > 0.02 && this.quiet > 0.05 * sampleRate) this.click = {seconds, peak: 0};
+      this.quiet = size > 0.02 ? 0 : this.quiet + 1;
+      if (!this.click) return;
+      this.click.peak = Math.max(this.click.peak, size);
+      if (seconds < this.click.seconds + 0.01) return;
+      this.port.postMessage(this.click);
+      this.click = null;
+    });
+    return true;
+  }
+})`;
+window.AudioContext = class extends AudioContext {
+  constructor(options) {
+    super(options);
+    const output = this.destination, input = new GainNode(this);
+    Object.defineProperty(this, "destination", {value: input});
+    const addModule = url => Worklet.prototype.addModule.call(this.audioWorklet, url);
+    const ready = addModule(URL.createObjectURL(new Blob([RECORDER], {type: "text/javascript"})))
+      .then(() => {
+        const ear = new AudioWorkletNode(this, "ear");
+        input.connect(ear).connect(output);
+        ear.port.onmessage = ({data: {seconds, peak}}) => {
+          const {contextTime, performanceTime} = this.getOutputTimestamp();
+          clicks.push({heard: performanceTime + 1000 * (seconds - contextTime), peak});
+        };
+      });
+    this.audioWorklet.addModule = url => ready.then(() => addModule(url));
+  }
+};
+"""
+
+STALL = "for (const end = performance.now() + 300; performance.now() < end;);"
+
+
+def listen(tab, setup=""):
+    tab.call("Page.enable")
+    tab.call("Page.setBypassCSP", enabled=True)
+    tab.call("Page.addScriptToEvaluateOnNewDocument", source=setup + EAR)
+
+
+def slide(tab, selector, value):
+    tab.on(selector, f"value = {value}")
+    tab.on(selector, "dispatchEvent(new Event('input', {bubbles: true}))")
+
+
+def next_clicks(tab, count):
+    while len(clicks := tab.run("clicks")) < count:
+        time.sleep(0.1)
+    return clicks[:count]
+
+
+def expect_even_clicks(clicks, tempo, strokes):
+    for number, click in enumerate(clicks):
+        error = click["heard"] - clicks[0]["heard"] - number * 60_000 / tempo / strokes
+        assert abs(error) <= 5, f"click {number} is {error} ms out"
+        assert (click["peak"] > 0.4) == (number % strokes == 0), f"click {number} is {click}"
+
+
+def play(tab, strong_click, times, strokes=4, sign=1):
+    """Leads in, and passes the usual threshold this long after a strong click, in ordinary flicks.
+
+    The mouse's clock is two minutes ahead, which is a whole number of turns at any tempo.
+    """
+    spacing = 360 / strokes
+    paces = [(spacing - 50) / (after - before) for before, after in zip(times, times[1:])]
+    paces.append(paces[-1])
+    starts = [at - math.acos(1 - (0.48 - pace) * 130 / 50) / math.tau * 130
+              for at, pace in zip(times, paces)]
+
+    def angle_at(ms):
+        if ms < starts[0]:
+            return (ms - starts[0]) / 10
+        flick = max(i for i, start in enumerate(starts) if start <= ms)
+        since = ms - starts[flick]
+        progress = min(since / 130, 1)
+        added = 50 * (progress - math.sin(math.tau * progress) / math.tau)
+        return flick * spacing + paces[flick] * since + added
+
+    def point_at(ms):
+        angle = math.radians(sign * angle_at(ms))
+        return PAD_WIDTH / 2 + 110 * math.sin(angle), PAD_HEIGHT / 2 - 110 * math.cos(angle)
+
+    tab.on(".crank-side", "scrollIntoView()")
+    tab.pad = tab.box("#pad")
+    ms = starts[0] - 1500
+    tab.clock = (tab.run("performance.timeOrigin") + strong_click + 120_000 + ms) / 1000
+    tab.mouse("mousePressed", *point_at(ms), seconds=0)
+    while angle_at(ms - 150) < len(times) * spacing - 45:
+        ms += 1000 / 60
+        tab.mouse("mouseMoved", *point_at(ms))
+    tab.mouse("mouseReleased", *point_at(ms))
