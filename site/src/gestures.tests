@@ -50,6 +50,37 @@ pub fn Mouse.play_turn(edit self, bearings: [Int]) {
   @glide_to(315)
 }
 
+// Takes hold and makes a turn of Two for each of `lags`, to a beat that has only just been started
+// and takes `turn_time`. The second buzz is that far behind its click, or is left out for none. The
+// steps are coarse, since each one takes a browser a while.
+pub fn play_to_beat(tab: BrowserTab, turn_time: Duration, lags: [Duration?]) {
+  var mouse = grab(tab)
+
+  // The stand-in for the speaker asks for 200 ms before the first click.
+  mouse.leap(90, 200ms, steps: 2)
+  for lag in lags {
+    to_second = turn_time / 2 + (lag else 0ms)
+    mouse.stroke(to_second, is_flicked: true)
+    mouse.stroke(turn_time - to_second, is_flicked: lag is not none)
+  }
+
+  tab.pointer_up()
+}
+
+fn Mouse.stroke(edit self, time: Duration, is_flicked: Bool) {
+  flick_time = if is_flicked { 20ms } else { time / 4 }
+  @leap(45, flick_time, steps: 1)
+  @leap(135, time - flick_time, steps: 3)
+}
+
+fn Mouse.leap(edit self, degrees: Int, time: Duration, steps: Int = 1) {
+  for _ in 0..steps {
+    wait(time / steps)
+    @bearing = (@bearing + degrees / steps) % 360
+    @point()
+  }
+}
+
 pub fn number_in(tab: BrowserTab, selector: Str, attribute: Str) -> F64 {
   text = tab.attribute(css(selector), attribute) else panic("{selector} has no {attribute}")
   text.to_float() else panic("{text} isn't a number")

@@ -18,10 +18,20 @@ pub view PatternPicker() {
 }
 
 pub view Scoreboard(practice: Practice?) {
-  <div class="scoreboard">
+  // A recent turn that she has chosen. Its reason is shown until there's a new verdict.
+  var chosen: Attempt? = none
+  live latest = practice?.recent.last()
+
+  task forget_choice {
+    restart on @latest
+
+    @chosen = none
+  }
+
+  <div class="scoreboard" class.timed={practice?.timekeeping is not none}>
     if practice is some(score) {
-      <Remark score={score}/>
-      <RecentTurns score={score}/>
+      <Remark attempt={@chosen else @latest} pattern={score.pattern}/>
+      <RecentTurns score={score} chosen={edit @chosen}/>
       <Tally score={score}/>
     } else {
       <p class="remark">"Buzz wherever you like. Nothing is scored."</p>
@@ -29,36 +39,55 @@ pub view Scoreboard(practice: Practice?) {
   </div>
 }
 
-view Remark(score: Practice) {
-  if score.recent.last() is some(latest) {
-    <p class="remark" class.counted={latest.verdict == :counted}>
-      {coach.remark(latest, score.pattern)}
+// How a turn is shown. With no beat, one that counts is as good as it can be.
+table Outcome | style: Literal | sign: Str {
+  good        | "counted"      | "M -6 0 l 4 5 l 8 -10"
+  off_beat    | "off-beat"     | "M -8 2 q 4 -10 8 -2 t 8 -2"
+  missed      | "missed"       | "M -5 -5 l 10 10 m 0 -10 l -10 10"
+}
+
+fn outcome_of(attempt: Attempt) -> Outcome {
+  if attempt.verdict != :counted { return :missed }
+  if attempt.timing is none | some(:in_time) { :good } else { :off_beat }
+}
+
+view Remark(attempt: Attempt?, pattern: Pattern) {
+  if attempt is some(shown) {
+    outcome = outcome_of(shown)
+    <p class="remark" class.counted={outcome == :good} class.off-beat={outcome == :off_beat}>
+      {coach.remark(shown, pattern)}
     </p>
   } else {
-    <p class="remark">{coach.instruction(score.pattern)}</p>
+    <p class="remark">{coach.instruction(pattern)}</p>
   }
 }
 
-view RecentTurns(score: Practice) {
+view RecentTurns(score: Practice, edit chosen: Attempt?) {
   <ol aria-label="Recent turns">
     for attempt in score.recent {
-      <li><Medallion attempt={attempt} pattern={score.pattern}/></li>
+      <li>
+        <button
+          class="plain"
+          aria-pressed={@chosen?.number == attempt.number}
+          on.click={@chosen = attempt}
+        >
+          <Medallion attempt={attempt} pattern={score.pattern}/>
+        </button>
+      </li>
     }
     for _slot in score.recent.size..attempts_kept { <li aria-hidden="true"></li> }
   </ol>
 }
 
 view Medallion(attempt: Attempt, pattern: Pattern) {
-  live is_counted = attempt.verdict == :counted
+  live outcome = outcome_of(attempt)
 
-  <svg class={if @is_counted { "counted" } else { "missed" }} viewBox="-30 -30 60 60" role="img">
+  <svg class={@outcome.style} viewBox="-30 -30 60 60" role="img">
     <title>"Turn {attempt.number}. {coach.remark(attempt, pattern)}"</title>
     <circle r="29"/>
     <Sectors pattern={pattern} direction={attempt.turn.direction} inner={14.0} outer={28.0}/>
     <g><Marks turn={attempt.turn} pattern={pattern} radius={21.0} size={3.5}/></g>
-    <path
-      d={if @is_counted { "M -6 0 l 4 5 l 8 -10" } else { "M -5 -5 l 10 10 m 0 -10 l -10 10" }}
-    />
+    <path class="sign" d={@outcome.sign}/>
   </svg>
 }
 
@@ -67,5 +96,9 @@ view Tally(score: Practice) {
     <div><dt>"Turns counted"</dt><dd>"{score.counted} of {score.attempted}"</dd></div>
     <div><dt>"In a row"</dt><dd>"{score.streak}"</dd></div>
     <div><dt>"Your best run"</dt><dd>"{saved.best_run(score.pattern)}"</dd></div>
+    if score.timekeeping is some(timed) {
+      <div><dt>"Turns in time"</dt><dd>"{timed.in_time} of {score.attempted}"</dd></div>
+      <div><dt>"In time in a row"</dt><dd>"{timed.streak}"</dd></div>
+    }
   </dl>
 }

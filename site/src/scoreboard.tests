@@ -1,7 +1,7 @@
-import test_tabs { BrowserTab, css, open_tab, wait }
+import test_tabs { BrowserTab, css, open_blank_tab, open_tab, wait }
 import ./ears { SilentSpeaker }
 import ./flicks { Flicker }
-import ./gestures { Mouse, grab, marks_in, number_in }
+import ./gestures { Mouse, grab, marks_in, number_in, play_to_beat }
 import ./speaker { Speaker }
 
 with test_tabs, Speaker = SilentSpeaker {}
@@ -144,4 +144,43 @@ test "smooth flicks at each quarter count, even if the hand lets go right at the
   marks = marks_in(tab, "li .counted")
   expect marks.size == 4
   for i, mark in marks { expect (mark - (8 + 90 * i)).abs() <= 10 }
+}
+
+test "with a beat, a turn is in time, off the beat or a miss, and a tap shows why" {
+  set_time_limit(3m)
+  tab = open_blank_tab()
+  tab.add_touch_screen()
+  tab.resize(390, 800)
+  tab.visit("/")
+  tab.set_frame_rate(10)
+  tab.click("Keep time")
+  play_to_beat(tab, 2s, [0ms, -200ms, none, 50ms])
+  expect tally(tab)[..5] == ["3 of 4", "0", "2", "2 of 4", "0"]
+  expect tab.texts(css(".remark")) == ["In time: a clean coup de deux."]
+
+  // Each outcome has its own sign, as well as its own color.
+  signs = [1, 2, 3, 4].map(turn => tab.attribute(css("li:nth-child({turn}) .sign"), "d") else "")
+  expect Set.of(signs).size == 3 and signs[0] == signs[3]
+
+  second = css("li:nth-child(2) button")
+  tab.tap(second)
+  words = tab.texts(css(".remark.off-beat"))[0]
+  expect words.starts_with("Right places, but buzz 2 was ")
+  lag = words[29..].strip_suffix(" ms ahead of the beat.")?.to_int() else panic("it says {words}")
+  expect 180 <= lag <= 220
+  expect tab.name_of(second) == "Turn 2. {words}"
+  expect not tab.overflows_horizontally(css("html"))
+}
+
+test "with no beat, the keyboard can choose a turn too, whose reason stays until the next verdict" {
+  set_time_limit(3m)
+  tab = open_tab("/")
+  tab.set_frame_rate(10)
+  play_to_beat(tab, 2s, [none, -200ms])
+  expect tally(tab) == ["1 of 2", "0", "1"]
+  expect tab.texts(css(".remark")) == ["That counts: a clean coup de deux."]
+  tab.press_in(css("li:nth-child(1) button"), "enter")
+  expect tab.texts(css(".remark")) == ["Only 1 buzz of 2. Slow down between flicks."]
+  play_to_beat(tab, 2s, [0ms])
+  expect tab.texts(css(".remark")) == ["That counts: a clean coup de deux."]
 }
