@@ -92,7 +92,7 @@ view Page() {
       <Scoreboard practice={stage.session.practice}/>
       <HoverSwitch/>
     </section>
-    <BeatPanel/>
+    <BeatPanel timekeeping={stage.session.practice?.timekeeping}/>
     <BridgePanel log={stage.session.log} speed={stage.session.crank.speed}/>
     <Primer/>
   </main>

@@ -8,7 +8,24 @@ p { margin: 0 }
 .rate { color: var(--faint); font-size: 0.875rem }
 .rate strong { color: var(--ivory) }
 
+.habits {
+  display: flex;
+  align-items: center;
+  gap: 0.25rem 1.25rem;
+  min-height: 3.2rem;
+  margin-top: 0.5rem;
+  padding-top: 0.5rem;
+  border-top: 1px solid var(--edge);
+}
+h2 { flex: none; font-size: 1.05rem }
+.habits p { color: var(--faint); font: italic 1rem var(--font-heading) }
+dl { flex: 1; display: grid; grid-template-columns: repeat(auto-fit, minmax(7rem, 1fr)); gap: 0.25rem 0; margin: 0; text-align: center }
+dt { color: var(--faint); font-size: 0.8rem }
+dd { margin: 0; font: 1.1rem var(--font-heading) }
+
 @media (max-width: 34rem) {
+  .habits { flex-direction: column; align-items: stretch }
+  dl { grid-template-columns: repeat(auto-fit, minmax(max(7rem, 33%), 1fr)) }
   .keep-time { width: 100% }
   .tempo { flex: 1 }
   .tempo input { flex: 1 }

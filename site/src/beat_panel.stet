@@ -1,8 +1,10 @@
-// The switch and the tempo of "Keep time".
+// The switch and the tempo of "Keep time", and the player's habits.
 import ./beat
+import ./coach
 import ./metronome
+import ./timekeeping { Timekeeping }
 
-pub view BeatPanel() {
+pub view BeatPanel(timekeeping: Timekeeping?) {
   <section class="panel beat-panel" aria-label="Keeping time">
     <header>
       <label class="keep-time">
@@ -26,5 +28,21 @@ pub view BeatPanel() {
       </label>
       <p class="rate"><strong>"{metronome.tempo}"</strong>" turns a minute"</p>
     </header>
+    if timekeeping is some(timed) { <Habits timed={timed}/> }
   </section>
+}
+
+view Habits(timed: Timekeeping) {
+  <div class="habits">
+    <h2>"Your habits"</h2>
+    if timed.habits() is some(lags) {
+      <dl>
+        for stroke, lag in lags key stroke {
+          <div><dt>"Buzz {stroke + 1}"</dt><dd>{coach.habit(lag)}</dd></div>
+        }
+      </dl>
+    } else {
+      <p>{coach.habits_to_come(timed.turns_needed_for_habits())}</p>
+    }
+  </div>
 }

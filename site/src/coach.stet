@@ -34,3 +34,14 @@ fn remark_on_timing(timing: Timing?, pattern: Pattern) -> Text {
     some(:no_beat) => "Right places, but the beat wasn’t playing."
   }
 }
+
+pub fn habit(lag: Int) -> Text {
+  if lag == 0 { return "0 ms" }
+  side = if lag < 0 { "ahead" } else { "behind" }
+  "{lag.abs()} ms {side}"
+}
+
+pub fn habits_to_come(turns: Int) -> Text {
+  needed = turns.with_noun("more turn that counts", "more turns that count")
+  "Play {needed}, to see where each buzz tends to fall."
+}

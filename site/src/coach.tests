@@ -26,3 +26,6 @@ expect remark_at([0, 500, 1000]) == "Only 3 buzzes of 4. Slow down between flick
 
 expect remark_at([0, 500, 1000, 1500], beat_start: none)
   == "Right places, but the beat wasn’t playing."
+
+expect [-50, 0, 500].map(habit) == ["50 ms ahead", "0 ms", "500 ms behind"]
+expect habits_to_come(1).starts_with("Play 1 more turn that counts,")

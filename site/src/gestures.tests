@@ -74,8 +74,9 @@ fn Mouse.stroke(edit self, time: Duration, is_flicked: Bool) {
 }
 
 fn Mouse.leap(edit self, degrees: Int, time: Duration, steps: Int = 1) {
-  for _ in 0..steps {
-    wait(time / steps)
+  for step in 0..steps {
+    // A browser waits whole milliseconds, and these have to add up.
+    wait(Duration.from_ms(time.ms() * (step + 1) / steps - time.ms() * step / steps))
     @bearing = (@bearing + degrees / steps) % 360
     @point()
   }
@@ -93,4 +94,10 @@ pub fn marks_in(tab: BrowserTab, selector: Str) -> List<Int> {
     angle = number_in(tab, dot, "cx").atan2(-number_in(tab, dot, "cy"))
     angle.to_degrees().round().to_int_clamped(-180, 180).floor_mod(360)
   })
+}
+
+// Reads "50 ms behind" as 50, and "50 ms ahead" as -50.
+pub fn lag_in(words: Str) -> Int {
+  size = words.cut(' ').0.to_int() else panic("{words} isn't a time")
+  if words.contains(" ms ahead") { -size } else { size }
 }

@@ -1,7 +1,7 @@
 import test_tabs { BrowserTab, css, open_blank_tab, open_tab, wait }
 import ./ears { SilentSpeaker }
 import ./flicks { Flicker }
-import ./gestures { Mouse, grab, marks_in, number_in, play_to_beat }
+import ./gestures { Mouse, grab, lag_in, marks_in, number_in, play_to_beat }
 import ./speaker { Speaker }
 
 with test_tabs, Speaker = SilentSpeaker {}
@@ -166,8 +166,7 @@ test "with a beat, a turn is in time, off the beat or a miss, and a tap shows wh
   tab.tap(second)
   words = tab.texts(css(".remark.off-beat"))[0]
   expect words.starts_with("Right places, but buzz 2 was ")
-  lag = words[29..].strip_suffix(" ms ahead of the beat.")?.to_int() else panic("it says {words}")
-  expect 180 <= lag <= 220
+  expect words.ends_with(" ms ahead of the beat.") and (lag_in(words[29..]) + 200).abs() <= 20
   expect tab.name_of(second) == "Turn 2. {words}"
   expect not tab.overflows_horizontally(css("html"))
 }
