@@ -7,9 +7,11 @@ limits site
   // Only the player's own turns reach her best runs. Her session alone is saved, only the pad turns
   // its crank, and the file that keeps it can't get at the demonstration.
   only site/src/saved may use Storage.set
-  only site/src/player may use site/src/saved.record_run
+  only site/src/player may use site/src/saved.record_run, site/src/saved.record_tempo
   only site/src/pad may use site/src/player.take_hold, site/src/player.move_to
   only site/src/session may use site/src/practice.Practice.record
+  only site/src/practice may use site/src/timekeeping.Timekeeping.record
+  only site/src/metronome may use site/src/player.set_beat_start
   only site/src/stage may use site/src/demo.stet
   only site/src/app, site/src/pad may use site/src/stage.stet
 

@@ -10,6 +10,7 @@ pub live pattern = @session.practice?.pattern
 pub live tempo = @session.tempo
 pub live beat = @session.beat()
 live longest_streak = @session.practice?.longest_streak else 0
+live longest_streak_in_time = @session.practice?.timekeeping?.longest_streak else 0
 
 // Only one pointer holds the crank at a time, so a second finger can't snatch it.
 var holding_pointer: Int? = none
@@ -49,11 +50,13 @@ pub fn let_go() {
 }
 
 fn save_run() {
-  if @session.practice is some(practice) { saved.record_run(practice) }
+  practice = @session.practice else return
+  saved.record_run(practice)
+  if practice.timekeeping is some(timed) { saved.record_tempo(timed) }
 }
 
 task keep_best_run {
-  restart on @longest_streak
+  restart on @longest_streak, @longest_streak_in_time
 
   save_run()
 }

@@ -1,6 +1,6 @@
 import test_tabs { BrowserTab, css, open_tab }
-import ./ears { SilentSpeaker }
-import ./gestures { grab }
+import ./ears { SilentSpeaker, come_again }
+import ./gestures { grab, play_to_beat }
 import ./speaker { Speaker }
 
 with test_tabs, Speaker = SilentSpeaker {}
@@ -60,4 +60,48 @@ test "a turn is part of the best run even if the tab is left right at the line" 
   mouse.play_turn([0, 180])
   tab.hide()
   expect tab.stored(:local, "best_runs") == `{"turns":{"two":1}}`
+}
+
+// The fastest tempos that the page shows for two, three and four buzzes, with the switch on.
+fn shown_tempos(tab: BrowserTab) -> List<Text> {
+  ["Two", "Three", "Four"].map(label => {
+    tab.click(label)
+    tab.texts(css(".scoreboard dl > :last-child dd")).join("")
+  })
+}
+
+test "runs and settings that were saved before there was a beat are still there" {
+  tab = open_tab("/")
+  tab.store(:local, "settings", `{"sensitivity":6,"volume":40}`)
+  tab.store(:local, "best_runs", `{"turns":{"four":9}}`)
+  tab.reload()
+  expect tab.value("Tempo") == "30"
+  tab.type("Tempo", "50")
+  tab.reload()
+  expect ["Sensitivity", "Volume", "Tempo"].map(label => tab.value(label)) == ["6", "40", "50"]
+  expect shown_runs(tab) == ["0", "0", "9"]
+  tab.click("Keep time")
+  expect shown_tempos(tab) == ["", "", ""]
+}
+
+test "six turns in time are remembered in every tab, and never lower what another has saved" {
+  set_time_limit(3m)
+  (other_tabs, kept) =
+    each((`{"tempos":{"two":25,"four":44}}`, "40"), (`{"tempos":{"two":45,"four":44}}`, "45"))
+  (first, second) = (open_tab("/"), open_tab("/"))
+  first.set_frame_rate(10)
+  first.type("Tempo", "40")
+  first.click("Keep time")
+
+  // The first tab doesn't hear of this, as if it had only just been saved.
+  first.store(:local, "fastest_in_time", other_tabs, is_heard: false)
+
+  // The first turn only counts, so the best run has got to six before the run in time does.
+  play_to_beat(first, 1500ms, [200ms, 0ms, 0ms, 0ms, 0ms, 0ms, 0ms])
+  expect first.texts(css(".scoreboard dd")) == ["7 of 7", "0", "7", "6 of 7", "0", kept]
+  second.click("Keep time")
+  expect shown_tempos(second) == [kept, "", "44"]
+  come_again(first)
+  first.click("Keep time")
+  expect shown_tempos(first) == [kept, "", "44"]
 }

@@ -23,6 +23,7 @@ dd { margin: 0; font: 1.6rem var(--font-heading) }
 .timed { gap: 0.5rem }
 .timed dl { row-gap: 0.25rem }
 .timed dd { font-size: 1.35rem }
+dd:empty { width: 2rem; height: 1.3rem; margin: 0 auto; border-bottom: 1px dashed #6b4e2a }
 
 /* A long reason takes two lines here, and mustn't move the turns from under a finger. */
 @media (max-width: 34rem), (56rem < width <= 76rem) {

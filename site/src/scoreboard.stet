@@ -99,6 +99,10 @@ view Tally(score: Practice) {
     if score.timekeeping is some(timed) {
       <div><dt>"Turns in time"</dt><dd>"{timed.in_time} of {score.attempted}"</dd></div>
       <div><dt>"In time in a row"</dt><dd>"{timed.streak}"</dd></div>
+      <div>
+        <dt>"Fastest in time"</dt>
+        <dd>if saved.fastest_in_time(score.pattern) is some(tempo) { "{tempo}" }</dd>
+      </div>
     }
   </dl>
 }
