@@ -1,6 +1,7 @@
 // A demonstration. Its made-up hand goes through the same tracking and judging as a real one, but
 // in a session of its own. Times are in milliseconds.
 import math { tau }
+import ./beat { Beat }
 import ./bridge { Thresholds }
 import ./geometry { Point, polar }
 import ./keybox { Note }
@@ -8,12 +9,15 @@ import ./pattern { Pattern }
 import ./session { Session, handle_radius, pad_center }
 import ./tunes { Step }
 
-const turn_time = 1800.0
+const usual_turn_time = 1800.0
 const flick_time = 120.0
 const flick_degrees = 60.0
 
 // A flick takes a moment to get up to speed, so it starts this many degrees before its target.
 const anticipation = 6.0
+
+// To a beat, it also starts this long before its click.
+const time_to_speed = 27.0
 
 // The first flick is at time 0. The hand starts before that, on the far side of the line.
 const start_time = -300.0
@@ -27,29 +31,62 @@ const breath = 60.0
 pub type Demo {
   pub readonly session: Session,
   pub readonly time: F64,
+  pub readonly turn_time: F64 = usual_turn_time,
   strokes: Int,
+  // The session's time at the demonstration's time 0. With a beat, that's on the page's clock.
+  origin: F64 = -start_time,
   owed: F64 = 0.0,
 }
 
 pub fn Demo.new(pattern: Pattern?) -> Demo {
   strokes = (pattern else Pattern.two).strokes
-  var session = Session(pattern)
-  session.take_hold(hand_at(start_time, strokes), 0.0)
-  Demo { session, time: start_time, strokes }
+  var demo = Demo { session: Session(pattern), time: start_time, strokes }
+  demo.take_hold()
+  demo
 }
+
+// The beat goes on undisturbed, so time 0 is the first strong click that leaves room to lead in.
+pub fn Demo.joining(pattern: Pattern?, beat: Beat, now: F64) -> Demo {
+  first_turn = (beat.turns_by(now) - start_time / usual_turn_time).ceil().to_int_clamped(low: 0)
+  origin = F64(beat.time_of(first_turn * beat.strokes))
+  var demo = Demo {
+    session: Session(pattern, tempo: beat.tempo),
+    time: now - origin,
+    turn_time: 60_000.0 / F64(beat.tempo),
+    strokes: (pattern else Pattern.two).strokes,
+    origin,
+  }
+
+  demo.session.set_beat_start(beat.start)
+  demo.take_hold()
+  demo
+}
+
+fn Demo.take_hold(edit self) { @session.take_hold(@hand(), @origin + @time) }
 
 pub fn Demo.advance(edit self, elapsed: F64, limits: Thresholds) {
   @owed += elapsed
   while @owed >= tick {
     @owed -= tick
     @time += tick
-    @session.move_to(hand_at(@time, @strokes), @time - start_time, limits)
+    @session.move_to(@hand(), @origin + @time, limits)
   }
+}
+
+// A beat doesn't wait for a slow frame, so one that has joined a beat makes up all the time.
+pub fn Demo.catch_up(edit self, now: F64, limits: Thresholds) {
+  @advance(now - @origin - @time - @owed, limits)
+}
+
+// The hand leads in for a lap at most, since any more would be a whole turn with no buzz.
+fn Demo.hand(self) -> Point {
+  early = if @session.tempo is none { 0.0 } else { time_to_speed }
+  hand_at(max(@time + early, -@turn_time), @strokes, turn_time: @turn_time)
 }
 
 // The hand drifts steadily round, with a smooth surge added at the start of each stroke. It leads
 // in at its average speed, with no surge.
-fn hand_at(time: F64, strokes: Int) -> Point {
+fn hand_at(time: F64, strokes: Int, turn_time: F64 = usual_turn_time) -> Point {
   if time < 0.0 {
     return pad_center + polar(handle_radius, 360.0 * time / turn_time - anticipation)
   }
@@ -64,7 +101,12 @@ fn hand_at(time: F64, strokes: Int) -> Point {
 // How far a left hand has come through a tune, and which keys it's holding.
 pub data Fingering { place: Int = 0, held: List<Note> = [] }
 
-pub fn fingering_at(time: F64, steps: [Step], beats_per_turn: Int) -> Fingering {
+pub fn fingering_at(
+  time: F64,
+  steps: [Step],
+  beats_per_turn: Int,
+  turn_time: F64 = usual_turn_time,
+) -> Fingering {
   if time < 0.0 { return Fingering {} }
   beat = turn_time / F64(beats_per_turn)
   now = time.floor_mod(beat * F64(steps.sum(step => step.beats)))

@@ -2,7 +2,7 @@ import ./tunes { Tune }
 
 test "every turn of the demonstration counts, for each pattern and each sensitivity" {
   var demo = Demo(each(Pattern.two, Pattern.three, Pattern.four))
-  demo.advance(300.0 + 3.0 * turn_time, bridge.thresholds(each(1..10)))
+  demo.advance(300.0 + 3.0 * usual_turn_time, bridge.thresholds(each(1..10)))
   expect demo.session.practice?.attempted == 3
   expect demo.session.practice?.streak == 3
 }
@@ -39,5 +39,23 @@ test "the left hand lifts between repeated notes, joins the others, and goes rou
   expect fingering_at(380.0, steps, 4) == Fingering { place: 0, held: [5] }
   expect fingering_at(440.0, steps, 4) == Fingering { place: 0 }
   expect fingering_at(1340.0, steps, 4) == Fingering { place: 2, held: [5] }
-  expect fingering_at(16.0 * turn_time + 1360.0, steps, 4) == Fingering { place: 3, held: [7] }
+  expect fingering_at(16.0 * usual_turn_time + 1360.0, steps, 4)
+    == Fingering { place: 3, held: [7] }
+}
+
+test "to a beat, every whole turn is in time, whenever it joins and though a frame stalls" {
+  pattern = each(Pattern.two, Pattern.three, Pattern.four)
+  beat = Beat { tempo: each(20, 37, 50), strokes: pattern.strokes, start: 5000 }
+  for twentieth in -2..=20 {
+    var now = 5000.0 + F64(twentieth * 3000 / beat.tempo)
+    var demo = Demo.joining(pattern, beat, now)
+    while demo.time < 7.0 * demo.turn_time {
+      now += if 7000.0 < now < 7020.0 { 700.0 } else { 17.0 }
+      demo.catch_up(now, bridge.thresholds(5))
+    }
+
+    expect demo.session.practice?.attempted == 7
+    timed = demo.session.practice?.timekeeping else panic("it isn't keeping time")
+    expect timed.streak == 7 and timed.habits()?.all(lag => lag.abs() <= 10) == true
+  }
 }

@@ -1,11 +1,15 @@
 // What's seen and heard: the demonstration while there is one, and otherwise the player.
 import ./demo { Demo, Fingering, fingering_at }
 import ./melody
+import ./metronome
 import ./player
 import ./saved
 
-// After a longer gap between frames, the demonstration carries on from where it was.
+// After a longer gap between frames, a demonstration with no beat carries on from where it was.
 const longest_frame = 250.0
+
+// One that has a beat makes up a gap of this long, and after a longer one it joins in afresh.
+const longest_catch_up = 10_000.0
 
 var demonstration: Demo? = none
 
@@ -21,14 +25,18 @@ pub live fingering = demonstrated_fingering()
 pub fn start_demo() {
   player.let_go()
   @has_joined_in = false
-  @demonstration = Demo(player.pattern)
+  @demonstration = match player.beat {
+    some(beat) => Demo.joining(player.pattern, beat, metronome.now)
+    none => Demo(player.pattern)
+  }
 }
 
 pub fn stop_demo() { @demonstration = none }
 
 fn demonstrated_fingering() -> Fingering? {
   if @has_joined_in { return none }
-  fingering_at(try @demonstration?.time, melody.steps, try melody.tune?.beats)
+  (time, turn_time) = (try @demonstration?.time, try @demonstration?.turn_time)
+  fingering_at(time, melody.steps, try melody.tune?.beats, turn_time: turn_time)
 }
 
 task run_demo {
@@ -39,8 +47,15 @@ task run_demo {
     now = await Window.next_frame()
     if not melody.held.is_empty() { @has_joined_in = true }
     limits = saved.limits
-    if edit @demonstration is some(running) {
-      running.advance(min(now - last_frame, longest_frame), limits)
+    if metronome.is_on and now - last_frame > longest_catch_up {
+      start_demo()
+    } else if edit @demonstration is some(running) {
+      // If the beat is still waiting for the sound, so does the demonstration.
+      if running.session.tempo is not none {
+        running.catch_up(now, limits)
+      } else if not metronome.is_on {
+        running.advance(min(now - last_frame, longest_frame), limits)
+      }
     }
 
     last_frame = now
@@ -48,7 +63,7 @@ task run_demo {
 }
 
 task follow_choices {
-  restart on player.pattern, melody.tune
+  restart on player.pattern, player.tempo, player.beat, melody.tune
 
   if @is_demonstrating { start_demo() }
 }

@@ -1,5 +1,5 @@
 import test_tabs { BrowserTab, css, open_tab, wait }
-import ./ears { SilentSpeaker, heard }
+import ./ears { SilentSpeaker, heard, heard_beat }
 import ./gestures { grab }
 import ./speaker { Speaker }
 
@@ -56,4 +56,59 @@ test "however it ends, none of its turns is saved" {
   }
 
   expect tab.stored(:local, "best_runs") is none
+}
+
+test "with a beat, all of its turns are in time, and none is the player's" {
+  set_time_limit(3m)
+  (label, tempo) = (each("Two", "Three", "Four"), each(20, 50))
+  tab = open_tab("/")
+  tab.set_frame_rate(3)
+  tab.click(label)
+  tab.type("Tempo", "{tempo}")
+  tab.click("Keep time")
+  wait(700ms)
+  beat = heard_beat()
+  tab.click("Show me")
+
+  // It begins on the second strong click, which is 200 ms and one turn after the switch.
+  wait(8m / tempo - 200ms)
+  expect tab.texts(css(".scoreboard dd")) == ["7 of 7", "7", "0", "7 of 7", "7", ""]
+  tab.click("Stop")
+  expect tab.texts(css(".scoreboard dd")) == ["0 of 0", "0", "0", "0 of 0", "0", ""]
+  expect heard_beat() == beat
+  expect tab.stored(:local, "best_runs") is none and tab.stored(:local, "fastest_in_time") is none
+}
+
+test "a bar of the tune takes a turn of the beat, or 1.8 seconds with the switch off" {
+  (tempo, is_on, bar) = each((20, true, 3s), (50, true, 1200ms), (50, false, 1800ms))
+  tab = open_tab("/")
+  tab.type("Tune", "moonlight")
+  if is_on { tab.click("Keep time") }
+  tab.type("Tempo", "{tempo}")
+  wait(200ms)
+  tab.click("Show me")
+
+  // The first click is now, so the tune waits a turn. Its first bar begins on C, and its second on
+  // E.
+  wait((if is_on { bar } else { 300ms }) - 50ms)
+  expect heard().note == 0
+  wait(100ms)
+  expect heard().note == 5
+  wait(bar - 100ms)
+  expect heard().note == 7
+  wait(100ms)
+  expect heard().note == 9
+}
+
+test "it starts over with the switch or the tempo" {
+  tab = watch_demo()
+  tab.click("Keep time")
+  wait(4200ms)
+  expect tab.texts(css(".scoreboard dd")) == ["1 of 1", "1", "0", "1 of 1", "1", ""]
+  tab.type("Tempo", "40")
+  wait(4700ms)
+  expect tab.texts(css(".scoreboard dd")) == ["2 of 2", "2", "0", "2 of 2", "2", ""]
+  tab.click("Keep time")
+  wait(2500ms)
+  expect tab.texts(css(".scoreboard dd")) == ["1 of 1", "1", "0"]
 }
