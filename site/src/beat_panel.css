@@ -19,13 +19,16 @@ p { margin: 0 }
 }
 h2 { flex: none; font-size: 1.05rem }
 .habits p { color: var(--faint); font: italic 1rem var(--font-heading) }
-dl { flex: 1; display: grid; grid-template-columns: repeat(auto-fit, minmax(7rem, 1fr)); gap: 0.25rem 0; margin: 0; text-align: center }
+dl { flex: 1; display: grid; grid-auto-flow: column; grid-auto-columns: 1fr; gap: 0.5rem; margin: 0; text-align: center }
 dt { color: var(--faint); font-size: 0.8rem }
 dd { margin: 0; font: 1.1rem var(--font-heading) }
 
-@media (max-width: 34rem) {
+@media (max-width: 76rem) {
   .habits { flex-direction: column; align-items: stretch }
-  dl { grid-template-columns: repeat(auto-fit, minmax(max(7rem, 33%), 1fr)) }
+}
+
+@media (max-width: 34rem) {
+  dd { max-width: 4.5rem; margin: 0 auto; line-height: 1.15 }
   .keep-time { width: 100% }
   .tempo { flex: 1 }
   .tempo input { flex: 1 }

@@ -8,9 +8,9 @@ p { margin: 0 }
 ol { display: flex; justify-content: center; gap: 0.6rem; margin: 0; padding: 0; list-style: none }
 li { flex: 0 1 3.6rem; aspect-ratio: 1; margin: 0 }
 li:empty { border: 1px dashed #6b4e2a; border-radius: 50% }
-button { display: block; width: 100%; padding: 0; border-radius: 50% }
-button[aria-pressed="true"] { box-shadow: 0 0 0 2px var(--ivory) }
-button:focus-visible { outline-offset: 3px }
+li button { display: block; width: 100%; padding: 0; border-radius: 50% }
+li button[aria-pressed="true"] { box-shadow: 0 0 0 2px var(--ivory) }
+li button:focus-visible { outline-offset: 3px }
 svg { display: block; width: 100%; height: auto }
 circle { fill: #1b120c; stroke: currentColor }
 path { fill: none; stroke: currentColor; stroke-width: 2.5; stroke-linecap: round; stroke-linejoin: round }
