@@ -30,19 +30,26 @@ pub fn Beat.time_of(self, click: Int) -> Int {
 // The beat has gone this many turns from its first click. It's negative before that.
 pub fn Beat.turns_by(self, time: F64) -> F64 { (time - F64(@start)) * F64(@tempo) / F64(minute) }
 
+fn Beat.nearest_turn(self, time: Int) -> Int {
+  claim result == @own_turn(time)
+
+  if time < @start { return 0 }
+  turn = (time - @start) * @tempo / minute
+  (before, after) = (@time_of(turn * @strokes), @time_of((turn + 1) * @strokes))
+  if after - time < time - before { turn + 1 } else { turn }
+}
+
 // The turn of the beat whose strong click is nearest to `time`, or the earlier of two that are
 // equally near. The first is 0.
-fn Beat.nearest_turn(self, time: Int) -> Int {
+spec fn Beat.own_turn(self, time: Int) -> Int {
   claim result >= 0
   claim every earlier in 0..result { @distance(result, time) < @distance(earlier, time) }
   claim every other: Int {
     other < 0 or @distance(result, time) <= @distance(other, time)
   }
 
-  if time < @start { return 0 }
-  turn = (time - @start) * @tempo / minute
-  (before, after) = (@time_of(turn * @strokes), @time_of((turn + 1) * @strokes))
-  if after - time < time - before { turn + 1 } else { turn }
+  turn = max(time - @start, 0) * @tempo / 60_000
+  if @distance(turn + 1, time) < @distance(turn, time) { turn + 1 } else { turn }
 }
 
 spec fn Beat.distance(self, turn: Int, time: Int) -> Int {
@@ -63,7 +70,7 @@ pub fn Beat.lags(self, turn: Turn) -> List<Int> {
 
 // The first buzz belongs to the nearest strong click, and the others to the clicks that follow.
 pub spec fn Beat.lag_of(self, turn: Turn, buzz: Int) -> Int {
-  turn.buzzes[buzz].time - @due(@nearest_turn(turn.buzzes[0].time) * @strokes + buzz)
+  turn.buzzes[buzz].time - @due(@own_turn(turn.buzzes[0].time) * @strokes + buzz)
 }
 
 pub spec fn Beat.is_kept_by(self, turn: Turn) -> Bool {

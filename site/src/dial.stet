@@ -45,7 +45,9 @@ pub view Dial(session: Session, scale: F64, guide: F64?) {
       />
     </g>
     <Handle bearing={@crank.bearing}/>
-    if guide is some(degrees) { <Guide bearing={F64(@direction.sign) * degrees} boost={@boost}/> }
+    if guide is some(degrees) {
+      <Guide bearing={F64(@direction.sign) * degrees} boost={@boost}/>
+    }
   </g>
 }
 

@@ -101,7 +101,9 @@ view Tally(score: Practice) {
       <div><dt>"In time in a row"</dt><dd>"{timed.streak}"</dd></div>
       <div>
         <dt>"Fastest in time"</dt>
-        <dd>if saved.fastest_in_time(score.pattern) is some(tempo) { "{tempo}" }</dd>
+        <dd>
+          if saved.fastest_in_time(score.pattern) is some(tempo) { "{tempo}" }
+        </dd>
       </div>
     }
   </dl>

@@ -60,18 +60,14 @@ pub fn Timekeeping.record(edit self, turn: Turn, beat_start: Int?) -> Timing? {
   claim (result is not none) == @pattern.is_played_in(turn)
   claim (result == some(:in_time)) == is_in_time(@pattern, @tempo, played)
 
-  @history = proof_only(@history + [Played { turn, beat_start }])
-  var timing: Timing? = none
-  if @pattern.judge(turn) == :counted {
-    timing = Timing.no_beat
-    if beat_start is some(start) {
-      beat = Beat { tempo: @tempo, strokes: @pattern.strokes, start }
-      timing = beat.judge(turn)
-      @latest_lags.push(beat.lags(turn))
-      if @latest_lags.size > habit_turns { _ = @latest_lags.remove(0) }
-    }
+  timing = @timing_of(turn, beat_start)
+  if timing is not none and beat_start is some(start) {
+    lags = @beat_from(start).lags(turn)
+    if @latest_lags.size == habit_turns { _ = @latest_lags.remove(0) }
+    @latest_lags.push(lags)
   }
 
+  @history = proof_only(@history + [Played { turn, beat_start }])
   if timing == Timing.in_time {
     @in_time += 1
     @streak += 1
@@ -81,6 +77,19 @@ pub fn Timekeeping.record(edit self, turn: Turn, beat_start: Int?) -> Timing? {
   }
 
   timing
+}
+
+fn Timekeeping.timing_of(self, turn: Turn, beat_start: Int?) -> Timing? {
+  claim (result is not none) == @pattern.is_played_in(turn)
+  claim (result == some(:in_time)) == is_in_time(@pattern, @tempo, Played { turn, beat_start })
+
+  if @pattern.judge(turn) != :counted { return none }
+  start = beat_start else return Timing.no_beat
+  @beat_from(start).judge(turn)
+}
+
+fn Timekeeping.beat_from(self, start: Int) -> Beat {
+  Beat { tempo: @tempo, strokes: @pattern.strokes, start }
 }
 
 pub fn Timekeeping.turns_needed_for_habits(self) -> Int { habit_turns - @latest_lags.size }
