@@ -1,0 +1,86 @@
+#!/usr/bin/env python3
+"""Plays long practices to the built page's real clicks, and listens to a minute of them.
+
+This takes a few minutes, and goes by the browser's real audio clock, so it wants an idle machine.
+Run `stet build`, and then `SITE=site/tmp/site slow/beat_in_real_time.py`.
+"""
+import pathlib, sys, time
+
+sys.path.insert(0, str(pathlib.Path(__file__).parent.parent / "test"))
+from beat_player import STALL, expect_even_clicks, listen, next_clicks, play, slide
+from built_site import open_site
+
+
+def texts(tab, selector):
+    return tab.run(f"[...document.querySelectorAll({selector!r})].map(it => it.textContent)")
+
+
+def expect_score(tab, *score):
+    found = texts(tab, ".scoreboard dd")
+    assert found == list(score), found
+
+
+def start_beat(tab, tempo):
+    """Returns the time at which the new beat's first click is heard."""
+    if tab.on(".keep-time input", "checked"):
+        tab.on(".keep-time input", "click()")
+    slide(tab, ".tempo input", tempo)
+
+    # The ear only notes a click that breaks a silence, so the drone has to die away.
+    time.sleep(2)
+    tab.run("clicks.length = 0")
+    tab.on(".keep-time input", "scrollIntoView()")
+    tab.click(".keep-time input")
+    [first] = next_clicks(tab, 1)
+    assert first["peak"] > 0.4, "the first click is weak"
+    return first["heard"]
+
+
+def on_clicks(tempo, turns):
+    return [click * 15_000 / tempo for click in range(4 * turns)]
+
+
+def a_minute_of_clicks_does_not_drift(tab):
+    tab.load(1280, 800)
+    tab.click(".segmented button:nth-child(3)")
+    start_beat(tab, 37)
+    next_clicks(tab, 50)
+    tab.run(STALL)
+    expect_even_clicks(next_clicks(tab, 112), tempo=37, strokes=3)
+
+
+def lurching_turns_say_why_on_a_phone(tab):
+    tab.load(390, 800)
+    pair = [0, 375, 750, 1125, 1500, 2125, 2750, 3375]
+    play(tab, start_beat(tab, 30), [4000 * lap + ms for lap in range(3) for ms in pair])
+    expect_score(tab, "6 of 6", "0", "6", "0 of 6", "0", "")
+    for turn, buzz, ahead in [(6, "1", 500), (5, "4", 375)]:
+        tab.click(f".scoreboard li:nth-child({turn}) button")
+        words = texts(tab, ".remark")[0].split()
+        assert words[4] == buzz and abs(int(words[6]) - ahead) <= 20 and "ahead" in words, words
+
+
+def only_six_in_a_row_raise_the_fastest(tab):
+    tab.load(1280, 800)
+    for tempo in [40, 25]:
+        play(tab, start_beat(tab, tempo), on_clicks(tempo, 6))
+        expect_score(tab, "6 of 6", "0", "6", "6 of 6", "0", "40")
+    strong_click = start_beat(tab, 50)
+    for later in [0, 12_000]:
+        play(tab, strong_click + later, on_clicks(50, 5))
+    expect_score(tab, "10 of 10", "0", "6", "10 of 10", "0", "40")
+    tab.load(1280, 800)
+    assert not tab.on(".keep-time input", "checked") and tab.on(".tempo input", "value") == "50"
+    tab.click(".keep-time input")
+    expect_score(tab, "0 of 0", "0", "6", "0 of 0", "0", "40")
+
+
+def main():
+    with open_site() as tab:
+        listen(tab)
+        a_minute_of_clicks_does_not_drift(tab)
+        lurching_turns_say_why_on_a_phone(tab)
+        only_six_in_a_row_raise_the_fastest(tab)
+
+
+main()
