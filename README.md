@@ -82,7 +82,7 @@ The proofs are about the values behind the page, and cover calls that don't pani
 **A turn is in time just when it counts and each buzz began within 80 ms of its own click.** The first buzz belongs to the nearest strong click, or the earlier of two equally near, and the others to the clicks that follow. That comes with the turn's verdict, and never changes.
 - Proved: just that, going by the start of the beat and the onsets that it's given. A buzz keeps the time of the onset at which it's marked. The turns in time, and the run of them, follow from the same turns as the rest of the score, and any other turn ends that run.
 - Proved: from one buzz of a turn that's in time to the next is one click's time, give or take 161 ms. Judging a turn that's off the beat finds the buzz that's furthest from its click, and the first of equals.
-- Only tested: estimating when a buzz began, passing on the start of the beat that's heard, showing the buzz that was found, and working out your habits. So is that every turn of "Show me" is in time at sensitivity 5.
+- Only tested: estimating when a buzz began, passing on the start of the beat that's heard, showing the buzz that was found, working out your habits, and that every turn of "Show me" is in time at sensitivity 5.
 
 **"Fastest in time" never falls.** Only six of your own turns in a row, in time at that pattern and tempo, raise it.
 - Proved: recording a practice that had six turns in a row in time makes its pattern's tempo the greater of what it was and the practice's. Any other practice changes nothing, and the other patterns' tempos are left alone.
