@@ -20,6 +20,7 @@ The figures below come from made-up hands. Distances are in 520ths of the pad's 
 - **Buzz.** Flick onward, and then ease off. The chart shows your speed against the bridge's two thresholds, which Sensitivity moves.
 - **Practice.** Choose two, three or four buzzes per turn. Each turn gets a verdict, and your best run at each pattern is remembered. Tap a recent turn, or choose it with Tab and Enter, to see its reason.
 - **Keep time** gives a click for each stroke, at 20 to 50 turns a minute, and a guide to follow round the dial. Each turn's first click is stronger. The page then also says which turns were in time, how far ahead or behind each stroke tends to fall, and your fastest tempo at each pattern.
+- **Change the tempo as you play,** with Z for slower and X for faster, or with the slider. The beat takes it up at the first strong click that's at least half a second away. The crank, your score and your habits all carry on.
 - **Melody.** Use the keys on the screen, or A to K and the row above. There are three tunes to follow.
 - **Show me** cranks the pattern and plays the tune, at your tempo if you're keeping time. Touch a key, and it leaves the melody to you. It never adds to your score.
 
@@ -79,6 +80,10 @@ The proofs are about the values behind the page, and cover calls that don't pani
 - Proved: each click is due within a millisecond of its exact time, however long the beat goes on. Starting or silencing the beat changes nothing else in a practice, and the rules above hold with it or without.
 - Only tested: that the clicks are heard when they're due, that they stand out from the instrument, and that the guide keeps to them. On the built page, they keep within 5 ms for a minute, and through a stall of 300 ms.
 
+**Changing the tempo never skips or doubles a click.** The strong click that takes it up comes when it was due, and the clicks after it are spaced for the new tempo. If several changes fall to that click, the last one wins. A beat that starts or restarts has the tempo that you chose last.
+
+**Changing the tempo never changes a buzz, a mark or whether a turn counts.**
+
 **A turn is in time just when it counts and each buzz began within 80 ms of its own click.** The first buzz belongs to the nearest strong click, or the earlier of two equally near, and the others to the clicks that follow. That comes with the turn's verdict, and never changes.
 - Proved: just that, going by the start of the beat and the onsets that it's given. A buzz keeps the time of the onset at which it's marked. The turns in time, and the run of them, follow from the same turns as the rest of the score, and any other turn ends that run.
 - Proved: from one buzz of a turn that's in time to the next is one click's time, give or take 161 ms. Judging a turn that's off the beat finds the buzz that's furthest from its click, and the first of equals.
@@ -113,13 +118,15 @@ It's also proved that the highest of the held keys is the note that's chosen, th
 - The center is fitted to about the last lap of the circle that was found, or to more if that's too straight to show a center. So a much smaller circle can take up to five laps to find. A circle that's less than about a tenth of the pad's width across is taken for a tremor, and doesn't move it.
 - After a silence, a short move is taken for a start from rest. A hand that goes half a turn or more unseen is taken to have gone the other way.
 - A flick that's let go before it's heard makes no buzz, and leaves no mark.
-- Changing the pattern, the tempo or "Keep time" starts a new score, and restarts the beat on a strong click.
+- Changing the pattern or "Keep time" starts a new score, and restarts the beat on a strong click.
+- A run in time carries on through a change of tempo, but "Fastest in time" still needs six in a row at one tempo. So three at 40 and then three at 41 earn nothing. A turn's tempo is that of the clicks that it was judged by, and not one that's still waiting.
+- Z and X go by their places on the keyboard, as the melody keys do.
 - Leaving the tab or its window lets go of the crank and the keys, and silences the beat. Coming back restarts the beat, and keeps the score.
 - A beat's first click comes about 0.15 seconds after it starts, plus the output's delay. If the sound hasn't started within two seconds, the beat goes on without it. There are no clicks before the first, so an earlier buzz is ahead of that one.
 - A turn that's cranked by hovering, while another window has the focus, has no beat. It can count, but isn't in time and adds nothing to your habits.
 - Each open tab keeps its own tempo, and a new visit starts with the one that was chosen last.
 - A chosen turn's reason takes the place of the verdict until the next whole turn.
-- "Show me" joins the beat without restarting it, so it can lead in for a little over a turn.
+- "Show me" joins the beat without restarting it, so it can lead in for a little over a turn. It starts over when the tempo changes, and waits for the strong click that takes up the change.
 - Opening the list of tunes or a context menu lets go of the keys, since the page wouldn't hear them come up.
 
 ## The code
