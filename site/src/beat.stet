@@ -11,32 +11,100 @@ const minute = 60_000
 // A buzz may begin this far either side of its click.
 const leeway = 80
 
+// A new tempo waits for a strong click that's at least this far away.
+pub const notice = 500
+
+// With this many ticks to a millisecond, a click lasts a whole number of them at every tempo and
+// pattern. So no rounding builds up, however often the tempo changes.
+const ticks_per_ms: i128 = 15_495_222_521_229_983_532
+
+// The beat takes up `tempo` at this `click`, which is `delay` and a few ticks after its start.
+pub data Stretch { click: Int, tempo: Tempo, delay: Int = 0, spare_ticks: u64 = 0 }
+  where spare_ticks < ticks_per_ms
+
+// The exact time of any of its clicks, in ticks from the beat's start.
+fn Stretch.ticks_to(self, click: Int, strokes: Strokes) -> i128 {
+  @delay * ticks_per_ms + @spare_ticks + (click - @click) * ticks_per_click(@tempo, strokes)
+}
+
+fn ticks_per_click(tempo: Tempo, strokes: Strokes) -> i128 {
+  minute * ticks_per_ms / (tempo * strokes)
+}
+
+pub type Strokes = Int where 1 <= it <= 4
+
 // There's a click for each of a turn's `strokes`. They're numbered from 0, which is heard at
-// `start`.
-pub data Beat { tempo: Tempo, strokes: Int, start: Int } where 1 <= strokes <= 4
+// `start`. Past tempos are kept, since a slow turn is judged long after its clicks.
+pub data Beat { strokes: Strokes, start: Int, stretches: List<Stretch> }
+  where stretches.size > 0
+    and stretches[0].click == 0
+    and stretches[0].ticks_to(0, strokes) == 0
+    and every i in 1..stretches.size { stretches[i].follows(stretches[i - 1], strokes) }
+
+// A stretch begins on a strong click of the one before, just when that was due.
+fn Stretch.follows(self, before: Stretch, strokes: Strokes) -> Bool {
+  @click > before.click
+    and @click % strokes == 0
+    and @ticks_to(@click, strokes) == before.ticks_to(@click, strokes)
+}
+
+pub fn Beat.new(tempo: Tempo, strokes: Strokes, start: Int) -> Beat {
+  Beat { strokes, start, stretches: [Stretch { click: 0, tempo }] }
+}
 
 pub fn Beat.is_strong(self, click: Int) -> Bool { click % @strokes == 0 }
+
+// The tempo from this click to the next.
+pub fn Beat.tempo_at(self, click: Int) -> Tempo { @stretch_of(click).tempo }
 
 pub fn Beat.time_of(self, click: Int) -> Int {
   require click >= 0
 
   // However long the beat goes on, a click is less than a millisecond from its exact time.
-  spec per_minute = @tempo * @strokes
-  claim 0 <= click * 60_000 - (result - @start) * per_minute < per_minute
+  claim 0 <= @exact_ticks(click) - (result - @start) * ticks_per_ms < ticks_per_ms
 
-  @start + click * minute / (@tempo * @strokes)
+  @start + Int(@ticks_to(click) / ticks_per_ms)
+}
+
+fn Beat.ticks_to(self, click: Int) -> i128 { @stretch_of(click).ticks_to(click, @strokes) }
+
+fn Beat.stretch_of(self, click: Int) -> Stretch {
+  @stretches.last_where(stretch => stretch.click <= click) else @stretches[0]
 }
 
 // The beat has gone this many turns from its first click. It's negative before that.
-pub fn Beat.turns_by(self, time: F64) -> F64 { (time - F64(@start)) * F64(@tempo) / F64(minute) }
+pub fn Beat.turns_by(self, time: F64) -> F64 {
+  since_start = time - F64(@start)
+  stretch = @stretches.last_where(it => F64(it.delay) <= since_start) else @stretches[0]
+  turns = (since_start - F64(stretch.delay)) * F64(stretch.tempo) / F64(minute)
+  F64(stretch.click / @strokes) + turns
+}
+
+// The first turn whose strong click is at `time` or later.
+fn Beat.first_turn_from(self, time: Int) -> Int {
+  since_start = time - @start
+  stretch = @stretches.last_where(it => it.delay < since_start) else return 0
+  ticks = (since_start - stretch.delay) * ticks_per_ms - stretch.spare_ticks
+  last_click_before = stretch.click + Int((ticks - 1) / ticks_per_click(stretch.tempo, @strokes))
+  last_click_before / @strokes + 1
+}
+
+// allow(slow-guard): the stretches are checked once a change, and there's at most one for each turn.
+pub fn Beat.change_tempo(edit self, tempo: Tempo, now: Int) {
+  click = @first_turn_from(now + notice) * @strokes
+  ticks = @ticks_to(click)
+  (delay, spare_ticks) = (Int(ticks / ticks_per_ms), u64(ticks % ticks_per_ms))
+  kept = @stretches.partition_point(stretch => stretch.click < click)
+  @stretches = @stretches[..kept] + [Stretch { click, tempo, delay, spare_ticks }]
+}
 
 fn Beat.nearest_turn(self, time: Int) -> Int {
   claim result == @own_turn(time)
 
-  if time < @start { return 0 }
-  turn = (time - @start) * @tempo / minute
-  (before, after) = (@time_of(turn * @strokes), @time_of((turn + 1) * @strokes))
-  if after - time < time - before { turn + 1 } else { turn }
+  turn = @first_turn_from(time)
+  if turn == 0 { return 0 }
+  (before, after) = (@time_of((turn - 1) * @strokes), @time_of(turn * @strokes))
+  if after - time < time - before { turn } else { turn - 1 }
 }
 
 // The turn of the beat whose strong click is nearest to `time`, or the earlier of two that are
@@ -48,15 +116,20 @@ spec fn Beat.own_turn(self, time: Int) -> Int {
     other < 0 or @distance(result, time) <= @distance(other, time)
   }
 
-  turn = max(time - @start, 0) * @tempo / 60_000
+  if time <= @start { return 0 }
+  turn = @own_turn(time - 1)
   if @distance(turn + 1, time) < @distance(turn, time) { turn + 1 } else { turn }
 }
 
-spec fn Beat.distance(self, turn: Int, time: Int) -> Int {
-  (time - @start - turn * 60_000 / @tempo).abs()
-}
+spec fn Beat.distance(self, turn: Int, time: Int) -> Int { (time - @due(turn * @strokes)).abs() }
 
-spec fn Beat.due(self, click: Int) -> Int { @start + click * 60_000 / (@tempo * @strokes) }
+spec fn Beat.due(self, click: Int) -> Int { @start + @exact_ticks(click) / ticks_per_ms }
+
+// Each click follows the one before by a stroke of its tempo.
+spec fn Beat.exact_ticks(self, click: Int) -> Int {
+  if click <= 0 { return 0 }
+  @exact_ticks(click - 1) + 60_000 * ticks_per_ms / (@tempo_at(click - 1) * @strokes)
+}
 
 // How far each buzz began behind its own click. It's negative for one that was ahead.
 pub fn Beat.lags(self, turn: Turn) -> List<Int> {
@@ -109,6 +182,7 @@ pub proof fn a_lurch_is_never_in_time(beat: Beat, turn: Turn, stroke: Int) {
   require 1 <= stroke < turn.buzzes.size
 
   spec gap = turn.buzzes[stroke].time - turn.buzzes[stroke - 1].time
-  spec click_gap = 60_000 / (beat.tempo * beat.strokes)
+  spec click = beat.own_turn(turn.buzzes[0].time) * beat.strokes + stroke - 1
+  spec click_gap = 60_000 / (beat.tempo_at(click) * beat.strokes)
   claim if beat.is_kept_by(turn) { click_gap - 161 <= gap <= click_gap + 161 }
 }

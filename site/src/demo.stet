@@ -49,10 +49,11 @@ pub fn Demo.new(pattern: Pattern?) -> Demo {
 pub fn Demo.joining(pattern: Pattern?, beat: Beat, now: F64) -> Demo {
   first_turn = (beat.turns_by(now) - start_time / usual_turn_time).ceil().to_int_clamped(low: 0)
   origin = F64(beat.time_of(first_turn * beat.strokes))
+  tempo = beat.tempo_at(first_turn * beat.strokes)
   var demo = Demo {
-    session: Session(pattern, tempo: beat.tempo),
+    session: Session(pattern, tempo: tempo),
     time: now - origin,
-    turn_time: 60_000.0 / F64(beat.tempo),
+    turn_time: 60_000.0 / F64(tempo),
     strokes: (pattern else Pattern.two).strokes,
     origin,
   }

@@ -45,9 +45,10 @@ test "the left hand lifts between repeated notes, joins the others, and goes rou
 
 test "to a beat, every whole turn is in time, whenever it joins and though a frame stalls" {
   pattern = each(Pattern.two, Pattern.three, Pattern.four)
-  beat = Beat { tempo: each(20, 37, 50), strokes: pattern.strokes, start: 5000 }
+  tempo = each(20, 37, 50)
+  beat = Beat(tempo, pattern.strokes, 5000)
   for twentieth in -2..=20 {
-    var now = 5000.0 + F64(twentieth * 3000 / beat.tempo)
+    var now = 5000.0 + F64(twentieth * 3000 / tempo)
     var demo = Demo.joining(pattern, beat, now)
     while demo.time < 7.0 * demo.turn_time {
       now += if 7000.0 < now < 7020.0 { 700.0 } else { 17.0 }

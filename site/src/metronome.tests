@@ -21,7 +21,7 @@ test "the switch is off at every visit, and the tempo is remembered" {
   expect tab.attribute("Tempo", "min") == "20" and tab.attribute("Tempo", "max") == "50"
   tab.click("Keep time")
   tab.type("Tempo", "50")
-  expect heard_beat()?.tempo == 50
+  expect heard_beat()?.tempo_at(0) == 50
   come_again(tab)
   expect not tab.is_checked("Keep time") and heard_beat() is none
   expect tab.texts(css(".rate")) == ["50 turns a minute"]

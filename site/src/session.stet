@@ -74,7 +74,7 @@ pub fn Session.new(pattern: Pattern?, tempo: Tempo? = none) -> Session {
 
 // Free play has one click a turn.
 pub fn Session.beat(self) -> Beat? {
-  Beat { tempo: try @tempo, strokes: @practice?.pattern.strokes else 1, start: try @beat_start }
+  Beat(try @tempo, @practice?.pattern.strokes else 1, try @beat_start)
 }
 
 // Starts the beat afresh, or silences it. That changes no buzz, no mark and no score.

@@ -30,8 +30,7 @@ pub type Timekeeping {
 
 pub spec fn is_in_time(pattern: Pattern, tempo: Tempo, played: Played) -> Bool {
   start = played.beat_start else return false
-  pattern.is_played_in(played.turn)
-    and Beat { tempo, strokes: pattern.strokes, start }.is_kept_by(played.turn)
+  pattern.is_played_in(played.turn) and Beat(tempo, pattern.strokes, start).is_kept_by(played.turn)
 }
 
 // How many turns in a row have been in time, up to the last of these.
@@ -88,9 +87,7 @@ fn Timekeeping.timing_of(self, turn: Turn, beat_start: Int?) -> Timing? {
   @beat_from(start).judge(turn)
 }
 
-fn Timekeeping.beat_from(self, start: Int) -> Beat {
-  Beat { tempo: @tempo, strokes: @pattern.strokes, start }
-}
+fn Timekeeping.beat_from(self, start: Int) -> Beat { Beat(@tempo, @pattern.strokes, start) }
 
 pub fn Timekeeping.turns_needed_for_habits(self) -> Int { habit_turns - @latest_lags.size }
 
