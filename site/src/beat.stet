@@ -131,6 +131,18 @@ spec fn Beat.exact_ticks(self, click: Int) -> Int {
   @exact_ticks(click - 1) + 60_000 * ticks_per_ms / (@tempo_at(click - 1) * @strokes)
 }
 
+// The tempo of the clicks that a turn is judged by.
+pub fn Beat.tempo_for(self, turn: Turn) -> Tempo {
+  require turn.buzzes.size > 0
+  claim result == @own_tempo(turn)
+
+  @tempo_at(@nearest_turn(turn.buzzes[0].time) * @strokes)
+}
+
+pub spec fn Beat.own_tempo(self, turn: Turn) -> Tempo {
+  @tempo_at(@own_turn(turn.buzzes[0].time) * @strokes)
+}
+
 // How far each buzz began behind its own click. It's negative for one that was ahead.
 pub fn Beat.lags(self, turn: Turn) -> List<Int> {
   claim result.size == turn.buzzes.size

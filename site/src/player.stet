@@ -10,7 +10,7 @@ pub live pattern = @session.practice?.pattern
 pub live tempo = @session.tempo
 pub live beat = @session.beat()
 live longest_streak = @session.practice?.longest_streak else 0
-live longest_streak_in_time = @session.practice?.timekeeping?.longest_streak else 0
+live fastest_in_time = @session.practice?.timekeeping?.fastest
 
 // Only one pointer holds the crank at a time, so a second finger can't snatch it.
 var holding_pointer: Int? = none
@@ -56,7 +56,7 @@ fn save_run() {
 }
 
 task keep_best_run {
-  restart on @longest_streak, @longest_streak_in_time
+  restart on @longest_streak, @fastest_in_time
 
   save_run()
 }

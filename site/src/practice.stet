@@ -1,5 +1,5 @@
 // The score of one spell of practice at one pattern.
-import ./beat { Tempo, Timing }
+import ./beat { Beat, Timing }
 import ./pattern { Pattern, Verdict }
 import ./timekeeping { Played, Timekeeping, is_in_time }
 import ./turns { Turn }
@@ -44,7 +44,7 @@ pub type Practice {
 
 pub spec fn Practice.carries_on(self, earlier: Practice) -> Bool {
   @pattern == earlier.pattern
-    and @timekeeping?.tempo == earlier.timekeeping?.tempo
+    and (@timekeeping is none) == (earlier.timekeeping is none)
     and earlier.history.is_prefix_of(@history)
     and every was in earlier.recent {
       every now in @recent { now.number != was.number or now == was }
@@ -64,16 +64,16 @@ pub spec fn longest_run(pattern: Pattern, turns: [Turn]) -> Int {
   max(longest_run(pattern, turns[..turns.size - 1]), latest_run(pattern, turns))
 }
 
-pub fn Practice.new(pattern: Pattern, tempo: Tempo? = none) -> Practice {
+pub fn Practice.new(pattern: Pattern, keeps_time: Bool = false) -> Practice {
   claim result.pattern == pattern and result.history.is_empty()
-  claim result.timekeeping?.tempo == tempo
+  claim (result.timekeeping is not none) == keeps_time
 
-  Practice { pattern, timekeeping: tempo.map(chosen => Timekeeping(pattern, chosen)) }
+  Practice { pattern, timekeeping: if keeps_time { Timekeeping(pattern) } else { none } }
 }
 
 // Part of a turn isn't an attempt, but it does end the streak. Otherwise letting go would be a way
 // to dodge a miss.
-pub fn Practice.record(edit self, turn: Turn, beat_start: Int? = none) {
+pub fn Practice.record(edit self, turn: Turn, beat: Beat? = none) {
   spec counts = (old @pattern).judge(turn) == :counted
   claim @counted == old @counted + (if counts { 1 } else { 0 })
   claim @streak == (if counts { old @streak + 1 } else { 0 })
@@ -82,15 +82,15 @@ pub fn Practice.record(edit self, turn: Turn, beat_start: Int? = none) {
   claim @history == old @history + [turn]
 
   // A turn's timing comes with its verdict.
-  spec played = Played { turn, beat_start }
+  spec played = Played { turn, beat }
   claim if old @timekeeping is some(before) {
     @timekeeping is some(after) and after.history == before.history + [played]
   }
 
   claim if turn.is_whole {
     @recent.last() is some(attempt) and match @timekeeping {
-      some(timed) => (attempt.timing is not none) == counts
-        and (attempt.timing == some(:in_time)) == is_in_time(@pattern, timed.tempo, played)
+      some(_) => (attempt.timing is not none) == counts
+        and (attempt.timing == some(:in_time)) == is_in_time(@pattern, played)
       none => attempt.timing is none
     }
   }
@@ -105,7 +105,7 @@ pub fn Practice.record(edit self, turn: Turn, beat_start: Int? = none) {
     @streak = 0
   }
 
-  timing = if edit @timekeeping is some(timed) { timed.record(turn, beat_start) } else { none }
+  timing = if edit @timekeeping is some(timed) { timed.record(turn, beat) } else { none }
   if turn.is_whole {
     @attempted += 1
     @recent.push(Attempt { number: @attempted, turn, verdict, timing })

@@ -55,8 +55,8 @@ pub type Session {
       practice.history.get(practice.history.size - 1 - age) == turn
     }
   }
-  // Turns are timed at the tempo that's played.
-  claim if @practice is some(practice) { practice.timekeeping?.tempo == @tempo }
+  // Turns are timed just when she's keeping time.
+  claim if @practice is some(practice) { (practice.timekeeping is none) == (@tempo is none) }
   // Nothing that the hand does can change the pattern, or a verdict that has been given.
   claim every pub method {
     match old @practice {
@@ -69,7 +69,7 @@ pub fn Session.new(pattern: Pattern?, tempo: Tempo? = none) -> Session {
   claim result.practice?.pattern == pattern and result.ended_turns().is_empty()
   claim result.tempo == tempo
 
-  Session { practice: pattern.map(chosen => Practice(chosen, tempo: tempo)), tempo }
+  Session { practice: pattern.map(chosen => Practice(chosen, keeps_time: tempo is not none)), tempo }
 }
 
 // Free play has one click a turn.
@@ -193,7 +193,8 @@ fn Session.settle(edit self) {
 }
 
 fn Session.keep(edit self, ended: Turn) {
-  if edit @practice is some(practice) { practice.record(ended, beat_start: @beat_start) }
+  beat = @beat()
+  if edit @practice is some(practice) { practice.record(ended, beat: beat) }
   @settled_turns.insert(0, ended)
   @settled_turns.truncate(earlier_turns_kept)
 }

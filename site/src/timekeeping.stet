@@ -1,4 +1,4 @@
-// How well one spell of practice has kept to its tempo. Times are in milliseconds.
+// How well one spell of practice has kept to its beat. Times are in milliseconds.
 import ./beat { Beat, Tempo, Timing }
 import ./pattern { Pattern }
 import ./turns { Turn }
@@ -6,88 +6,113 @@ import ./turns { Turn }
 // A habit is the middle value of this many turns.
 const habit_turns = 5
 
-// The beat starts afresh on coming back to the tab, so each turn is kept with the start of the beat
-// that it was played to. That's none if the beat was silent.
-pub data Played { turn: Turn, beat_start: Int? }
+// A tempo is earned by this many turns in a row in time at it.
+const run_needed = 6
+
+// The beat can change its tempo or start afresh, so each turn is kept with the beat that it was
+// played to. That's none if the beat was silent.
+pub data Played { turn: Turn, beat: Beat? }
 
 pub type Timekeeping {
   pub readonly pattern: Pattern,
-  pub readonly tempo: Tempo,
   pub readonly in_time: Int = 0,
   pub readonly streak: Int = 0,
-  pub readonly longest_streak: Int = 0,
+  // The streak's latest tempo, and how many turns in a row have been in time at it.
+  steady_tempo: Tempo? = none,
+  steady_streak: Int = 0,
+  // The highest tempo that has been earned.
+  pub readonly fastest: Tempo? = none,
   // Each buzz's lag, in each of the last few turns that counted.
   latest_lags: List<List<Int>> = [],
   // Every turn that has been recorded, whole or not, from the oldest.
   pub readonly history: ProofOnly<List<Played>> = proof_only([]),
 }
-  claim 0 <= @streak <= @longest_streak <= @in_time
+  claim 0 <= @steady_streak <= @streak <= @in_time
   // The score comes from those turns, and from nothing else.
-  claim @in_time == @history.count(played => is_in_time(@pattern, @tempo, played))
-  claim @streak == latest_run(@pattern, @tempo, @history)
-  claim @longest_streak == longest_run_in_time(@pattern, @tempo, @history)
+  claim @in_time == @history.count(played => is_in_time(@pattern, played))
+  claim @streak == latest_run(@pattern, @history)
+  claim every tempo: Tempo {
+    latest_run_at(@pattern, tempo, @history)
+      == if @steady_tempo == tempo { @steady_streak } else { 0 }
+  }
+  claim (@fastest else 0) == fastest_earned(@pattern, @history)
   claim @latest_lags.size <= 5 and every lags in @latest_lags { lags.size == @pattern.strokes }
 
-pub spec fn is_in_time(pattern: Pattern, tempo: Tempo, played: Played) -> Bool {
-  start = played.beat_start else return false
-  pattern.is_played_in(played.turn) and Beat(tempo, pattern.strokes, start).is_kept_by(played.turn)
+pub spec fn is_in_time(pattern: Pattern, played: Played) -> Bool {
+  beat = played.beat else return false
+  pattern.is_played_in(played.turn) and beat.is_kept_by(played.turn)
+}
+
+spec fn is_in_time_at(pattern: Pattern, tempo: Int, played: Played) -> Bool {
+  is_in_time(pattern, played) and played.beat is some(beat) and beat.own_tempo(played.turn) == tempo
 }
 
 // How many turns in a row have been in time, up to the last of these.
-spec fn latest_run(pattern: Pattern, tempo: Tempo, turns: [Played]) -> Int {
+spec fn latest_run(pattern: Pattern, turns: [Played]) -> Int {
   last = turns.last() else return 0
-  if not is_in_time(pattern, tempo, last) { return 0 }
-  latest_run(pattern, tempo, turns[..turns.size - 1]) + 1
+  if not is_in_time(pattern, last) { return 0 }
+  latest_run(pattern, turns[..turns.size - 1]) + 1
 }
 
-pub spec fn longest_run_in_time(pattern: Pattern, tempo: Tempo, turns: [Played]) -> Int {
-  if turns.is_empty() { return 0 }
-  earlier = longest_run_in_time(pattern, tempo, turns[..turns.size - 1])
-  max(earlier, latest_run(pattern, tempo, turns))
+spec fn latest_run_at(pattern: Pattern, tempo: Int, turns: [Played]) -> Int {
+  last = turns.last() else return 0
+  if not is_in_time_at(pattern, tempo, last) { return 0 }
+  latest_run_at(pattern, tempo, turns[..turns.size - 1]) + 1
 }
 
-pub fn Timekeeping.new(pattern: Pattern, tempo: Tempo) -> Timekeeping {
-  claim result.pattern == pattern and result.tempo == tempo and result.history.is_empty()
+// The highest tempo at which six of these turns in a row were in time, or 0 if there's none.
+pub spec fn fastest_earned(pattern: Pattern, turns: [Played]) -> Int {
+  last = turns.last() else return 0
+  earlier = fastest_earned(pattern, turns[..turns.size - 1])
+  beat = last.beat else return earlier
+  if not is_in_time(pattern, last) { return earlier }
+  tempo = beat.own_tempo(last.turn)
+  if latest_run_at(pattern, tempo, turns) >= 6 { max(earlier, tempo) } else { earlier }
+}
 
-  Timekeeping { pattern, tempo }
+pub fn Timekeeping.new(pattern: Pattern) -> Timekeeping {
+  claim result.pattern == pattern and result.history.is_empty()
+
+  Timekeeping { pattern }
 }
 
 // Returns the timing of a turn that counts. Any turn that isn't in time ends the streak.
-pub fn Timekeeping.record(edit self, turn: Turn, beat_start: Int?) -> Timing? {
-  spec played = Played { turn, beat_start }
-  claim @pattern == old @pattern and @tempo == old @tempo and @history == old @history + [played]
+pub fn Timekeeping.record(edit self, turn: Turn, beat: Beat?) -> Timing? {
+  spec played = Played { turn, beat }
+  claim @pattern == old @pattern and @history == old @history + [played]
   claim (result is not none) == @pattern.is_played_in(turn)
-  claim (result == some(:in_time)) == is_in_time(@pattern, @tempo, played)
+  claim (result == some(:in_time)) == is_in_time(@pattern, played)
 
-  timing = @timing_of(turn, beat_start)
-  if timing is not none and beat_start is some(start) {
-    lags = @beat_from(start).lags(turn)
+  timing = @timing_of(turn, beat)
+  if timing is not none and beat is some(playing) {
     if @latest_lags.size == habit_turns { _ = @latest_lags.remove(0) }
-    @latest_lags.push(lags)
+    @latest_lags.push(playing.lags(turn))
   }
 
-  @history = proof_only(@history + [Played { turn, beat_start }])
-  if timing == Timing.in_time {
+  @history = proof_only(@history + [Played { turn, beat }])
+  if timing == Timing.in_time and beat is some(playing) {
+    tempo = playing.tempo_for(turn)
     @in_time += 1
     @streak += 1
-    @longest_streak = max(@longest_streak, @streak)
+    @steady_streak = if @steady_tempo == tempo { @steady_streak + 1 } else { 1 }
+    @steady_tempo = tempo
+    if @steady_streak >= run_needed and tempo > (@fastest else 0) { @fastest = tempo }
   } else {
     @streak = 0
+    @steady_streak = 0
   }
 
   timing
 }
 
-fn Timekeeping.timing_of(self, turn: Turn, beat_start: Int?) -> Timing? {
+fn Timekeeping.timing_of(self, turn: Turn, beat: Beat?) -> Timing? {
   claim (result is not none) == @pattern.is_played_in(turn)
-  claim (result == some(:in_time)) == is_in_time(@pattern, @tempo, Played { turn, beat_start })
+  claim (result == some(:in_time)) == is_in_time(@pattern, Played { turn, beat })
 
   if @pattern.judge(turn) != :counted { return none }
-  start = beat_start else return Timing.no_beat
-  @beat_from(start).judge(turn)
+  playing = beat else return Timing.no_beat
+  playing.judge(turn)
 }
-
-fn Timekeeping.beat_from(self, start: Int) -> Beat { Beat(@tempo, @pattern.strokes, start) }
 
 pub fn Timekeeping.turns_needed_for_habits(self) -> Int { habit_turns - @latest_lags.size }
 

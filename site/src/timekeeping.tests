@@ -1,28 +1,31 @@
 import ./helpers { turn_at }
 
+const steady = Beat(30, 2, 0)
+
 // At two strokes and tempo 30, this turn's clicks are at 0 and 1000.
 fn Timekeeping.play(edit self, first_lag: Int, second_lag: Int) -> Timing? {
-  @record(turn_at([first_lag, 1000 + second_lag]), 0)
+  @record(turn_at([first_lag, 1000 + second_lag]), steady)
 }
 
 test "any other turn ends a run in time, even one that's broken off or has no beat" {
-  var score = Timekeeping(:two, 30)
+  var score = Timekeeping(:two)
   for _ in 0..2 { expect score.play(0, 0) == Timing.in_time }
   match each("off the beat", "too few", "broken off", "no beat") {
     "off the beat" => expect score.play(0, 81) == Timing.off_beat(1, 81)
-    "too few" => expect score.record(turn_at([0]), 0) is none
-    "broken off" => expect score.record(Turn { ..turn_at([0, 1000]), is_whole: false }, 0) is none
+    "too few" => expect score.record(turn_at([0]), steady) is none
+    "broken off" =>
+      expect score.record(Turn { ..turn_at([0, 1000]), is_whole: false }, steady) is none
     else => expect score.record(turn_at([0, 1000]), none) == Timing.no_beat
   }
 
   _ = score.play(0, 0)
-  expect (score.in_time, score.streak, score.longest_streak) == (3, 1, 2)
+  expect (score.in_time, score.streak, score.steady_streak) == (3, 1, 1)
 }
 
 test "a habit is the middle value of the last five turns that counted" {
-  var score = Timekeeping(:two, 30)
+  var score = Timekeeping(:two)
   for lag in [-400, 300, 10, -20] { _ = score.play(lag, 7 - lag) }
-  _ = score.record(turn_at([0]), 0)
+  _ = score.record(turn_at([0]), steady)
   expect score.turns_needed_for_habits() == 1 and score.habits() is none
   _ = score.play(40, -33)
   expect score.habits() == [10, -3]
@@ -30,4 +33,29 @@ test "a habit is the middle value of the last five turns that counted" {
   // The oldest turn drops out.
   _ = score.play(90, -83)
   expect score.habits() == [40, -33]
+}
+
+// Plays a turn on the clicks at each of `tempos`, with each change chosen a turn ahead.
+fn played_at(tempos: [Tempo]) -> Timekeeping {
+  var score = Timekeeping(:two), beat = Beat(tempos[0], 2, 0)
+  for turn in 0..tempos.size {
+    times = [beat.time_of(2 * turn), beat.time_of(2 * turn + 1)]
+
+    // So the next turn's tempo is waiting as this one is judged, and 50 is after the last.
+    beat.change_tempo(tempos.get(turn + 1) else 50, times[0])
+    expect score.record(turn_at(times), beat) == Timing.in_time
+  }
+
+  score
+}
+
+test "a run in time carries on through a change, but only six in a row at one tempo earn it" {
+  score = played_at([20, 20, 20, 20, 20, 50])
+  expect score.streak == 6 and score.fastest is none and score.habits() == [0, 0]
+  expect played_at([50, 50, 50, 20, 20, 20]).fastest is none
+  expect played_at([40, 40, 40, 41, 40, 40, 40]).fastest is none
+  expect played_at([30, 30, 30, 30, 30, 30]).fastest == 30
+  expect played_at([30, 30, 30, 30, 30, 30, 40, 40, 40, 40, 40]).fastest == 30
+  expect played_at([30, 30, 30, 30, 30, 30, 40, 40, 40, 40, 40, 40]).fastest == 40
+  expect played_at([40, 40, 40, 40, 40, 40, 30, 30, 30, 30, 30, 30]).fastest == 40
 }
