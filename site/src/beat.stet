@@ -57,6 +57,9 @@ pub fn Beat.is_strong(self, click: Int) -> Bool { click % @strokes == 0 }
 // The tempo from this click to the next.
 pub fn Beat.tempo_at(self, click: Int) -> Tempo { @stretch_of(click).tempo }
 
+// The turn at whose strong click the latest change of tempo is taken up, or 0 if there's been none.
+pub fn Beat.latest_change(self) -> Int { @stretches[@stretches.size - 1].click / @strokes }
+
 pub fn Beat.time_of(self, click: Int) -> Int {
   require click >= 0
 

@@ -45,11 +45,13 @@ pub fn Demo.new(pattern: Pattern?) -> Demo {
   demo
 }
 
-// The beat goes on undisturbed, so time 0 is the first strong click that leaves room to lead in.
+// The beat goes on undisturbed, so time 0 is the first strong click that leaves room to lead in,
+// and has no change of tempo waiting after it.
 pub fn Demo.joining(pattern: Pattern?, beat: Beat, now: F64) -> Demo {
-  first_turn = (beat.turns_by(now) - start_time / usual_turn_time).ceil().to_int_clamped(low: 0)
-  origin = F64(beat.time_of(first_turn * beat.strokes))
-  tempo = beat.tempo_at(first_turn * beat.strokes)
+  soonest = (beat.turns_by(now) - start_time / usual_turn_time).ceil().to_int_clamped(low: 0)
+  first_click = max(soonest, beat.latest_change()) * beat.strokes
+  (start, tempo) = (beat.time_of(first_click), beat.tempo_at(first_click))
+  origin = F64(start)
   var demo = Demo {
     session: Session(pattern, tempo: tempo),
     time: now - origin,
@@ -58,7 +60,7 @@ pub fn Demo.joining(pattern: Pattern?, beat: Beat, now: F64) -> Demo {
     origin,
   }
 
-  demo.session.set_beat_start(beat.start)
+  demo.session.set_beat_start(start)
   demo.take_hold()
   demo
 }

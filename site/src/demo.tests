@@ -60,3 +60,23 @@ test "to a beat, every whole turn is in time, whenever it joins and though a fra
     expect timed.streak == 7 and timed.habits()?.all(lag => lag.abs() <= 10) == true
   }
 }
+
+test "it waits for a change of tempo, and then keeps to the clicks that are heard" {
+  pattern = each(Pattern.two, Pattern.three, Pattern.four)
+  (from, by_way_of, to) = each((20, 20, 50), (50, 50, 20), (30, 50, 21), (37, 20, 49))
+  for twentieth in 0..20 {
+    var beat = Beat(from, pattern.strokes, 5000), now = 5000 + twentieth * 3000 / from
+    beat.change_tempo(by_way_of, now - 300)
+    beat.change_tempo(to, now)
+    var demo = Demo.joining(pattern, beat, F64(now))
+    expect demo.turn_time == 60_000.0 / F64(to) and demo.time > -3500.0
+    while demo.time < 3.0 * demo.turn_time {
+      now += 17
+      demo.catch_up(F64(now), bridge.thresholds(5))
+    }
+
+    practice = demo.session.practice else panic("there's no pattern")
+    expect practice.attempted == 3 and practice.timekeeping?.streak == 3
+    for attempt in practice.recent { expect beat.lags(attempt.turn).all(lag => lag.abs() <= 20) }
+  }
+}
