@@ -11,7 +11,7 @@ limits site
   only site/src/pad may use site/src/player.take_hold, site/src/player.move_to
   only site/src/session may use site/src/practice.Practice.record
   only site/src/practice may use site/src/timekeeping.Timekeeping.record
-  only site/src/metronome may use site/src/player.set_beat_start
+  only site/src/metronome may use site/src/player.set_beat_start, site/src/player.change_tempo
   only site/src/player, site/src/demo may use site/src/session.Session.set_beat_start
   only site/src/stage may use site/src/demo.stet
   only site/src/app, site/src/pad may use site/src/stage.stet

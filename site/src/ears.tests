@@ -1,5 +1,5 @@
 // Stands in for the speaker in page tests, so that they can check what would have been heard.
-import test_tabs { BrowserTab }
+import test_tabs { BrowserTab, wait }
 import ./beat { Beat }
 import ./speaker { Speaker }
 import ./synth { Controls }
@@ -18,6 +18,19 @@ pub fn heard() -> Controls {
 }
 
 pub fn heard_beat() -> Beat? { try Speaker.play_beat.calls.last()?.args.beat }
+
+// When some of the beat's clicks are due, in milliseconds from its first.
+pub fn heard_clicks(from: Int, count: Int, step: Int = 1) -> List<Int> {
+  beat = heard_beat() else panic("there's no beat")
+  List.filled_by(count, i => beat.time_of(from + i * step) - beat.start)
+}
+
+// Starts a beat of Four, and waits for its first click.
+pub fn at_first_click(tab: BrowserTab) {
+  tab.click("Four")
+  tab.click("Keep time")
+  wait(200ms)
+}
 
 // A stand-in can't be called while its page unloads, so this first has the page fall silent.
 pub fn come_again(tab: BrowserTab) {

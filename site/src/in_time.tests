@@ -1,5 +1,5 @@
 // Whole practices to a beat, from the pointer's reports to the score.
-import ./beat { Tempo, Timing }
+import ./beat { Beat, Tempo, Timing }
 import ./coach
 import ./pattern { Pattern }
 import ./practice { Attempt, Practice }
@@ -56,7 +56,7 @@ test "lurching turns count, but none is in time" {
 
 test "with no tempo, they count with no word of timing" {
   session = lurching().play_at(none)
-  expect session.beat() is none and session.practice?.timekeeping is none
+  expect session.beat is none and session.practice?.timekeeping is none
   expect session.practice?.recent.map(attempt => coach.remark(attempt, :four))
     == List.filled(6, "That counts: a clean coup de quatre.")
 }
@@ -94,20 +94,66 @@ test "a beat that starts afresh times the turns that follow, and leaves the earl
   expect (timed.in_time, timed.streak) == (3, 1)
 }
 
-test "the beat never changes a buzz, a mark, a verdict or a run" (
+test "the beat and its changes of tempo never change a buzz, a mark, a verdict or a run" (
   pattern: Pattern,
   tempo: Tempo,
   lags: (i8, i8, i8),
   past: i8,
+  choices: List<(u8, Tempo)>,
 ) {
   uneven = behind_clicks(pattern, 30, 3, (turn, stroke) => {
     F64([lags.0, lags.1, lags.2][(turn + stroke) % 3])
   })
 
   rhythm = Rhythm { ..uneven, past: F64(past) / 4.0 }
-  (timed, plain) = (rhythm.play_at(tempo), rhythm.play_at(none))
+  tempos = choices.map(((step, choice)) => (Int(step) * 25, choice)).sorted()
+  (timed, plain) = (Rhythm { ..rhythm, tempos }.play_at(tempo), rhythm.play_at(none))
   expect timed.crank == plain.crank and timed.log == plain.log
   expect timed.practice?.longest_streak == plain.practice?.longest_streak
   expect timed.practice?.recent.map(attempt => Attempt { ..attempt, timing: none })
     == plain.practice?.recent
+}
+
+// A flick at each of these times, while the tempo goes from 30 to 40 in ten steps from 4.2 seconds.
+fn speeding_up(times: List<F64>) -> Rhythm {
+  Rhythm { times, tempos: List.filled_by(10, i => (4200 + 111 * i, 31 + i)) }
+}
+
+fn evenly(from: Int, gap: Int, count: Int) -> List<F64> {
+  List.filled_by(count, i => F64(from + i * gap))
+}
+
+test "a hand that speeds up with the beat keeps its counts, its runs and its habits" {
+  session = speeding_up(evenly(2000, 500, 8) + evenly(6000, 375, 12)).play_at(30)
+  (practice, timed) = scores(session)
+  expect (practice.counted, practice.attempted, timed.in_time) == (5, 5, 5)
+  expect (practice.streak, timed.streak, practice.recent.size) == (5, 5, 5)
+  expect_habits(timed, [0, 0, 0, 0])
+  expect session.hand is not none
+}
+
+test "a hand that keeps its old pace falls behind the new beat" {
+  (practice, timed) = scores(speeding_up(evenly(2000, 500, 12)).play_at(30))
+  expect (practice.counted, practice.attempted, timed.in_time) == (3, 3, 2)
+  expect_off_beat(practice.recent[2], 3, 375)
+}
+
+test "the new tempo is earned by its own sixth turn, and not by the run's" {
+  (turns, earned) = each((5, none), (6, some(40)))
+  (_, timed) = scores(speeding_up(evenly(2000, 500, 8) + evenly(6000, 375, 4 * turns)).play_at(30))
+  expect timed.streak == 2 + turns and timed.fastest == earned
+}
+
+test "with the switch off, a change of tempo keeps the score and starts no beat" {
+  session = Rhythm { ..on_clicks(:four, 30, 3), tempos: [(3000, 31)] }.play_at(none)
+  expect session.practice?.counted == 3 and session.practice?.attempted == 3
+  expect session.beat is none and session.tempo is none
+}
+
+test "a tempo that's chosen while the beat is silent starts the next one" {
+  var session = Session(Pattern.four, tempo: 30)
+  session.change_tempo(40, 1000)
+  expect session.beat is none
+  session.set_beat_start(1200)
+  expect session.beat == Beat(40, 4, 1200)
 }

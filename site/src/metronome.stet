@@ -11,6 +11,12 @@ pub live is_on = player.tempo is not none
 
 var is_away = false
 
+// How many milliseconds ahead a click had to be cued to be heard, as the beat started.
+var lead = 0.0
+
+// The first click that a change moves is at least this far off: its notice, and the quickest click.
+const nearest_moved_click = F64(beat.notice + 60_000 / (beat.fastest_tempo * 4))
+
 // The page's time in milliseconds. It's kept up to date while there's a beat.
 pub var now = 0.0
 
@@ -26,8 +32,13 @@ pub fn switch(on: Bool) {
 pub fn set_tempo(choice: Tempo) {
   @tempo = choice
   saved.set_tempo(choice)
-  switch(@is_on)
+
+  // A very late output already has that click on its way, so the change waits that much longer.
+  held_up = max(@lead - nearest_moved_click, 0.0)
+  player.change_tempo(choice, rounded_up(window.performance.now() + held_up))
 }
+
+fn rounded_up(time: F64) -> Int { time.ceil().to_int() else panic("the clock has no time") }
 
 pub fn leave() {
   @is_away = true
@@ -42,9 +53,10 @@ task start_beat {
 
   loop {
     await until player.beat is none
-    :ready(lead) = await Speaker.prepare_beat() else return
+    :ready(needed) = await Speaker.prepare_beat() else return
+    @lead = needed
     @now = window.performance.now()
-    player.set_beat_start((@now + lead).ceil().to_int() else panic("the clock has no time"))
+    player.set_beat_start(rounded_up(@now + @lead))
   }
 }
 

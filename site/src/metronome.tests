@@ -1,7 +1,9 @@
 import test_tabs { BrowserTab, css, open_tab, wait }
-import ./ears { SilentSpeaker, come_again, heard_beat }
+import ./beat { Beat }
+import ./ears { SilentSpeaker, at_first_click, come_again, heard_beat, heard_clicks }
 import ./gestures { grab }
 import ./speaker { Speaker }
+import ./synth { Controls }
 
 with test_tabs, Speaker = SilentSpeaker {}
 
@@ -21,7 +23,7 @@ test "the switch is off at every visit, and the tempo is remembered" {
   expect tab.attribute("Tempo", "min") == "20" and tab.attribute("Tempo", "max") == "50"
   tab.click("Keep time")
   tab.type("Tempo", "50")
-  expect heard_beat()?.tempo_at(0) == 50
+  expect heard_beat()?.tempo_at(2) == 50
   come_again(tab)
   expect not tab.is_checked("Keep time") and heard_beat() is none
   expect tab.texts(css(".rate")) == ["50 turns a minute"]
@@ -38,24 +40,25 @@ test "there's a click for each stroke, and one a turn in free play" {
   expect heard_beat() is none
 }
 
-test "a change restarts the beat, but the same pattern, the volume and the sensitivity don't" {
+test "the switch or a new pattern restarts the beat, but the sliders don't" {
   tab = keeping_time()
   first = beat_start()
   wait(700ms)
   tab.click("Two")
   tab.type("Volume", "20")
   tab.type("Sensitivity", "6")
+  tab.type("Tempo", "31")
   expect beat_start() == first
-  match each("switch", "tempo", "pattern") {
-    "switch" => for _ in 0..2 { tab.click("Keep time") }
-    "tempo" => tab.type("Tempo", "31")
-    else => tab.click("Four")
+  if each(true, false) {
+    for _ in 0..2 { tab.click("Keep time") }
+  } else {
+    tab.click("Four")
   }
 
   expect beat_start() == first + 700
 }
 
-test "changing the switch or the tempo starts a new score, and keeps the best run" {
+test "the switch starts a new score and keeps the best run, and the tempo keeps both" {
   set_time_limit(3m)
   tab = open_tab("/")
   var mouse = grab(tab)
@@ -63,8 +66,14 @@ test "changing the switch or the tempo starts a new score, and keeps the best ru
   mouse.play_turn([0, 180])
 
   // The turn is still waiting for its verdict.
-  if each(true, false) { tab.press_in("Keep time", "space") } else { tab.press_in("Tempo", "up") }
-  expect tab.texts(css(".scoreboard dd"))[..3] == ["0 of 0", "0", "1"]
+  if each(true, false) {
+    tab.press_in("Keep time", "space")
+    expect tab.texts(css(".scoreboard dd"))[..3] == ["0 of 0", "0", "1"]
+  } else {
+    tab.press_in("Tempo", "up")
+    wait(150ms)
+    expect tab.texts(css(".scoreboard dd")) == ["1 of 1", "1", "1"] and tab.count(css(".held")) == 1
+  }
 }
 
 test "leaving the tab silences the beat, and coming back restarts it" {
@@ -122,4 +131,63 @@ test "the guide goes the way that the player does" {
   mouse.glide_to(0)
   wait(400ms)
   expect_guide_near(tab, 270)
+}
+
+test "the slider shows its tempo at once, and the clicks and the guide take it up on a strong one" {
+  (moved_at, first, clicks): (Int, Int, List<Int>) = each(
+    (2700, 6, [3000, 3500, 4000, 4375, 4750, 5125, 5500]),
+    (3800, 8, [4000, 4500, 5000, 5500, 6000, 6375, 6750, 7125, 7500]),
+  )
+
+  tab = open_tab("/")
+  at_first_click(tab)
+  wait(Duration.from_ms(moved_at))
+  tab.type("Tempo", "40")
+  expect tab.texts(css(".rate")) == ["40 turns a minute"]
+  expect heard_clicks(first, clicks.size) == clicks
+  var time = moved_at
+  for i, due in clicks {
+    wait(Duration.from_ms(due - time))
+    time = due
+    expect_guide_near(tab, 90 * (first + i))
+  }
+}
+
+test "a beat that restarts while a change is waiting has the new tempo from its first click" {
+  tab = open_tab("/")
+  at_first_click(tab)
+  first = beat_start()
+  wait(2200ms)
+  tab.type("Tempo", "40")
+  wait(500ms)
+  (strokes, gap) = each((3, 500), (4, 375))
+  if strokes == 3 {
+    tab.click("Three")
+  } else {
+    tab.hide()
+    tab.show()
+  }
+
+  expect heard_beat() == Beat(40, strokes, first + 2900)
+  expect heard_clicks(0, 3) == [0, gap, 2 * gap]
+}
+
+// Its sound is heard two seconds late.
+data DistantSpeaker {}
+
+DistantSpeaker is Speaker {
+  fn wake(self) {}
+  fn play(self, _controls: Controls) {}
+  fn prepare_beat(self) -> Speaker.prepare_beat { :ready(2150.0) }
+  fn play_beat(self, _beat: Beat?) {}
+}
+
+test "a change leaves alone the clicks that a very late output has on their way"
+    with Speaker = DistantSpeaker {} {
+  tab = open_tab("/")
+  tab.click("Four")
+  tab.click("Keep time")
+  wait(2150ms + 2700ms)
+  tab.type("Tempo", "50")
+  expect heard_clicks(8, 6) == [4000, 4500, 5000, 5500, 6000, 6300]
 }

@@ -8,7 +8,7 @@ import ./session { Session }
 pub var session = Session(Pattern.two)
 pub live pattern = @session.practice?.pattern
 pub live tempo = @session.tempo
-pub live beat = @session.beat()
+pub live beat = @session.beat
 live longest_streak = @session.practice?.longest_streak else 0
 live fastest_in_time = @session.practice?.timekeeping?.fastest
 
@@ -29,6 +29,8 @@ pub fn start_new_score(new_pattern: Pattern?, new_tempo: Tempo?) {
 }
 
 pub fn set_beat_start(start: Int?) { @session.set_beat_start(start) }
+
+pub fn change_tempo(choice: Tempo, now: Int) { @session.change_tempo(choice, now) }
 
 pub fn take_hold(pointer: Int, point: Point, time: F64) {
   if @holding_pointer is not none { return }

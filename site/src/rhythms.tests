@@ -13,8 +13,9 @@ const lead_in = 1500.0
 const threshold = 0.48
 
 // The hand passes the usual threshold at each of `times`, in an ordinary flick that starts `past`
-// degrees beyond the middle of its sector. A sign of -1 gives the mirror image.
-pub data Rhythm { pattern: Pattern = :four, times: List<F64>, past: F64 = 0.0, sign: Int = 1 }
+// degrees beyond the middle of its sector. A sign of -1 gives the mirror image. Her other hand
+// chooses each of `tempos` at its time.
+pub data Rhythm { pattern: Pattern = :four, times: List<F64>, past: F64 = 0.0, sign: Int = 1, tempos: List<(Int, Tempo)> = [] }
 
 // Whole turns from a strong click at time 0. `lag` is given each flick's turn and stroke, from 0.
 pub fn behind_clicks(pattern: Pattern, tempo: Int, turns: Int, lag: fn(Int, Int) -> F64) -> Rhythm {
@@ -65,7 +66,13 @@ pub fn Rhythm.reports(self) -> List<(F64, Point)> {
 
 // Takes hold and plays, with the rhythm's time 0 at `zero`.
 pub fn Rhythm.play_in(self, edit session: Session, zero: Int) {
+  var chosen = 0
   for i, (time, point) in @reports() {
+    while @tempos.get(chosen) is some((due, tempo)) and F64(due) <= time {
+      session.change_tempo(tempo, zero + due)
+      chosen += 1
+    }
+
     if i == 0 { session.take_hold(point, F64(zero) + time) }
     session.move_to(point, F64(zero) + time, bridge.thresholds(5))
     session.wait_until(F64(zero) + time + 4.0, bridge.thresholds(5))

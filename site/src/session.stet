@@ -1,5 +1,5 @@
 // One player at the instrument: her hand, the crank that it turns, and what she has played lately.
-import ./beat { Beat, Tempo }
+import ./beat { Beat, Strokes, Tempo }
 import ./bridge { Thresholds }
 import ./crank { Crank }
 import ./geometry { Point }
@@ -26,10 +26,11 @@ pub type Session {
   pub readonly log: SpeedLog = SpeedLog(),
   // This is none in free play.
   pub readonly practice: Practice?,
-  // This is none unless she's keeping time.
+  // The tempo that she chose last, which the beat may not have reached. It's none unless she's
+  // keeping time.
   pub readonly tempo: Tempo?,
-  // When the beat's first click is heard. It's none while the beat is silent.
-  beat_start: Int? = none,
+  // This is none while the beat is silent.
+  pub readonly beat: Beat? = none,
   // The newest is first.
   settled_turns: List<Turn> = [],
   // When the crank's pending turn ended.
@@ -73,15 +74,29 @@ pub fn Session.new(pattern: Pattern?, tempo: Tempo? = none) -> Session {
 }
 
 // Free play has one click a turn.
-pub fn Session.beat(self) -> Beat? {
-  Beat(try @tempo, @practice?.pattern.strokes else 1, try @beat_start)
-}
+fn strokes_in(practice: Practice?) -> Strokes { practice?.pattern.strokes else 1 }
 
 // Starts the beat afresh, or silences it. That changes no buzz, no mark and no score.
 pub fn Session.set_beat_start(edit self, start: Int?) {
-  claim identical(self, Session { ..old self, beat_start: start })
+  claim identical(self, Session { ..old self, beat: @beat })
+  claim @beat?.start == if @tempo is none { none } else { start }
+  claim if @beat is some(beat) { every click: Size { beat.tempo_at(click) == @tempo } }
 
-  @beat_start = start
+  @beat = if @tempo is some(tempo) and start is some(time) {
+    Beat(tempo, strokes_in(@practice), time)
+  } else {
+    none
+  }
+}
+
+// This doesn't let go of the crank, and changes no buzz, no mark and no score.
+pub fn Session.change_tempo(edit self, tempo: Tempo, now: Int) {
+  claim identical(self, Session { ..old self, tempo: @tempo, beat: @beat })
+  claim @tempo == if old @tempo is none { none } else { some(tempo) }
+
+  if @tempo is none { return }
+  @tempo = tempo
+  if edit @beat is some(beat) { beat.change_tempo(tempo, now) }
 }
 
 // The last few turns that have ended, with or without a verdict yet. The newest is first.
@@ -193,8 +208,7 @@ fn Session.settle(edit self) {
 }
 
 fn Session.keep(edit self, ended: Turn) {
-  beat = @beat()
-  if edit @practice is some(practice) { practice.record(ended, beat: beat) }
+  if edit @practice is some(practice) { practice.record(ended, beat: @beat) }
   @settled_turns.insert(0, ended)
   @settled_turns.truncate(earlier_turns_kept)
 }

@@ -20,7 +20,8 @@ pub port Speaker {
   // Waits a moment for the sound to start, and says in how many milliseconds a click can be heard.
   prepare_beat() within forever -> ready(lead: F64)
 
-  // Each click is heard at its time on the page's clock, until this is called again.
+  // Each click is heard at its time on the page's clock, until this is called again. A beat with
+  // the same start is the same one with a change of tempo, and carries on from click to click.
   play_beat(beat: Beat?)
 }
 
@@ -116,12 +117,12 @@ fn time_to_first_click() -> F64 {
 // Clicks are cued seconds ahead, so a busy page can't hold one up. All but the very next are cued
 // afresh at each look at the clocks, so they can't drift from the page's time.
 task cue_clicks {
-  restart on @beat, @cues is none
+  restart on @beat?.start, @cues is none
 
   (audio, source) = (@context else return, @cues else return)
   _ = source.offset.cancel_scheduled_values(0)
   _ = source.offset.set_value_at_time(0, audio.current_time)
-  playing = @beat else return
+  var playing = @beat else return
   var origins = List<F64>(), next = 0
   loop {
     if heard_origin(audio) is some(latest) {
@@ -130,6 +131,8 @@ task cue_clicks {
         _ = source.offset.cancel_scheduled_values(cue_time(playing, next, origins))
       }
 
+      // A change of tempo comes in only now, since the old cues had to be found at their old times.
+      playing = @beat else return
       origins.push(latest)
       if origins.size > 5 { _ = origins.remove(0) }
       for click in next..next + clicks_ahead {
@@ -140,7 +143,8 @@ task cue_clicks {
       }
     }
 
-    await sleep(50ms)
+    seen = @beat
+    await race(() => await sleep(50ms), () => await until @beat != seen)
   }
 }
 

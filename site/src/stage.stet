@@ -63,7 +63,7 @@ task run_demo {
 }
 
 task follow_choices {
-  restart on player.pattern, player.tempo, player.beat, melody.tune
+  restart on player.pattern, metronome.is_on, player.beat, melody.tune
 
   if @is_demonstrating { start_demo() }
 }

@@ -83,8 +83,8 @@ test "a bar of the tune takes a turn of the beat, or 1.8 seconds with the switch
   (tempo, is_on, bar) = each((20, true, 3s), (50, true, 1200ms), (50, false, 1800ms))
   tab = open_tab("/")
   tab.type("Tune", "moonlight")
-  if is_on { tab.click("Keep time") }
   tab.type("Tempo", "{tempo}")
+  if is_on { tab.click("Keep time") }
   wait(200ms)
   tab.click("Show me")
 
@@ -106,9 +106,32 @@ test "it starts over with the switch or the tempo" {
   wait(4200ms)
   expect tab.texts(css(".scoreboard dd")) == ["1 of 1", "1", "0", "1 of 1", "1", ""]
   tab.type("Tempo", "40")
-  wait(4700ms)
+
+  // The beat takes that up two seconds later.
+  wait(5000ms)
   expect tab.texts(css(".scoreboard dd")) == ["2 of 2", "2", "0", "2 of 2", "2", ""]
   tab.click("Keep time")
   wait(2500ms)
   expect tab.texts(css(".scoreboard dd")) == ["1 of 1", "1", "0"]
+}
+
+test "it slows down with the beat, and every whole turn is in time" {
+  tab = open_tab("/")
+  tab.set_frame_rate(10)
+  tab.type("Tempo", "40")
+  tab.click("Three")
+  tab.click("Keep time")
+  wait(200ms)
+  tab.click("Show me")
+  wait(each(0ms, 3100ms, 4100ms))
+  tab.type("Tempo", "20")
+  wait(10s)
+  turns = tab.count(css("li .counted"))
+  expect turns >= 2
+  for more in [0, 1, 2] {
+    played = turns + more
+    score = "{played} of {played}"
+    expect tab.texts(css(".scoreboard dd")) == [score, "{played}", "0", score, "{played}", ""]
+    wait(3s)
+  }
 }
