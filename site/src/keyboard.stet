@@ -1,13 +1,19 @@
-// The row of keys on the screen, and the computer's keys that play them.
+// The row of keys on the screen, and the computer's keys that play them or change the tempo.
 import browser
 import ./keybox { Key, Note, note_name }
 import ./melody
+import ./metronome
+
+pub fn is_playing_key(code: Str) -> Bool {
+  keybox.note_for_code(code) is not none or metronome.step_for_code(code) is not none
+}
 
 pub fn key_down(event: KeyEvent) {
-  if event.ctrl or event.meta or event.alt { return }
-  note = keybox.note_for_code(event.code) else return
+  if event.ctrl or event.meta or event.alt or not is_playing_key(event.code) { return }
   event.prevent_default()
-  if not event.repeat { melody.press(:keyboard(event.code), note) }
+  if event.repeat { return }
+  if keybox.note_for_code(event.code) is some(note) { melody.press(:keyboard(event.code), note) }
+  if metronome.step_for_code(event.code) is some(step) { metronome.step_tempo(step) }
 }
 
 pub fn key_up(event: KeyEvent) {

@@ -38,6 +38,17 @@ pub fn set_tempo(choice: Tempo) {
   player.change_tempo(choice, rounded_up(window.performance.now() + held_up))
 }
 
+// As with the melody, `code` names a place on the keyboard.
+pub table step_for_code(code: Str) -> Int? {
+  "KeyZ" => -1
+  "KeyX" => 1
+  else => none
+}
+
+pub fn step_tempo(step: Int) {
+  if Tempo.of(@tempo + step) is some(choice) { set_tempo(choice) }
+}
+
 fn rounded_up(time: F64) -> Int { time.ceil().to_int() else panic("the clock has no time") }
 
 pub fn leave() {

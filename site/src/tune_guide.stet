@@ -1,4 +1,5 @@
 // The choice of tune, and the next few notes of it.
+import ./keyboard
 import ./keybox { Note, note_name }
 import ./melody
 import ./tunes { Tune }
@@ -12,9 +13,9 @@ pub view TuneGuide(place: Int) {
       value={melody.tune?.name else "none"}
       on.change={melody.choose(Tune.from_name(value))}
       // The open list takes the keyboard, so the page wouldn't hear a key come up. The keys that
-      // open it differ from one system to another, but none of them plays a note.
+      // open it differ from one system to another, but none of them is used for playing.
       on.pointerdown={melody.release_all()}
-      on.keydown={if keybox.note_for_code(event.code) is none { melody.release_all() }}
+      on.keydown={if not keyboard.is_playing_key(event.code) { melody.release_all() }}
     >
       for tune in Tune.all { <option value={tune.name}>{tune.title}</option> }
       <option value="none">"No tune"</option>
