@@ -20,6 +20,23 @@ h1, h2, svg text { font-family: var(--font-heading) }
 h1 { flex: none; margin: 0; font-size: 1.9rem; font-weight: 500; color: var(--brass) }
 h2 { margin: 0; font-size: 1.2rem; font-weight: 500 }
 
+kbd {
+  min-width: 1.2rem;
+  padding: 0;
+  border: 1px solid;
+  border-radius: 4px;
+  color: inherit;
+  background: none;
+  box-shadow: none;
+  font: 0.7rem/1.4 var(--font-sans);
+  text-align: center;
+  opacity: 0.75;
+}
+
+@media (pointer: coarse) {
+  kbd { display: none }
+}
+
 /* The keys are on the left and the crank is on the right, as a player's hands are. */
 main {
   display: grid;

@@ -4,7 +4,8 @@ p { margin: 0 }
 
 .keep-time { font: 500 1.2rem var(--font-heading) }
 .tempo { margin-left: auto }
-.tempo input { width: min(11rem, 24vw) }
+.slider { display: flex; align-items: center; gap: 0.25rem; width: 14rem }
+.slider input { flex: 1; width: 0 }
 .rate { color: var(--faint); font-size: 0.875rem }
 .rate strong { color: var(--ivory) }
 
@@ -24,6 +25,7 @@ dt { color: var(--faint); font-size: 0.8rem }
 dd { margin: 0; font: 1.1rem var(--font-heading) }
 
 @media (max-width: 76rem) {
+  .slider { width: min(11rem, 24vw) }
   .habits { flex-direction: column; align-items: stretch }
 }
 
@@ -31,5 +33,5 @@ dd { margin: 0; font: 1.1rem var(--font-heading) }
   dd { max-width: 4.5rem; margin: 0 auto; line-height: 1.15 }
   .keep-time { width: 100% }
   .tempo { flex: 1 }
-  .tempo input { flex: 1 }
+  .slider { flex: 1 }
 }

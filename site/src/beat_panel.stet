@@ -18,13 +18,18 @@ pub view BeatPanel(timekeeping: Timekeeping?) {
       </label>
       <label class="tempo">
         "Tempo"
-        <input
-          type="range"
-          min={beat.slowest_tempo}
-          max={beat.fastest_tempo}
-          value={metronome.tempo}
-          on.input={metronome.set_tempo(value)}
-        />
+        <span class="slider">
+          <kbd aria-hidden="true" title="Slower">"Z"</kbd>
+          <input
+            type="range"
+            aria-keyshortcuts="Z X"
+            min={beat.slowest_tempo}
+            max={beat.fastest_tempo}
+            value={metronome.tempo}
+            on.input={metronome.set_tempo(value)}
+          />
+          <kbd aria-hidden="true" title="Faster">"X"</kbd>
+        </span>
       </label>
       <p class="rate"><strong>"{metronome.tempo}"</strong>" turns a minute"</p>
     </header>

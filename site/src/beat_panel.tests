@@ -1,4 +1,4 @@
-import test_tabs { css, open_tab }
+import test_tabs { css, open_blank_tab, open_tab }
 import ./ears { SilentSpeaker }
 import ./gestures { lag_in, play_to_beat }
 import ./speaker { Speaker }
@@ -37,4 +37,22 @@ test "five turns show the habits, which last through leaving the tab and fit on 
     tab.resize(width, 800)
     expect not tab.overflows_horizontally(css("html, .panel, dd"))
   }
+}
+
+test "Z and X are shown at the slow and fast ends of the slider, at any width" {
+  tab = open_tab("/")
+  expect tab.texts(css(".tempo kbd")) == ["Z", "X"] and tab.name_of(css(".tempo input")) == "Tempo"
+  for width in [1280, 900, 390, 320] {
+    tab.resize(width, 800)
+    boxes = tab.bounding_boxes(css(".tempo kbd, .tempo input"))
+    for i in 1..3 { expect boxes[i - 1].x + boxes[i - 1].width <= boxes[i].x }
+    expect boxes[1].width >= 60.0 and not tab.overflows_horizontally(css("html, .panel"))
+  }
+}
+
+test "a touch screen shows no letters, for the tempo or the melody" {
+  tab = open_blank_tab()
+  tab.add_touch_screen()
+  tab.visit("/")
+  expect tab.is_visible("Tempo") and not tab.is_visible(css("kbd"))
 }

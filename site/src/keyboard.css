@@ -36,20 +36,3 @@ button {
 }
 button[aria-pressed="true"] { color: #2a1a0e; background: var(--brass); box-shadow: inset 0 5px 8px #0007 }
 button.next { box-shadow: inset 0 0 0 3px var(--hit) }
-
-kbd {
-  min-width: 1.2rem;
-  padding: 0;
-  border: 1px solid;
-  border-radius: 4px;
-  color: inherit;
-  background: none;
-  box-shadow: none;
-  font: 0.7rem/1.4 var(--font-sans);
-  text-align: center;
-  opacity: 0.75;
-}
-
-@media (pointer: coarse) {
-  kbd { display: none }
-}

@@ -42,7 +42,7 @@ pub fn set_tempo(choice: Tempo) {
 pub table step_for_code(code: Str) -> Int? {
   "KeyZ" => -1
   "KeyX" => 1
-  else => none
+  else   => none
 }
 
 pub fn step_tempo(step: Int) {

@@ -15,7 +15,13 @@ const threshold = 0.48
 // The hand passes the usual threshold at each of `times`, in an ordinary flick that starts `past`
 // degrees beyond the middle of its sector. A sign of -1 gives the mirror image. Her other hand
 // chooses each of `tempos` at its time.
-pub data Rhythm { pattern: Pattern = :four, times: List<F64>, past: F64 = 0.0, sign: Int = 1, tempos: List<(Int, Tempo)> = [] }
+pub data Rhythm {
+  pattern: Pattern = :four,
+  times: List<F64>,
+  past: F64 = 0.0,
+  sign: Int = 1,
+  tempos: List<(Int, Tempo)> = [],
+}
 
 // Whole turns from a strong click at time 0. `lag` is given each flick's turn and stroke, from 0.
 pub fn behind_clicks(pattern: Pattern, tempo: Int, turns: Int, lag: fn(Int, Int) -> F64) -> Rhythm {

@@ -70,7 +70,10 @@ pub fn Session.new(pattern: Pattern?, tempo: Tempo? = none) -> Session {
   claim result.practice?.pattern == pattern and result.ended_turns().is_empty()
   claim result.tempo == tempo
 
-  Session { practice: pattern.map(chosen => Practice(chosen, keeps_time: tempo is not none)), tempo }
+  Session {
+    practice: pattern.map(chosen => Practice(chosen, keeps_time: tempo is not none)),
+    tempo,
+  }
 }
 
 // Free play has one click a turn.
@@ -80,7 +83,9 @@ fn strokes_in(practice: Practice?) -> Strokes { practice?.pattern.strokes else 1
 pub fn Session.set_beat_start(edit self, start: Int?) {
   claim identical(self, Session { ..old self, beat: @beat })
   claim @beat?.start == if @tempo is none { none } else { start }
-  claim if @beat is some(beat) { every click: Size { beat.tempo_at(click) == @tempo } }
+  claim if @beat is some(beat) {
+    every click: Size { beat.tempo_at(click) == @tempo }
+  }
 
   @beat = if @tempo is some(tempo) and start is some(time) {
     Beat(tempo, strokes_in(@practice), time)
