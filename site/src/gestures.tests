@@ -54,10 +54,7 @@ pub fn Mouse.play_turn(edit self, bearings: [Int]) {
 // and takes `turn_time`. The second buzz is that far behind its click, or is left out for none. The
 // steps are coarse, since each one takes a browser a while.
 pub fn play_to_beat(tab: BrowserTab, turn_time: Duration, lags: [Duration?]) {
-  var mouse = grab(tab)
-
-  // The stand-in for the speaker asks for 200 ms before the first click.
-  mouse.leap(90, 200ms, steps: 2)
+  var mouse = lead_in(tab)
   for lag in lags {
     to_second = turn_time / 2 + (lag else 0ms)
     mouse.stroke(to_second, is_flicked: true)
@@ -67,7 +64,17 @@ pub fn play_to_beat(tab: BrowserTab, turn_time: Duration, lags: [Duration?]) {
   tab.pointer_up()
 }
 
-fn Mouse.stroke(edit self, time: Duration, is_flicked: Bool) {
+// Takes hold, and reaches the top on the first click of a beat that has only just been started.
+pub fn lead_in(tab: BrowserTab) -> Mouse {
+  var mouse = grab(tab)
+
+  // The stand-in for the speaker asks for 200 ms before the first click.
+  mouse.leap(90, 200ms, steps: 2)
+  mouse
+}
+
+// Goes half a turn in this time.
+pub fn Mouse.stroke(edit self, time: Duration, is_flicked: Bool = true) {
   flick_time = if is_flicked { 20ms } else { time / 4 }
   @leap(45, flick_time, steps: 1)
   @leap(135, time - flick_time, steps: 3)

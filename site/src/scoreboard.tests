@@ -1,7 +1,7 @@
 import test_tabs { BrowserTab, css, open_blank_tab, open_tab, wait }
 import ./ears { SilentSpeaker }
 import ./flicks { Flicker }
-import ./gestures { Mouse, grab, lag_in, marks_in, number_in, play_to_beat }
+import ./gestures { Mouse, grab, lag_in, lead_in, marks_in, number_in, play_to_beat }
 import ./speaker { Speaker }
 
 with test_tabs, Speaker = SilentSpeaker {}
@@ -182,4 +182,25 @@ test "with no beat, the keyboard can choose a turn too, whose reason stays until
   expect tab.texts(css(".remark")) == ["Only 1 buzz of 2. Slow down between flicks."]
   play_to_beat(tab, 2s, [0ms])
   expect tab.texts(css(".remark")) == ["That counts: a clean coup de deux."]
+}
+
+test "the whole score carries on as X takes the tempo from 30 to 40 in mid-turn" {
+  set_time_limit(3m)
+  tab = open_tab("/")
+  tab.set_frame_rate(10)
+  tab.click("Keep time")
+  var mouse = lead_in(tab)
+  for _ in 0..3 { mouse.stroke(1s) }
+  for _ in 0..10 { tab.press("x") }
+  mouse.stroke(1s)
+  for _ in 0..6 { mouse.stroke(750ms) }
+  expect tally(tab) == ["5 of 5", "5", "5", "5 of 5", "5", ""]
+  expect tab.count(css("li .counted")) == 5
+  expect tab.texts(css(".habits dd")).map(words => lag_in(words).abs() <= 20) == [true, true]
+
+  // The run is six long after the next turn, but it takes three turns to make six at 40.
+  for turns_at_40 in 4..=6 {
+    for _ in 0..2 { mouse.stroke(750ms) }
+    expect tally(tab)[4..] == ["{2 + turns_at_40}", if turns_at_40 == 6 { "40" } else { "" }]
+  }
 }
