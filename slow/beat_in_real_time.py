@@ -7,7 +7,7 @@ Run `stet build`, and then `SITE=site/tmp/site slow/beat_in_real_time.py`.
 import pathlib, sys, time
 
 sys.path.insert(0, str(pathlib.Path(__file__).parent.parent / "test"))
-from beat_player import STALL, expect_even_clicks, listen, next_clicks, play, slide
+from beat_player import STALL, at_time, expect_even_clicks, listen, next_clicks, play, press, slide
 from built_site import open_site
 
 
@@ -75,12 +75,36 @@ def only_six_in_a_row_raise_the_fastest(tab):
     expect_score(tab, "0 of 0", "0", "6", "0 of 0", "0", "40")
 
 
+def play_as_the_tempo_rises(tab, times):
+    tab.load(1280, 800)
+    first = start_beat(tab, 30)
+    for step in range(10):
+        at_time(tab, first + 4200 + 110 * step, press("X"))
+    play(tab, first, times, in_real_time=True)
+
+
+def the_score_carries_on_through_a_change_of_tempo(tab):
+    play_as_the_tempo_rises(tab, [*range(2000, 6000, 500), *range(6000, 10_500, 375)])
+
+    # The hand has let go, which ends both runs.
+    expect_score(tab, "5 of 5", "0", "5", "5 of 5", "0", "")
+    habits = texts(tab, ".habits dd")
+    assert len(habits) == 4 and all(int(words.split()[0]) <= 20 for words in habits), habits
+    play_as_the_tempo_rises(tab, range(2000, 8000, 500))
+    expect_score(tab, "3 of 3", "0", "5", "2 of 3", "0", "")
+    words = texts(tab, ".remark")[0].split()
+    assert words[4] == "4" and abs(int(words[6]) - 375) <= 20 and "behind" in words, words
+
+
 def main():
     with open_site() as tab:
         listen(tab)
         a_minute_of_clicks_does_not_drift(tab)
         lurching_turns_say_why_on_a_phone(tab)
         only_six_in_a_row_raise_the_fastest(tab)
+    with open_site() as tab:
+        listen(tab)
+        the_score_carries_on_through_a_change_of_tempo(tab)
 
 
 main()

@@ -6,16 +6,8 @@ that runs 0.3% slow. That's far worse than a real one, and it doesn't depend on 
 """
 import time
 
-from beat_player import STALL, expect_even_clicks, listen, next_clicks, play, slide
+from beat_player import STALL, expect_even_clicks, late_output, listen, next_clicks, play, slide
 from built_site import open_site
-
-LATE_OUTPUT = """
-AudioContext.prototype.getOutputTimestamp = function () {
-  if (this.currentTime == 0) return {contextTime: 0, performanceTime: 0};
-  this.origin ??= performance.now() - 1000 * this.currentTime + 250;
-  return {contextTime: this.currentTime, performanceTime: this.origin + 1003 * this.currentTime};
-};
-"""
 
 
 def expect_silence(tab):
@@ -61,7 +53,7 @@ def flicks_on_the_clicks_as_they_are_heard_are_in_time(tab):
 
 def main():
     with open_site() as tab:
-        listen(tab, LATE_OUTPUT)
+        listen(tab, late_output(250))
         the_beat_is_even_through_a_stall(tab)
         it_stops_when_it_should_and_restarts_on_a_strong_click(tab)
         flicks_on_the_clicks_as_they_are_heard_are_in_time(tab)

@@ -1,5 +1,5 @@
 """Listens to the built page's clicks, and plays to them, for the scripts about the beat."""
-import math, time
+import json, math, time
 
 from built_site import PAD_HEIGHT, PAD_WIDTH
 
@@ -46,6 +46,17 @@ window.AudioContext = class extends AudioContext {
 STALL = "for (const end = performance.now() + 300; performance.now() < end;);"
 
 
+def late_output(ms):
+    """Has the browser report an output that's this late, with a clock that runs 0.3% slow."""
+    return """
+    AudioContext.prototype.getOutputTimestamp = function () {
+      if (this.currentTime == 0) return {contextTime: 0, performanceTime: 0};
+      this.origin ??= performance.now() - 1000 * this.currentTime + %d;
+      return {contextTime: this.currentTime, performanceTime: this.origin + 1003 * this.currentTime};
+    };
+    """ % ms
+
+
 def listen(tab, setup=""):
     tab.call("Page.enable")
     tab.call("Page.setBypassCSP", enabled=True)
@@ -55,6 +66,23 @@ def listen(tab, setup=""):
 def slide(tab, selector, value):
     tab.on(selector, f"value = {value}")
     tab.on(selector, "dispatchEvent(new Event('input', {bubbles: true}))")
+
+
+def at_time(tab, ms, code):
+    """Has the page run this code at a time on its own clock."""
+    tab.run(f"setTimeout(() => {{ {code} }}, {ms} - performance.now())")
+
+
+def slider_to(tempo):
+    return f"""const slider = document.querySelector(".tempo input");
+    slider.value = {tempo};
+    slider.dispatchEvent(new Event("input", {{bubbles: true}}));"""
+
+
+def press(letter):
+    key = json.dumps({"key": letter.lower(), "code": f"Key{letter}", "bubbles": True})
+    return f"""for (const kind of ["keydown", "keyup"])
+    document.activeElement.dispatchEvent(new KeyboardEvent(kind, {key}));"""
 
 
 def next_clicks(tab, count):
@@ -70,10 +98,11 @@ def expect_even_clicks(clicks, tempo, strokes):
         assert (click["peak"] > 0.4) == (number % strokes == 0), f"click {number} is {click}"
 
 
-def play(tab, strong_click, times, strokes=4, sign=1):
+def play(tab, strong_click, times, strokes=4, sign=1, in_real_time=False):
     """Leads in, and passes the usual threshold this long after a strong click, in ordinary flicks.
 
-    The mouse's clock is two minutes ahead, which is a whole number of turns at any tempo.
+    The mouse's clock is two minutes ahead, which is a whole number of turns at any tempo. That
+    won't do if the tempo changes, so in real time each report is sent only 0.2 seconds early.
     """
     spacing = 360 / strokes
     paces = [(spacing - 50) / (after - before) for before, after in zip(times, times[1:])]
@@ -97,9 +126,12 @@ def play(tab, strong_click, times, strokes=4, sign=1):
     tab.on(".crank-side", "scrollIntoView()")
     tab.pad = tab.box("#pad")
     ms = starts[0] - 1500
-    tab.clock = (tab.run("performance.timeOrigin") + strong_click + 120_000 + ms) / 1000
+    ahead = 0 if in_real_time else 120_000
+    tab.clock = (tab.run("performance.timeOrigin") + strong_click + ahead + ms) / 1000
     tab.mouse("mousePressed", *point_at(ms), seconds=0)
     while angle_at(ms - 150) < len(times) * spacing - 45:
         ms += 1000 / 60
+        if in_real_time:
+            time.sleep(max(tab.clock - 0.2 - time.time(), 0))
         tab.mouse("mouseMoved", *point_at(ms))
     tab.mouse("mouseReleased", *point_at(ms))
