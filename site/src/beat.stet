@@ -49,13 +49,20 @@ fn Stretch.follows(self, before: Stretch, strokes: Strokes) -> Bool {
 }
 
 pub fn Beat.new(tempo: Tempo, strokes: Strokes, start: Int) -> Beat {
+  claim result.strokes == strokes and result.start == start
+  claim every click: Int { result.tempo_after(click) == tempo }
+
   Beat { strokes, start, stretches: [Stretch { click: 0, tempo }] }
 }
 
 pub fn Beat.is_strong(self, click: Int) -> Bool { click % @strokes == 0 }
 
 // The tempo from this click to the next.
-pub fn Beat.tempo_at(self, click: Int) -> Tempo { @stretch_of(click).tempo }
+pub fn Beat.tempo_at(self, click: Int) -> Tempo {
+  claim result == @tempo_after(click)
+
+  @stretch_of(click).tempo
+}
 
 // The turn at whose strong click the latest change of tempo is taken up, or 0 if there's been none.
 pub fn Beat.latest_change(self) -> Int { @stretches[@stretches.size - 1].click / @strokes }
@@ -69,9 +76,17 @@ pub fn Beat.time_of(self, click: Int) -> Int {
   @start + Int(@ticks_to(click) / ticks_per_ms)
 }
 
-fn Beat.ticks_to(self, click: Int) -> i128 { @stretch_of(click).ticks_to(click, @strokes) }
+fn Beat.ticks_to(self, click: Int) -> i128 {
+  require click >= 0
+  claim result == @exact_ticks(click)
+
+  proof on_stretch(self, @place_of(click, @stretches.size), click)
+  @stretch_of(click).ticks_to(click, @strokes)
+}
 
 fn Beat.stretch_of(self, click: Int) -> Stretch {
+  claim result == @stretches[@place_of(click, @stretches.size)]
+
   @stretches.last_where(stretch => stretch.click <= click) else @stretches[0]
 }
 
@@ -85,20 +100,47 @@ pub fn Beat.turns_by(self, time: F64) -> F64 {
 
 // The first turn whose strong click is at `time` or later.
 fn Beat.first_turn_from(self, time: Int) -> Int {
+  claim result == @turn_from(time)
+
   since_start = time - @start
-  stretch = @stretches.last_where(it => it.delay < since_start) else return 0
+  place = @stretches.find_last_where(it => it.delay < since_start) else return 0
+  stretch = @stretches[place]
   ticks = (since_start - stretch.delay) * ticks_per_ms - stretch.spare_ticks
   last_click_before = stretch.click + Int((ticks - 1) / ticks_per_click(stretch.tempo, @strokes))
+  proof finds_last_click_before(self, place, time, last_click_before)
+  proof is_turn_after(self, time, last_click_before)
   last_click_before / @strokes + 1
 }
 
 // allow(slow-guard): the stretches are checked once a change, and there's at most one for each turn.
 pub fn Beat.change_tempo(edit self, tempo: Tempo, now: Int) {
+  claim @has_changed_from(old self, tempo, now)
+
   click = @first_turn_from(now + notice) * @strokes
   ticks = @ticks_to(click)
   (delay, spare_ticks) = (Int(ticks / ticks_per_ms), u64(ticks % ticks_per_ms))
   kept = @stretches.partition_point(stretch => stretch.click < click)
-  @stretches = @stretches[..kept] + [Stretch { click, tempo, delay, spare_ticks }]
+  stretches = @stretches[..kept] + [Stretch { click, tempo, delay, spare_ticks }]
+  proof stretches_are_in_order(self)
+  prove every i in kept..@stretches.size { @stretches[i].click >= click }
+
+  // So the check of the new stretches can't fail.
+  proof if kept > 0 { on_stretch(self, kept - 1, click) }
+  prove stretches[0].click == 0 and stretches[0].ticks_to(0, @strokes) == 0
+  prove every i in 1..stretches.size { stretches[i].follows(stretches[i - 1], @strokes) }
+  @stretches = stretches
+  proof is_cut_at(old self, self, kept)
+}
+
+// The first strong click that's at least half a second away comes when it was due, as do all before
+// it. From there on, the beat has the new tempo, whatever was waiting.
+pub spec fn Beat.has_changed_from(self, before: Beat, tempo: Tempo, now: Int) -> Bool {
+  taken_up = before.turn_from(now + 500) * before.strokes
+  @strokes == before.strokes
+    and @start == before.start
+    and (every click in 0..=taken_up { @due(click) == before.due(click) })
+    and (every click in 0..taken_up { @tempo_after(click) == before.tempo_after(click) })
+    and every click: Int { click < taken_up or @tempo_after(click) == tempo }
 }
 
 fn Beat.nearest_turn(self, time: Int) -> Int {
@@ -119,9 +161,21 @@ spec fn Beat.own_turn(self, time: Int) -> Int {
     other < 0 or @distance(result, time) <= @distance(other, time)
   }
 
+  turn = @turn_from(time)
+  proof clicks_are_in_order(self)
+  if turn > 0 and @distance(turn - 1, time) <= @distance(turn, time) { turn - 1 } else { turn }
+}
+
+// The first turn whose strong click is due at `time` or later.
+spec fn Beat.turn_from(self, time: Int) -> Int {
+  claim result >= 0 and @due(result * @strokes) >= time
+  claim every earlier in 0..result { @due(earlier * @strokes) < time }
+  decreases max(time - @start, 0)
+
   if time <= @start { return 0 }
-  turn = @own_turn(time - 1)
-  if @distance(turn + 1, time) < @distance(turn, time) { turn + 1 } else { turn }
+  turn = @turn_from(time - 1)
+  proof clicks_are_in_order(self)
+  if @due(turn * @strokes) < time { turn + 1 } else { turn }
 }
 
 spec fn Beat.distance(self, turn: Int, time: Int) -> Int { (time - @due(turn * @strokes)).abs() }
@@ -131,7 +185,36 @@ spec fn Beat.due(self, click: Int) -> Int { @start + @exact_ticks(click) / ticks
 // Each click follows the one before by a stroke of its tempo.
 spec fn Beat.exact_ticks(self, click: Int) -> Int {
   if click <= 0 { return 0 }
-  @exact_ticks(click - 1) + 60_000 * ticks_per_ms / (@tempo_at(click - 1) * @strokes)
+  @exact_ticks(click - 1) + stroke_ticks(@tempo_after(click - 1), @strokes)
+}
+
+spec fn stroke_ticks(tempo: Tempo, strokes: Strokes) -> Int {
+  // Nothing is lost in the division.
+  claim result * tempo * strokes == 60_000 * ticks_per_ms by {
+    cases tempo
+    cases strokes
+  }
+
+  claim result >= 300 * ticks_per_ms
+
+  60_000 * ticks_per_ms / (tempo * strokes)
+}
+
+// A click has the tempo of the last stretch that has begun by then.
+pub spec fn Beat.tempo_after(self, click: Int) -> Tempo {
+  @stretches[@place_of(click, @stretches.size)].tempo
+}
+
+spec fn Beat.place_of(self, click: Int, among: Int) -> Int {
+  require 1 <= among <= @stretches.size
+  claim 0 <= result < among and (result == 0 or @stretches[result].click <= click)
+  claim every later in result + 1..among { @stretches[later].click > click }
+
+  if among == 1 or @stretches[among - 1].click <= click {
+    among - 1
+  } else {
+    @place_of(click, among - 1)
+  }
 }
 
 // The tempo of the clicks that a turn is judged by.
@@ -143,7 +226,7 @@ pub fn Beat.tempo_for(self, turn: Turn) -> Tempo {
 }
 
 pub spec fn Beat.own_tempo(self, turn: Turn) -> Tempo {
-  @tempo_at(@own_turn(turn.buzzes[0].time) * @strokes)
+  @tempo_after(@own_turn(turn.buzzes[0].time) * @strokes)
 }
 
 // How far each buzz began behind its own click. It's negative for one that was ahead.
@@ -198,6 +281,122 @@ pub proof fn a_lurch_is_never_in_time(beat: Beat, turn: Turn, stroke: Int) {
 
   spec gap = turn.buzzes[stroke].time - turn.buzzes[stroke - 1].time
   spec click = beat.own_turn(turn.buzzes[0].time) * beat.strokes + stroke - 1
-  spec click_gap = 60_000 / (beat.tempo_at(click) * beat.strokes)
+  spec click_gap = 60_000 / (beat.tempo_after(click) * beat.strokes)
   claim if beat.is_kept_by(turn) { click_gap - 161 <= gap <= click_gap + 161 }
+
+  no_click_is_skipped_or_doubled(beat, click)
+}
+
+// Whatever changes a beat has had, each click comes one stroke after the one before, to within a
+// millisecond, at the tempo of its turn's strong click.
+pub proof fn no_click_is_skipped_or_doubled(beat: Beat, click: Int) {
+  require click >= 0
+
+  spec gap = beat.due(click + 1) - beat.due(click)
+  spec stroke = 60_000 / (beat.tempo_after(click) * beat.strokes)
+  claim stroke <= gap <= stroke + 1 and gap >= 300
+  claim beat.tempo_after(click) == beat.tempo_after(click - click % beat.strokes)
+
+  spec tempo = beat.tempo_after(click)
+  prove stroke_ticks(tempo, beat.strokes) / ticks_per_ms == stroke by {
+    cases tempo
+    cases beat.strokes
+  }
+}
+
+proof fn clicks_are_in_order(beat: Beat) {
+  claim every later: Int {
+    every earlier in 0..later {
+      beat.due(earlier * beat.strokes) < beat.due(later * beat.strokes)
+    }
+  }
+
+  prove every later: Int {
+    every earlier in 0..later {
+      beat.due(earlier * beat.strokes) < beat.due(later * beat.strokes)
+    }
+  } by {
+    comes_before(beat, earlier * beat.strokes, later * beat.strokes)
+  }
+}
+
+proof fn comes_before(beat: Beat, earlier: Int, later: Int) {
+  require 0 <= earlier <= later
+  claim earlier == later or beat.due(earlier) < beat.due(later)
+
+  if earlier < later { comes_before(beat, earlier, later - 1) }
+}
+
+proof fn stretches_are_in_order(beat: Beat) {
+  claim every later in 0..beat.stretches.size {
+    every earlier in 0..later { beat.stretches[earlier].click < beat.stretches[later].click }
+  }
+}
+
+// A stretch's own sums are right from its first click to the first of the next.
+proof fn on_stretch(beat: Beat, place: Int, click: Int) {
+  require 0 <= place < beat.stretches.size and beat.stretches[place].click <= click
+  require place + 1 == beat.stretches.size or click <= beat.stretches[place + 1].click
+
+  spec stretch = beat.stretches[place]
+  claim beat.exact_ticks(click)
+    == stretch.delay * ticks_per_ms
+      + stretch.spare_ticks
+      + (click - stretch.click) * stroke_ticks(stretch.tempo, beat.strokes)
+
+  decreases (place, click - beat.stretches[place].click)
+
+  stretches_are_in_order(beat)
+  if click > stretch.click {
+    on_stretch(beat, place, click - 1)
+    prove beat.place_of(click - 1, beat.stretches.size) == place
+  } else if place > 0 {
+    on_stretch(beat, place - 1, click)
+  }
+}
+
+proof fn finds_last_click_before(beat: Beat, place: Int, time: Int, click: Int) {
+  require 0 <= place < beat.stretches.size and beat.stretches[place].delay < time - beat.start
+  require place + 1 == beat.stretches.size or beat.stretches[place + 1].delay >= time - beat.start
+
+  spec stretch = beat.stretches[place]
+  spec ticks = (time - beat.start - stretch.delay) * ticks_per_ms - stretch.spare_ticks
+
+  require click == stretch.click + (ticks - 1) / stroke_ticks(stretch.tempo, beat.strokes)
+
+  claim click >= 0 and beat.due(click) < time <= beat.due(click + 1)
+
+  stretches_are_in_order(beat)
+  prove place + 1 == beat.stretches.size or click < beat.stretches[place + 1].click
+  on_stretch(beat, place, click)
+  on_stretch(beat, place, click + 1)
+}
+
+proof fn is_turn_after(beat: Beat, time: Int, click: Int) {
+  require click >= 0 and beat.due(click) < time <= beat.due(click + 1)
+  claim beat.turn_from(time) == click / beat.strokes + 1
+
+  spec turn = beat.turn_from(time)
+  if turn * beat.strokes <= click { comes_before(beat, turn * beat.strokes, click) }
+  comes_before(beat, click + 1, (click / beat.strokes + 1) * beat.strokes)
+}
+
+// `after` has the first `kept` stretches of `before`, and then one that takes the place of the
+// rest.
+proof fn is_cut_at(before: Beat, after: Beat, kept: Int) {
+  require after.strokes == before.strokes and after.start == before.start
+  require kept + 1 == after.stretches.size and kept <= before.stretches.size
+  require every i in 0..kept { after.stretches[i] == before.stretches[i] }
+
+  spec last = after.stretches[kept]
+
+  require every i in kept..before.stretches.size { before.stretches[i].click >= last.click }
+
+  claim every click: Int {
+    click < 0
+      or after.tempo_after(click)
+        == if click < last.click { before.tempo_after(click) } else { last.tempo }
+  }
+
+  claim every click in 0..=last.click { after.exact_ticks(click) == before.exact_ticks(click) }
 }

@@ -74,6 +74,7 @@ pub fn Practice.new(pattern: Pattern, keeps_time: Bool = false) -> Practice {
 // Part of a turn isn't an attempt, but it does end the streak. Otherwise letting go would be a way
 // to dodge a miss.
 pub fn Practice.record(edit self, turn: Turn, beat: Beat? = none) {
+  proved require beat is none or beat?.strokes == @pattern.strokes
   spec counts = (old @pattern).judge(turn) == :counted
   claim @counted == old @counted + (if counts { 1 } else { 0 })
   claim @streak == (if counts { old @streak + 1 } else { 0 })

@@ -58,6 +58,8 @@ pub type Session {
   }
   // Turns are timed just when she's keeping time.
   claim if @practice is some(practice) { (practice.timekeeping is none) == (@tempo is none) }
+  // The beat has the pattern's strokes.
+  claim if @beat is some(beat) { @tempo is not none and beat.strokes == strokes_in(@practice) }
   // Nothing that the hand does can change the pattern, or a verdict that has been given.
   claim every pub method {
     match old @practice {
@@ -84,7 +86,7 @@ pub fn Session.set_beat_start(edit self, start: Int?) {
   claim identical(self, Session { ..old self, beat: @beat })
   claim @beat?.start == if @tempo is none { none } else { start }
   claim if @beat is some(beat) {
-    every click: Size { beat.tempo_at(click) == @tempo }
+    every click: Int { beat.tempo_after(click) == @tempo }
   }
 
   @beat = if @tempo is some(tempo) and start is some(time) {
@@ -98,6 +100,11 @@ pub fn Session.set_beat_start(edit self, start: Int?) {
 pub fn Session.change_tempo(edit self, tempo: Tempo, now: Int) {
   claim identical(self, Session { ..old self, tempo: @tempo, beat: @beat })
   claim @tempo == if old @tempo is none { none } else { some(tempo) }
+
+  claim match old @beat {
+    some(before) => @beat is some(after) and after.has_changed_from(before, tempo, now)
+    none => @beat is none
+  }
 
   if @tempo is none { return }
   @tempo = tempo
