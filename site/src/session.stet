@@ -7,6 +7,7 @@ import ./hand { Hand }
 import ./pattern { Pattern }
 import ./practice { Practice }
 import ./speed_log { Sample, SpeedLog }
+import ./timekeeping { Played }
 import ./turns { Turn }
 
 // The pad is the area in which the hand circles.
@@ -220,6 +221,12 @@ fn Session.settle(edit self) {
 }
 
 fn Session.keep(edit self, ended: Turn) {
+  // A turn is timed by the beat that's playing.
+  claim if old @practice?.timekeeping is some(before) {
+    @practice?.timekeeping is some(after)
+      and after.history == before.history + [Played { turn: ended, beat: @beat }]
+  }
+
   if edit @practice is some(practice) { practice.record(ended, beat: @beat) }
   @settled_turns.insert(0, ended)
   @settled_turns.truncate(earlier_turns_kept)

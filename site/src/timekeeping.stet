@@ -55,6 +55,9 @@ spec fn latest_run(pattern: Pattern, turns: [Played]) -> Int {
 }
 
 spec fn latest_run_at(pattern: Pattern, tempo: Int, turns: [Played]) -> Int {
+  claim 0 <= result <= turns.size
+  claim every i in turns.size - result..turns.size { is_in_time_at(pattern, tempo, turns[i]) }
+
   last = turns.last() else return 0
   if not is_in_time_at(pattern, tempo, last) { return 0 }
   latest_run_at(pattern, tempo, turns[..turns.size - 1]) + 1
@@ -62,6 +65,11 @@ spec fn latest_run_at(pattern: Pattern, tempo: Int, turns: [Played]) -> Int {
 
 // The highest tempo at which six of these turns in a row were in time, or 0 if there's none.
 pub spec fn fastest_earned(pattern: Pattern, turns: [Played]) -> Int {
+  // Slower turns never help to earn a tempo, however the run is made up.
+  claim result == 0 or any end in 6..=turns.size {
+    every i in end - 6..end { is_in_time_at(pattern, result, turns[i]) }
+  }
+
   last = turns.last() else return 0
   earlier = fastest_earned(pattern, turns[..turns.size - 1])
   beat = last.beat else return earlier
