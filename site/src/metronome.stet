@@ -5,7 +5,7 @@ import ./player
 import ./saved
 import ./speaker { Speaker }
 
-// This is read only as the page opens, so that another tab can't cut a practice short.
+// This is read only as the page opens, so that another tab can't change a practice's pace.
 pub var tempo: Tempo = saved.settings.tempo
 pub live is_on = player.tempo is not none
 
