@@ -77,20 +77,24 @@ The proofs are about the values behind the page, and cover calls that don't pani
 - Only tested: that each run is recorded and stored, across reloads and tabs, and that the pad passes on just the pointer's moves. A browser doesn't lock its storage, so if two tabs save within a few milliseconds, one's run may be lost.
 
 **The beat never drifts, and never changes a buzz, a mark, whether a turn counts or how best runs are earned.**
-- Proved: each click is due within a millisecond of its exact time, however long the beat goes on. Starting or silencing the beat changes nothing else in a practice, and the rules above hold with it or without.
+- Proved: each click is due within a millisecond of its exact time, however long the beat goes on and however often its tempo changes. Starting or silencing the beat changes nothing else in a practice, and the rules above hold with it or without.
 - Only tested: that the clicks are heard when they're due, that they stand out from the instrument, and that the guide keeps to them. On the built page, they keep within 5 ms for a minute, and through a stall of 300 ms.
 
 **Changing the tempo never skips or doubles a click.** The strong click that takes it up comes when it was due, and the clicks after it are spaced for the new tempo. If several changes fall to that click, the last one wins. A beat that starts or restarts has the tempo that you chose last.
+- Proved: just that, for the times at which the clicks are due, going by the time that's given for the change. The earlier clicks don't move either. Whatever the changes, each click is due one stroke after the one before, to within a millisecond, and all of a turn's strokes have one tempo.
+- Only tested: passing on your choice and its time, that each click is then sounded once, and that the guide and "Show me" follow. On the built page, the clicks keep within 5 ms through a stall and through 600 changes in eight seconds.
 
 **Changing the tempo never changes a buzz, a mark or whether a turn counts.**
+- Proved: it changes nothing in a practice but the chosen tempo and the beat. So the hand, the crank, the score, both runs, the recent turns and the habits are as they were. Whether a turn counts depends on its marks alone.
+- Only tested: that the keys and the slider do no more than that.
 
 **A turn is in time just when it counts and each buzz began within 80 ms of its own click.** The first buzz belongs to the nearest strong click, or the earlier of two equally near, and the others to the clicks that follow. That comes with the turn's verdict, and never changes.
-- Proved: just that, going by the start of the beat and the onsets that it's given. A buzz keeps the time of the onset at which it's marked. The turns in time, and the run of them, follow from the same turns as the rest of the score, and any other turn ends that run.
+- Proved: just that, going by the beat and the onsets that it's given, so each turn is judged by the tempo of its own clicks. A buzz keeps the time of the onset at which it's marked. The turns in time, and the run of them, follow from the same turns as the rest of the score, and any other turn ends that run.
 - Proved: from one buzz of a turn that's in time to the next is one click's time, give or take 161 ms. Judging a turn that's off the beat finds the buzz that's furthest from its click, and the first of equals.
-- Only tested: estimating when a buzz began, passing on the start of the beat that's heard, showing the buzz that was found, working out your habits, and that every turn of "Show me" is in time at sensitivity 5.
+- Only tested: estimating when a buzz began, that the beat which it's given is the one that's heard, showing the buzz that was found, working out your habits, and that every turn of "Show me" is in time at sensitivity 5.
 
 **"Fastest in time" never falls.** Only six of your own turns in a row, in time at that pattern and tempo, raise it.
-- Proved: recording a practice that had six turns in a row in time makes its pattern's tempo the greater of what it was and the practice's. Any other practice changes nothing, and the other patterns' tempos are left alone.
+- Proved: recording a practice that had six turns in a row in time, all at one tempo, makes its pattern's tempo the greater of what it was and the highest such tempo. Any other practice changes nothing, and the other patterns' tempos are left alone.
 - Checked by the compiler: only the player's file records a tempo, and it can't read the demonstration.
 - Only tested: that it's recorded and stored, across reloads and tabs. As with best runs, one of two saves within a few milliseconds may be lost.
 
@@ -106,6 +110,7 @@ It's also proved that the highest of the held keys is the note that's chosen, th
 - **A move of more than about 10° after a silence is spread over all of it,** so a steady hand never buzzes there. But a flick whose reports are all lost may go unheard. And one from a dead stop is marked up to 30° late if it takes only 40 ms. At 30 reports a second, slower ones can be late or unheard too.
 - **A buzz's time is an estimate** of when the hand went above the upper threshold, and not of when it was heard. It's within 20 ms for ordinary and hard flicks, on a circle that the dial has found, with 60 or more reports a second. So a buzz that's 60 to 100 ms from its click could be judged either way. A swell that only grazes the threshold, a jerk from a dead stop, or a flick whose reports are lost while the page stalls can be further out. Any delay in the mouse or the touch screen itself counts as being behind.
 - **A click's time is when the browser says that it's heard,** which takes in the delay that it knows of in the sound's output. Some wireless headphones, televisions and browsers report too little, and then every habit reads behind by the difference. There's no setting to correct that. If the delay changes, a click or two may be out or missed. The instrument itself, and so "Show me", is still heard late by the whole delay.
+- **A very late output holds up a change of tempo.** If the browser reports a delay of more than 0.65 seconds as the beat starts, a click that the change would move may be on its way already. So that none is skipped, the half second then grows by the excess.
 - **Clicks are cued twelve ahead,** so a page that freezes for over three seconds can miss some. The rest keep their times.
 - **The keyboard doesn't crank.** Without a pointer, you can play the melody over "Show me", but can't buzz or practice.
 
@@ -120,9 +125,9 @@ It's also proved that the highest of the held keys is the note that's chosen, th
 - A flick that's let go before it's heard makes no buzz, and leaves no mark.
 - Changing the pattern or "Keep time" starts a new score, and restarts the beat on a strong click.
 - A run in time carries on through a change of tempo, but "Fastest in time" still needs six in a row at one tempo. So three at 40 and then three at 41 earn nothing. A turn's tempo is that of the clicks that it was judged by, and not one that's still waiting.
-- Z and X go by their places on the keyboard, as the melody keys do.
+- Z and X go by their places on the keyboard, and a touch screen doesn't show them, as with the melody keys.
 - Leaving the tab or its window lets go of the crank and the keys, and silences the beat. Coming back restarts the beat, and keeps the score.
-- A beat's first click comes about 0.15 seconds after it starts, plus the output's delay. If the sound hasn't started within two seconds, the beat goes on without it. There are no clicks before the first, so an earlier buzz is ahead of that one.
+- A beat's first click comes about 0.15 seconds after it starts, plus the output's delay. If the sound hasn't started within two seconds, the beat goes on without it. There are no clicks before the first, so an earlier buzz is ahead of that one. A change of tempo in that moment waits for a strong click like any other.
 - A turn that's cranked by hovering, while another window has the focus, has no beat. It can count, but isn't in time and adds nothing to your habits.
 - Each open tab keeps its own tempo, and a new visit starts with the one that was chosen last.
 - A chosen turn's reason takes the place of the verdict until the next whole turn.
@@ -135,11 +140,11 @@ It's all in site/src.
 
 | Part | Files |
 |-|-|
-| Rules | bridge, turns, crank, pattern, practice, best_runs, beat, timekeeping, fastest, keybox, placement |
+| Rules | bridge, turns, crank, pattern, practice, best_runs, beat, beat_lemmas, timekeeping, fastest, keybox, placement |
 | Following a hand | geometry, hand, speed_log, session |
 | Teaching | coach, tunes, demo |
 | Sound | signal, synth, speaker |
 | State | player, metronome, melody, stage, saved |
 | Views | app, pad, dial, shapes, scoreboard, beat_panel, bridge_panel, instrument, keyboard, tune_guide, primer |
 
-The page uses Stet's look, icons, storage and sound. It leaves out widgets/shortcuts, which runs a command on a press, because a note also has to hear its key come up. It leaves out extra/gestures, which gives pans and zooms, because the crank needs the pointer's timed path. The patterns are the look's segmented buttons and not widgets/tabs, since they set one dial and don't switch panels. A recent turn's reason goes in the verdict's line and not in widgets/tooltips, which needs a resting pointer or the keyboard's focus. The habits are one row of figures with nothing to sort, so they don't use extra/data_table.
+The page uses Stet's look, icons, storage and sound. It leaves out widgets/shortcuts, which runs a command on a press, because a note also has to hear its key come up. Z and X share the melody's handler, since the widget goes by a key's letter and not its place, and is off while the list of tunes has the focus. It leaves out extra/gestures, which gives pans and zooms, because the crank needs the pointer's timed path. The patterns are the look's segmented buttons and not widgets/tabs, since they set one dial and don't switch panels. A recent turn's reason goes in the verdict's line and not in widgets/tooltips, which needs a resting pointer or the keyboard's focus. The habits are one row of figures with nothing to sort, so they don't use extra/data_table.
