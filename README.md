@@ -26,23 +26,26 @@ The figures below come from made-up hands. Distances are in 520ths of the pad's 
 
 ## The rules that it keeps
 
-The proofs are about the values behind the page, and cover calls that don't panic. They start from the bearing, speeds and onset that were estimated for the hand, and stop short of what's drawn, played or stored.
+The proofs cover the rules behind the page, in calls that don't panic. Two things are only tested, for every rule below:
+- **Reading your hand.** From the pointer, the page estimates your center, where you are on the circle, how fast you're going, and where and when each flick began. The proofs take those estimates as true.
+- **The page around the rules.** That's passing on the pointer, the keys, the sliders and the frames, and all that's drawn, worded, played or stored.
 
-**A buzz begins only above one speed, and ends only below a lower one or on letting go.** Crossing a threshold counts once it's more than a tremor could do. So to end a buzz, the hand's own pace has to drop below the middle of the two thresholds. To begin one, it has to pass that middle, or else the slowest that it has gone since the last buzz.
-- Proved: a buzz begins and ends just then, going by the bounds on that pace which the crank is given. At any one sensitivity, no speed within 12 turns a minute of the one that began or ended a buzz can undo that. A crank with no speed never buzzes.
-- Only tested: working out the speed, the bounds on the hand's own pace and the center from the pointer. The tests use shaky, oval and wandering circles, and find the center from any earlier estimate. On a circle that the dial has found, a steady hand with no tremor doesn't buzz below the threshold, even if its pointer misses reports or sends them late.
+"The line" is where one turn ends and the next begins, 45° before the top. Your "pace" is your speed with any tremor taken out. REVIEWS.md has the bugs that are known.
+
+**A buzz begins only above one speed, and ends only below a lower one or on letting go.** Crossing a threshold counts once it's more than a tremor could do. So to end a buzz, your pace has to drop below the midpoint of the two thresholds. To begin one, it has to rise above that midpoint, or above your slowest pace since the last buzz.
+- Proved: a buzz begins and ends just then, going by the estimates. At any one sensitivity, no speed within 12 turns a minute of the one that began or ended a buzz can undo that. A crank with no speed never buzzes.
+- Only tested: that the dial finds the center of shaky, oval and wandering circles, wherever it was before. On a circle that the dial has found, a steady hand with no tremor doesn't buzz below the threshold, even if its pointer misses reports or sends them late.
 
 **A hand at a steady pace begins one buzz at most, however long it goes on.** That's on a circle that the dial has found, at least 110 across, with 60 or more reports a second. It holds at every sensitivity, for a tremor of up to 3 either way, in any direction, 4 to 12 times a second.
-- Proved: the crank begins one buzz at most, for as long as the bounds that it's given have one pace between them, and it isn't told that a hand above the middle speed is standing still.
-- Only tested: working out those bounds, and so the promise itself. The tests count the buzzes of hands with all kinds of such tremors.
+- Proved: one buzz begins at most, as long as the estimates all fit one steady pace, and never show a fast hand as standing still.
+- Only tested: that a steady hand gives such estimates, and so the promise itself. The tests try all kinds of such tremors. It's known to fail when the pointer's reports reach the page more than about 70 ms late.
 
 **A buzz is marked and judged where the hand went above the upper threshold.** It's heard a moment later, since the speed is averaged over 60 ms. On a steady circle that the dial has found, with a pointer that reports 60 times a second or more, the mark is within 10° of that place. That holds for gentle and hard flicks, at any sensitivity and in either direction, but not for the sharpest from a dead stop.
-- Proved: the mark lies at the place that the crank was given as the speed passed the threshold, wherever the handle is by the time that it's heard. The exception is a buzz that's still in doubt at a verdict, which starts afresh.
-- Only tested: estimating that place and passing it on, and so the 10°. The tests compare it with made-up hands whose motion is known exactly. A pointer that reports whole pixels can't show just where a swell that only grazes the threshold crossed it, so that mark is now and then further out, mostly on a small circle.
+- Proved: the crank marks a buzz at the place that it's told the flick began, wherever the handle is by the time that it's heard. The exception is a flick that may still be a tremor when a verdict is due, which is judged afresh from there.
+- Only tested: that it's told the right place, and so the 10°. The tests use made-up hands whose motion is known exactly. A pointer that reports whole pixels can't show just where a swell that only grazes the threshold crossed it, so that mark is now and then further out, mostly on a small circle.
 
 **A turn ends when the hand comes round to the line, or goes back by more than 40°.**
 - Proved: it ends then, and at no other move. It's whole just if it ran from line to line. A hand that has come round to the line and circles onward, in steps of less than half a turn, gets exactly one whole turn for each 360°.
-- Only tested: working out the hand's bearing from the pointer.
 
 **Each buzz belongs to exactly one turn,** which is the one that its mark lies in, even if the hand is over the line when it's heard.
 - Proved: each buzz that begins adds one mark to one turn, and no move of the crank loses or repeats a mark, or changes where one began. If the new turn has no buzz yet and hasn't reached the mark's place, the mark goes to the turn that's waiting for its verdict.
@@ -50,8 +53,7 @@ The proofs are about the values behind the page, and cover calls that don't pani
 - Only tested: that it waits up to 110 ms for one that may yet be a tremor, that this is long enough, and that a swell which is still in doubt then isn't marked in the wrong turn.
 
 **Each turn that ends is scored once, and in order.**
-- Proved: no move, frame, letting go or taking hold loses, repeats or reorders a turn. That holds whether its wait runs out, the next turn displaces it or the hand lets go. The score and the runs follow from those turns alone.
-- Only tested: the handlers that pass on the pointer and the frames.
+- Proved: no move, frame, letting go or taking hold loses, repeats or reorders a turn. The score and the runs follow from those turns alone.
 
 **A turn's verdict comes within 0.15 seconds of the line, and never changes.**
 - Proved: a turn has its verdict by the first frame that's 111 ms or more after the report that ended it, even if the pointer falls silent. Letting go scores a whole turn that's waiting for its verdict, and adds it to the run if it counts.
@@ -59,46 +61,46 @@ The proofs are about the values behind the page, and cover calls that don't pani
 - Only tested: the rest of the 0.15 seconds, which needs 60 reports and frames a second.
 
 **The marks that you see are the ones that were judged.**
-- Proved: the recent turns are the last six whole ones, in order, each with the marks that it was judged on and the verdict that they earn. The dial's earlier turns are the latest that ended. The test that colors a mark uses the same sectors as the verdict.
-- Only tested: drawing them.
+- Proved: the recent turns are the last six whole ones, in order, each with the marks that it was judged on and the verdict that they earn. In a practice, any earlier turns on the dial are the latest that ended. A mark's color goes by the same sectors as the verdict.
+- Only tested: that the dial keeps its earlier turns.
 
 **The whole dial is in sight, wherever you circle.** Its hub is at your center whenever that's at least 100 from every edge of the pad, and otherwise stops there. Away from the middle it shrinks smoothly, to 45% at the least, though its marks and numbers shrink less. It never shows through the verdict, the scores or the buttons.
-- Proved: the hub's place, that the room which the dial is given lies inside the pad, and that it's the full size in the middle.
+- Proved: the hub is at your center when that's at least 100 from every edge. The space for the dial always lies inside the pad, and is the full size in the middle.
 - Checked by the compiler: only the pad's file uses that placement.
-- Only tested: that every shape is drawn within that room and can be read on a phone, that it shrinks smoothly, and that turns count near the edges.
+- Only tested: where the hub stops near an edge, that every shape is drawn within that space and can be read on a phone, that it shrinks smoothly, and that turns count near the edges.
 
 **A pattern counts only when the turn has the right number of buzzes in the right sectors.**
 - Proved: a turn counts if and only if it's whole, and has one buzz beginning in each sector, in order, and no others. Recording a turn adds to the score and the run only if it counts. The reason for a miss is true: too few buzzes, too many, or one that's early or late.
-- Only tested: putting that reason into words.
 
 **A best run never falls, and only your own turns at that pattern raise it.**
-- Proved: recording a practice makes its pattern's best run the greater of what it was and the most turns in a row that counted there. It leaves the other patterns' alone.
+- Proved: recording a practice raises its pattern's best run to the most turns in a row that counted, if that's more. The other patterns are left alone.
 - Checked by the compiler, from the limits in package.stet: only the player's file records a run, only the pad turns her crank, and her file can't read the demonstration.
 - Only tested: that each run is recorded and stored, across reloads and tabs, and that the pad passes on just the pointer's moves. A browser doesn't lock its storage, so if two tabs save within a few milliseconds, one's run may be lost.
 
 **The beat never drifts, and never changes a buzz, a mark, whether a turn counts or how best runs are earned.**
-- Proved: each click is due within a millisecond of its exact time, however long the beat goes on and however often its tempo changes. Starting or silencing the beat changes nothing else in a practice, and the rules above hold with it or without.
-- Only tested: that the clicks are heard when they're due, that they stand out from the instrument, and that the guide keeps to them. On the built page, they keep within 5 ms for a minute, and through a stall of 300 ms.
+- Proved: each click is due within a millisecond of its exact time, however long the beat goes on and however often its tempo changes. Starting or silencing the beat leaves the crank, the marks so far and the score as they were. Whether a turn counts depends only on its marks and on its being whole.
+- Only tested: that the same hand then goes on to get the same buzzes and marks, with a beat or without, and through any change of tempo.
+- Only tested: that the clicks are heard when they're due, that each turn's first is the strong one, that they stand out from the instrument, and that the guide keeps to them. On the built page, they keep within 5 ms for a minute, and through a stall of 300 ms.
 
-**Changing the tempo never skips or doubles a click.** The strong click that takes it up comes when it was due, and the clicks after it are spaced for the new tempo. If several changes fall to that click, the last one wins. A beat that starts or restarts has the tempo that you chose last.
-- Proved: just that, for the times at which the clicks are due, going by the time that's given for the change. The earlier clicks don't move either. Whatever the changes, each click is due one stroke after the one before, to within a millisecond, and all of a turn's strokes have one tempo.
-- Only tested: passing on your choice and its time, that each click is then sounded once, and that the guide and "Show me" follow. On the built page, the clicks keep within 5 ms through a stall and through 600 changes in eight seconds.
+**Changing the tempo never skips or doubles a click.** The change waits for the first strong click that's at least half a second away. That click comes when it was due, and the clicks after it are spaced for the new tempo. If several changes fall to that click, the last one wins. A beat that starts or restarts has the tempo that you chose last.
+- Proved: the clicks are due at those times, and no earlier click moves. Whatever the changes, each click is due one stroke after the one before, to within a millisecond, and all of a turn's strokes have one tempo.
+- Only tested: that each click is then sounded once, that a new score's beat starts at your tempo, and that the guide and "Show me" follow. On the built page, the clicks keep within 5 ms through a stall and through 600 changes in eight seconds.
 
 **Changing the tempo never changes a buzz, a mark or whether a turn counts.**
-- Proved: it changes nothing in a practice but the chosen tempo and the beat. So the hand, the crank, the score, both runs, the recent turns and the habits are as they were. Whether a turn counts depends on its marks alone.
-- Only tested: that the keys and the slider do no more than that.
+- Proved: the change itself leaves the hand, the crank, the marks so far, the score, both runs, the recent turns and the habits as they were.
+- Only tested: the buzzes and marks that come after it, as for the beat above.
 
 **A turn is in time just when it counts and each buzz began within 80 ms of its own click.** The first buzz belongs to the nearest strong click, or the earlier of two equally near, and the others to the clicks that follow. That comes with the turn's verdict, and never changes.
-- Proved: just that, going by the beat and the onsets that it's given, so each turn is judged by the tempo of its own clicks. A buzz keeps the time of the onset at which it's marked. The turns in time, and the run of them, follow from the same turns as the rest of the score, and any other turn ends that run.
+- Proved: that rule, going by when the clicks are due, so each turn is judged by the tempo of its own clicks. A buzz is timed at the same moment as it's marked. The turns in time, and the run of them, follow from the same turns as the rest of the score. Any turn that isn't in time ends that run.
 - Proved: from one buzz of a turn that's in time to the next is one click's time, give or take 161 ms. Judging a turn that's off the beat finds the buzz that's furthest from its click, and the first of equals.
-- Only tested: estimating when a buzz began, that the beat which it's given is the one that's heard, showing the buzz that was found, working out your habits, and that every turn of "Show me" is in time at sensitivity 5.
+- Only tested: that those are the clicks that you hear, that the verdict names the buzz that was found, working out your habits, and that every turn of "Show me" is in time at sensitivity 5.
 
 **"Fastest in time" never falls.** Only six of your own turns in a row, in time at that pattern and tempo, raise it.
-- Proved: recording a practice that had six turns in a row in time, all at one tempo, makes its pattern's tempo the greater of what it was and the highest such tempo. Any other practice changes nothing, and the other patterns' tempos are left alone.
+- Proved: recording a practice raises its pattern's "Fastest in time" to the highest tempo at which it had six turns in a row in time, if that's higher. Nothing else changes, and the other patterns are left alone.
 - Checked by the compiler: only the player's file records a tempo, and it can't read the demonstration.
 - Only tested: that it's recorded and stored, across reloads and tabs. As with best runs, one of two saves within a few milliseconds may be lost.
 
-It's also proved that the highest of the held keys is the note that's chosen, that the chart's record ends in a buzz just while one sounds, and that it's at rest on letting go and on taking hold. Everything that the page draws, its handlers and the synthesizer are only tested. Page tests use a stand-in for the speaker, and test/page_makes_sound.py listens to the built page through the browser's audio thread. It checks the pitch, the buzz, the volume and silence, but not how soon they're heard.
+It's also proved that the highest of the held keys is the note that's chosen, that the chart's record ends in a buzz just while one sounds, and that it's at rest on letting go and on taking hold. Page tests use a stand-in for the speaker, and test/page_makes_sound.py listens to the built page through the browser's audio thread. It checks the pitch, the buzz, the volume and silence, but not how soon they're heard.
 
 ## Limits
 
