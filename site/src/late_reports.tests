@@ -1,11 +1,14 @@
 // Hands whose reports reach the page some time after their stamps. Times are in milliseconds.
-import ./beat { Timing }
-import ./bridge { Thresholds }
+import ./bridge { Sensitivity, Thresholds }
+import ./crank { Crank }
 import ./fastest { Fastest }
+import ./flicks { Flicker, hard, ordinary }
 import ./geometry { Point, polar }
 import ./pattern { Pattern }
+import ./practice { Attempt }
 import ./rhythms { on_clicks }
 import ./session { Session, handle_radius, pad_center }
+import ./turns { Direction }
 
 const frame_time = 1000.0 / 60.0
 
@@ -95,4 +98,75 @@ fn ringing_time(delay: Int, phase: F64) -> F64 {
 test "a late hand that stops dead rings no longer after its last report than a prompt one" {
   phases = [0.0, 4.0, 8.0, 12.0, 16.0]
   expect ringing_time(120, phases[each(0..5)]).is_near(ringing_time(0, phases[each(0..5)]), 20.0)
+}
+
+type Delay = Int where 0 <= it <= 200
+type Pause = Int where 1 <= it <= 150
+type Stride = Int where -10 <= it <= 40
+type FrameGap = Int where 4 <= it <= 100
+
+// Each of `moves` is a pause and a stride in degrees, made four times over. After each report and
+// each frame, this notes the hand's own time and all that she can see and hear.
+fn all_that_happens(
+  screen: Screen,
+  moves: [(Pause, Stride)],
+  delay: Int,
+) -> List<(F64, Crank, List<Attempt>?)> {
+  var reports = List<Report>(), time = 0, angle = 270
+  for (pause, stride) in [(1, 0)] + moves.flat_map(move => [move; 4]) {
+    time += pause
+    angle += stride
+    point = pad_center + polar(handle_radius, F64(angle))
+    reports.push(Report { time: F64(time), point, delay: F64(delay) })
+  }
+
+  var session = Session(Pattern.two), seen = List<(F64, Crank, List<Attempt>?)>()
+  screen.play(edit session, reports, (now, latest) => {
+    seen.push((now - F64(delay), latest.crank, latest.practice?.recent))
+  })
+
+  seen
+}
+
+test "whatever the hand does, a steady delay only makes everything that much later" (
+  moves: List<(Pause, Stride)>,
+  delay: Delay,
+  sensitivity: Sensitivity,
+  gap: FrameGap,
+) {
+  screen = Screen { limits: bridge.thresholds(sensitivity), gap: F64(gap) }
+  expect all_that_happens(screen, moves, delay) == all_that_happens(screen, moves, 0)
+}
+
+type ReportRate = Int where 60 <= it <= 250
+
+// The delay swings smoothly from the first of `delays` to the second and back, every four seconds.
+fn flicked(screen: Screen, flicker: Flicker, rate: Int, delays: (Int, Int)) -> Session {
+  reports = flicker.reports(3, rate, overrun: 130).map(time => {
+    share = (1.0 - (0.09 * time).to_radians().cos()) / 2.0
+    delay = F64(delays.0) + share * F64(delays.1 - delays.0)
+    Report { time, point: flicker.point_at(time), delay }
+  })
+
+  var session = Session(flicker.pattern)
+  screen.play(edit session, reports, (_, _) => {})
+  session
+}
+
+test "a delay that changes slowly alters no buzz, mark, time or verdict" (
+  pattern: Pattern,
+  direction: Direction,
+  sensitivity: Sensitivity,
+  delays: (Delay, Delay),
+  rate: ReportRate,
+  gap: FrameGap,
+) {
+  screen = Screen { limits: bridge.thresholds(sensitivity), gap: F64(gap) }
+  for flick in [ordinary, hard] {
+    flicker = Flicker { pattern, flick, sign: direction.sign }
+    (late, prompt) =
+      (flicked(screen, flicker, rate, delays), flicked(screen, flicker, rate, (0, 0)))
+    expect late.crank.turns.buzzes_begun == prompt.crank.turns.buzzes_begun
+    expect late.practice?.recent == prompt.practice?.recent and late.practice?.attempted == 3
+  }
 }
