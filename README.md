@@ -38,7 +38,11 @@ The proofs cover the rules behind the page, in calls that don't panic. Two thing
 
 **A hand at a steady pace begins one buzz at most, however long it goes on.** That's on a circle that the dial has found, at least 110 across, with 60 or more reports a second. It holds at every sensitivity, for a tremor of up to 3 either way, in any direction, 4 to 12 times a second.
 - Proved: one buzz begins at most, as long as the estimates all fit one steady pace, and never show a fast hand as standing still.
-- Only tested: that a steady hand gives such estimates, and so the promise itself. The tests try all kinds of such tremors. It's known to fail when the pointer's reports reach the page more than about 70 ms late.
+- Only tested: that a steady hand gives such estimates, and so the promise itself. The tests try all kinds of such tremors.
+
+**A steady delay of up to 200 ms neither makes the bridge stutter nor costs you a turn.** A report's delay is the time from its stamp until it reaches the page. If that's steady or changes slowly, you get the buzzes, marks, verdicts and timings of a prompt pointer, only that much later. No report is held back, and wherever this page says how soon something follows a report, that counts from its arrival.
+- Proved: a frame takes none of the latest report's delay for silence, and doesn't touch the hand until 50 ms more have passed.
+- Only tested: the promise itself, by comparing all kinds of late hands with prompt ones, and that the built page measures the delay.
 
 **A buzz is marked and judged where the hand went above the upper threshold.** It's heard a moment later, since the speed is averaged over 60 ms. On a steady circle that the dial has found, with a pointer that reports 60 times a second or more, the mark is within 10° of that place. That holds for gentle and hard flicks, at any sensitivity and in either direction, but not for the sharpest from a dead stop.
 - Proved: the crank marks a buzz at the place that it's told the flick began, wherever the handle is by the time that it's heard. The exception is a flick that may still be a tremor when a verdict is due, which is judged afresh from there.
@@ -56,7 +60,7 @@ The proofs cover the rules behind the page, in calls that don't panic. Two thing
 - Proved: no move, frame, letting go or taking hold loses, repeats or reorders a turn. The score and the runs follow from those turns alone.
 
 **A turn's verdict comes within 0.15 seconds of the line, and never changes.**
-- Proved: a turn has its verdict by the first frame that's 111 ms or more after the report that ended it, even if the pointer falls silent. Letting go scores a whole turn that's waiting for its verdict, and adds it to the run if it counts.
+- Proved: a turn has its verdict by the first frame that's 111 ms or more after the report that ended it, plus the latest report's delay, even if the pointer falls silent. Letting go scores a whole turn that's waiting for its verdict, and adds it to the run if it counts.
 - Proved: nothing that the hand does afterward changes a verdict or its marks.
 - Only tested: the rest of the 0.15 seconds, which needs 60 reports and frames a second.
 
@@ -109,8 +113,9 @@ It's also proved that the highest of the held keys is the note that's chosen, th
 - **A flick or a lull that's too slight to tell from a tremor may go unheard,** though the chart shows it crossing a threshold. A flick has to gain about 8 along the rim on the pace before it, which is 4° on the ring and 8° on the small circle. A lull has to lose as much to a hand at the middle speed.
 - **The bridge can sound before the circle is found.** For about the first half lap, the radius is a guess. A wide circle that starts near the middle of the pad can then read up to twice its speed, and buzz with no flick. That also happens when a small circle suddenly widens.
 - **50 ms of silence is the sign of a stop,** since a real stop mustn't ring on. A pointer that stops looks just like one whose reports are lost, so a silence of 100 ms in mid-buzz can split it into two, each heard and marked.
+- **A delay that suddenly grows is a silence too,** since that counts from the last report's arrival. At 60 reports a second, it can grow by 30 ms from one to the next. More looks like a stop, so from about 60 ms it can split a buzz in two, or spoil a flick, and cost you that turn. A steady delay of over 200 ms is followed like a shorter one, but isn't promised, and every buzz is heard that late.
 - **A move of more than about 10° after a silence is spread over all of it,** so a steady hand never buzzes there. But a flick whose reports are all lost may go unheard. And one from a dead stop is marked up to 30° late if it takes only 40 ms. At 30 reports a second, slower ones can be late or unheard too.
-- **A buzz's time is an estimate** of when the hand went above the upper threshold, and not of when it was heard. It's within 20 ms for ordinary and hard flicks, on a circle that the dial has found, with 60 or more reports a second. So a buzz that's 60 to 100 ms from its click could be judged either way. A swell that only grazes the threshold, a jerk from a dead stop, or a flick whose reports are lost while the page stalls can be further out. Any delay in the mouse or the touch screen itself counts as being behind.
+- **A buzz's time is an estimate** of when the hand went above the upper threshold, and not of when it was heard. It's within 20 ms for ordinary and hard flicks, on a circle that the dial has found, with 60 or more reports a second. So a buzz that's 60 to 100 ms from its click could be judged either way. A swell that only grazes the threshold, a jerk from a dead stop, or a flick whose reports are lost while the page stalls can be further out. Any delay in the mouse or the touch screen itself, before a report is stamped, counts as being behind.
 - **A click's time is when the browser says that it's heard,** which takes in the delay that it knows of in the sound's output. Some wireless headphones, televisions and browsers report too little, and then every habit reads behind by the difference. There's no setting to correct that. If the delay changes, a click or two may be out or missed. The instrument itself, and so "Show me", is still heard late by the whole delay.
 - **A very late output holds up a change of tempo.** If the browser reports a delay of more than 0.65 seconds as the beat starts, a click that the change would move may be on its way already. So that none is skipped, the half second then grows by the excess.
 - **Clicks are cued twelve ahead,** so a page that freezes for over three seconds can miss some. The rest keep their times.

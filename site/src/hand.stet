@@ -151,7 +151,7 @@ pub fn Hand.move_to(edit self, point: Point, time: F64) {
   @last_report = @latest()
 }
 
-// Lets time pass without a move.
+// Lets time pass without a move. That's time on the clock of the reports' stamps.
 pub fn Hand.wait_until(edit self, time: F64) {
   claim not (@time() < time - 50.0)
 

@@ -22,11 +22,11 @@ data Screen { limits: Thresholds = bridge.thresholds(5), gap: F64 = frame_time, 
 // Passes on each report as it arrives, and each frame until half a second after the last. `watch`
 // is given the page's time after each of those.
 fn Screen.play(self, edit session: Session, reports: [Report], watch: fn(F64, Session)) {
-  session.take_hold(reports[0].point, reports[0].time)
+  session.take_hold(reports[0].point, reports[0].time, delay: reports[0].delay)
   var next = 1, now = reports[0].arrival() + @phase
   while now < reports[reports.size - 1].arrival() + 500.0 {
     while reports.get(next) is some(report) and report.arrival() <= now {
-      session.move_to(report.point, report.time, @limits)
+      session.move_to(report.point, report.time, @limits, delay: report.delay)
       watch(report.arrival(), session)
       next += 1
     }
@@ -169,4 +169,13 @@ test "a delay that changes slowly alters no buzz, mark, time or verdict" (
     expect late.crank.turns.buzzes_begun == prompt.crank.turns.buzzes_begun
     expect late.practice?.recent == prompt.practice?.recent and late.practice?.attempted == 3
   }
+}
+
+test "a longer delay is followed too, and one that suddenly grows is a single silence" {
+  (growth, buzzes) = each((30, 1), (100, 2), (1000, 2))
+  speed = each(79, 82, 150)
+  var reports = circling(speed, (20, 20)), session = Session(Pattern.four)
+  for edit report in reports[180..] { report.delay += F64(growth) }
+  Screen { phase: each(0.0, 8.0, 16.0) }.play(edit session, reports, (_, _) => {})
+  expect session.crank.turns.buzzes_begun == (if speed < 80 { 0 } else { buzzes })
 }

@@ -1,4 +1,5 @@
 // The state of the crank, and of whoever is turning it.
+import browser
 import ./beat { Tempo }
 import ./geometry { Point }
 import ./pattern { Pattern }
@@ -35,12 +36,17 @@ pub fn change_tempo(choice: Tempo, now: Int) { @session.change_tempo(choice, now
 pub fn take_hold(pointer: Int, point: Point, time: F64) {
   if @holding_pointer is not none { return }
   @holding_pointer = pointer
-  @session.take_hold(point, time)
+  @session.take_hold(point, time, delay: delay_of(time))
 }
 
 pub fn move_to(pointer: Int, point: Point, time: F64) {
-  if @holding_pointer == pointer { @session.move_to(point, time, saved.limits) }
+  if @holding_pointer == pointer {
+    @session.move_to(point, time, saved.limits, delay: delay_of(time))
+  }
 }
+
+// How late a report with this stamp is, if it arrives now. One that's stamped ahead is just prompt.
+fn delay_of(time: F64) -> F64 { max(window.performance.now() - time, 0.0) }
 
 pub fn lift(pointer: Int) {
   if @holding_pointer == pointer { let_go() }

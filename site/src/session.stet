@@ -38,6 +38,8 @@ pub type Session {
   pending_since: F64? = none,
   // What the hand did before the latest buzz began or ended says nothing about the next change.
   listening_since: F64 = 0.0,
+  // How long after its stamp the latest report arrived. The times above all go by the stamps.
+  delay: F64 = 0.0,
 }
   // Nothing buzzes once the hand has let go, and no turn is left waiting for its verdict.
   claim if @hand is none { not @crank.is_buzzing }
@@ -126,8 +128,9 @@ pub fn Session.earlier_turns(self) -> List<Turn> {
   earlier
 }
 
-pub fn Session.take_hold(edit self, point: Point, time: F64) {
+pub fn Session.take_hold(edit self, point: Point, time: F64, delay: F64 = 0.0) {
   claim @has_let_go_since(old self)
+  claim identical(@delay, delay)
 
   // The chart stays at rest for all the time that nobody held the crank.
   claim @log.samples.last() is some(sample) and sample.speed == 0 and not (sample.time < time)
@@ -138,26 +141,37 @@ pub fn Session.take_hold(edit self, point: Point, time: F64) {
   @log.add_rest(time)
   @hand = hand
   @listening_since = time
+  @delay = delay
   @settled_turns.clear()
 }
 
-pub fn Session.move_to(edit self, point: Point, time: F64, limits: Thresholds) {
+pub fn Session.move_to(edit self, point: Point, time: F64, limits: Thresholds, delay: F64 = 0.0) {
   claim @has_moved_since(old self)
   claim @has_followed_hand_since(old self, limits)
   claim @has_waited_under(if @crank.doubtful_onset is none { 61.0 } else { 111.0 }, time)
+  claim identical(@delay, delay)
 
+  @delay = delay
   if edit @hand is some(hand) { hand.move_to(point, time) }
   @follow_hand(time, limits)
   proof waits_are_short(time, @hand?.time() else 0.0, @pending_since else 0.0)
 }
 
-pub fn Session.wait_until(edit self, time: F64, limits: Thresholds) {
+// A frame comes at `now` on the page's clock. The reports of the last `delay` may still be on their
+// way, so that time isn't silence.
+pub fn Session.wait_until(edit self, now: F64, limits: Thresholds) {
   claim @has_moved_since(old self)
   claim @has_followed_hand_since(old self, limits)
 
   // A verdict comes even if the pointer never reports again.
-  claim @has_waited_under(111.0, time)
+  claim @has_waited_under(111.0, now - old @delay)
 
+  // However late the reports are, a hand can't seem to stop until 50 ms after the last one came.
+  claim if old @hand is some(hand) and now - old @delay - 50.0 <= hand.time() {
+    identical(@hand, old @hand)
+  }
+
+  time = now - @delay
   if edit @hand is some(hand) { hand.wait_until(time) }
   @follow_hand(time, limits)
   proof waits_are_short(time, @hand?.time() else 0.0, @pending_since else 0.0)
