@@ -97,3 +97,58 @@ test "clicks follow the volume, and don't clip" {
   expect loudness(click_over(Controls { volume: 50 }, strong_cue)).is_near(full / 4.0, 0.001)
   expect loudness(click_over(Controls { volume: 0 }, strong_cue)) == 0.0
 }
+
+// Plays on for this long at the synthesizer's own rate, with a click's `cue` at the start.
+fn Synth.record(edit self, controls: Controls, seconds: F64, cue: F64 = 0.0) -> List<F32> {
+  size = (seconds * @rate).to_int_clamped(low: 0)
+  var block = List.filled_by(size, i => F32(if F64(i) < 0.002 * @rate { cue } else { 0.0 }))
+  @set(controls)
+  @fill(edit block)
+  block
+}
+
+// The mean square of what lies between two frequencies. This filter shares no code with the synth.
+fn power_between(samples: [F32], low: F64, high: F64, per_second: F64) -> F64 {
+  var signal = samples.map(sample => F64(sample))
+
+  // Each edge is a Butterworth filter of the fourth order, in two stages.
+  for (hertz, is_upper) in [(low, false), (high, true)] {
+    for damping in [0.7654, 1.8478] {
+      gain = (tau / 2.0 * hertz / per_second).tan()
+      var first = 0.0, second = 0.0
+      for edit value in signal {
+        above = (value - (damping + gain) * first - second) / (1.0 + gain * (damping + gain))
+        around = gain * above + first
+        below = gain * around + second
+        first = around + gain * above
+        second = below + gain * around
+        value = if is_upper { below } else { above }
+      }
+    }
+  }
+
+  signal.sum(value => value * value) / F64(signal.size)
+}
+
+fn decibels(ratio: F64) -> F64 { 10.0 * ratio.log10() }
+
+// At 70 turns a minute: how many times as loud a buzz makes the sound, and the power that it adds
+// from 1 to 5 kHz.
+fn buzz_at(per_second: F64) -> (F64, F64) {
+  [plain, buzz] = [false, true].map(is_buzzing => {
+    var synth = Synth(per_second)
+    _ = synth.record(Controls { speed: 100, keynote: 2, is_buzzing }, 0.1)
+    _ = synth.record(Controls { speed: 70, keynote: 2, is_buzzing }, 0.2)
+    synth.record(Controls { speed: 70, keynote: 2, is_buzzing }, 0.86)
+  }) else panic("there are two sounds")
+
+  added = power_between(buzz, 1000.0, 5000.0, per_second)
+    - power_between(plain, 1000.0, 5000.0, per_second)
+  (loudness(buzz) / loudness(plain), added)
+}
+
+test "a buzz is as loud and as bright at any sample rate" {
+  (louder, added) = buzz_at(each(22_050.0, 44_100.0, 48_000.0, 96_000.0, 192_000.0))
+  expect 1.3 <= louder <= 1.5
+  expect decibels(added / buzz_at(rate).1).abs() <= 1.5
+}
