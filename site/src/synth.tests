@@ -152,3 +152,44 @@ test "a buzz is as loud and as bright at any sample rate" {
   expect 1.3 <= louder <= 1.5
   expect decibels(added / buzz_at(rate).1).abs() <= 1.5
 }
+
+// Each thing that the instrument can do, in turn: a key's knock, the drone, a buzz
+// and a click. This gives the level of each in decibels, in four bands from 100 Hz to 5 kHz.
+fn levels_at(per_second: F64, controls: Controls) -> List<F64> {
+  var synth = Synth(per_second)
+  resting = Controls { ..controls, speed: 0, note: 0 }
+  _ = synth.record(resting, 0.1)
+  knock = synth.record(Controls { ..resting, note: 1 }, 0.05)
+  drone = synth.record(controls, 0.3)
+  buzz = synth.record(Controls { ..controls, is_buzzing: true }, 0.3)
+  click = synth.record(controls, 0.05, cue: strong_cue)
+  [knock, drone, buzz, click].flat_map(sound => {
+    [(100.0, 500.0), (500.0, 1000.0), (1000.0, 2500.0), (2500.0, 5000.0)].map(((low, high)) => {
+      decibels(power_between(sound, low, high, per_second))
+    })
+  })
+}
+
+type SampleRate = Int where 22_050 <= it <= 192_000
+type PlayingSpeed = Int where 10 <= it <= 200
+
+test "whatever is played, each band of it is as loud at any sample rate as at 48 kHz" (
+  per_second: SampleRate,
+  speed: PlayingSpeed,
+  note: Note,
+  keynote: Note,
+) {
+  controls = Controls { speed, note, keynote }
+  usual = levels_at(rate, controls)
+  for i, level in levels_at(F64(per_second), controls) { expect level.is_near(usual[i], 1.5) }
+}
+
+test "at 48 kHz, those levels are the ones that it was voiced with" {
+  levels = levels_at(rate, Controls { speed: 70, note: 9, keynote: 2 })
+  expect levels.chunks(4).map(bands => bands.map(level => level.to_fixed(1)).join(" ")) == [
+    "-53.5 -39.6 -41.2 -53.1",
+    "-29.4 -31.1 -30.0 -35.3",
+    "-29.4 -27.8 -26.6 -24.4",
+    "-35.0 -34.2 -15.1 -22.8",
+  ]
+}
