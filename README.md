@@ -10,7 +10,7 @@ It's written in Stet, whose pages are experimental, and it has only been tried i
     stet prove
     stet release        # writes the site to site/dist
 
-slow/beat_in_real_time.py takes a few minutes, and says how to run it.
+The scripts in slow/ take a few minutes, and say how to run them.
 
 The figures below come from made-up hands. Distances are in 520ths of the pad's width, which are about pixels on a laptop. The dial's ring is 220 across, and "the small circle" is 110. An ordinary flick adds 50° over 130 ms.
 
@@ -103,6 +103,9 @@ The proofs cover the rules behind the page, in calls that don't panic. Two thing
 - Proved: recording a practice raises its pattern's "Fastest in time" to the highest tempo at which it had six turns in a row in time, if that's higher. Nothing else changes, and the other patterns are left alone.
 - Checked by the compiler: only the player's file records a tempo, and it can't read the demonstration.
 - Only tested: that it's recorded and stored, across reloads and tabs. As with best runs, one of two saves within a few milliseconds may be lost.
+
+**The instrument sounds the same at any sample rate from 22.05 to 192 kHz.** At 70 turns a minute, a buzz makes it about 1.4 times as loud as the drone alone.
+- Only tested: that the drone, a buzz, a key's knock and a click are each within 1.5 dB of what they are at 48 kHz, in four bands up to 5 kHz.
 
 It's also proved that the highest of the held keys is the note that's chosen, that the chart's record ends in a buzz just while one sounds, and that it's at rest on letting go and on taking hold. Page tests use a stand-in for the speaker, and test/page_makes_sound.py listens to the built page through the browser's audio thread. It checks the pitch, the buzz, the volume and silence, but not how soon they're heard.
 

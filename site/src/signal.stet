@@ -1,6 +1,18 @@
 // Small parts from which sound is built, one sample at a time. `rate` is samples a second.
 import math { pi, tau }
 
+// The instrument was voiced at this rate. These three give the same sound at any other.
+const voiced_rate = 48_000.0
+
+// A blow lasts one sample, so a shorter sample has to be that much higher.
+pub fn blow_at(rate: F64, height: F64) -> F64 { height * (rate / voiced_rate) }
+
+// White noise spreads its power up to half the rate, so a higher rate leaves less of it to hear.
+pub fn noise_at(rate: F64) -> F64 { (rate / voiced_rate).sqrt() }
+
+// The share of a fading value that's kept from one sample to the next.
+pub fn decay_at(rate: F64, share: F64) -> F64 { share.pow(voiced_rate / rate) }
+
 // A bowed string sticks to the wheel and slips back, which makes a sawtooth wave.
 pub type Sawtooth { phase: F64, pub readonly has_slipped: Bool = false }
 
@@ -52,15 +64,16 @@ pub fn Glide.toward(edit self, target: F64) -> F64 {
 }
 
 // An echo that repeats, duller each time. A few of different lengths sound like a room.
-pub type Echo { samples: List<F64>, at: Int = 0, dulled: F64 = 0.0 }
+pub type Echo { samples: List<F64>, dulling: F64, at: Int = 0, dulled: F64 = 0.0 }
 
 pub fn Echo.new(seconds: F64, rate: F64) -> Echo {
-  Echo { samples: List.filled((seconds * rate).to_int_clamped(low: 1), 0.0) }
+  samples = List.filled((seconds * rate).to_int_clamped(low: 1), 0.0)
+  Echo { samples, dulling: 1.0 - decay_at(rate, 0.6) }
 }
 
 pub fn Echo.next(edit self, input: F64) -> F64 {
   output = @samples[@at]
-  @dulled = flush(@dulled + (output - @dulled) * 0.4)
+  @dulled = flush(@dulled + (output - @dulled) * @dulling)
   @samples[@at] = input + @dulled * 0.6
   @at = (@at + 1) % @samples.size
   output

@@ -3,7 +3,7 @@ import math { tau }
 import random
 import ./bridge { Speed }
 import ./keybox { Note }
-import ./signal { Echo, Glide, Resonance, Sawtooth }
+import ./signal { Echo, Glide, Resonance, Sawtooth, blow_at, decay_at, noise_at }
 
 const open_string_hertz = 392.0
 
@@ -38,6 +38,7 @@ pub type Synth {
   key_blow: F64 = 0.0,
   woodblock: Woodblock = Woodblock {},
   noise: random.Rng = random.new(1),
+  noise_height: F64,
 }
 
 pub fn Synth.new(rate: F64) -> Synth {
@@ -52,11 +53,12 @@ pub fn Synth.new(rate: F64) -> Synth {
     body: [285.0, 470.0, 1050.0, 2300.0].map(hertz => Resonance(hertz, hertz * 0.35, rate)),
     room: [0.0297, 0.0371, 0.0411, 0.0537].map(seconds => Echo(seconds, rate)),
     key_click: Resonance(900.0, 160.0, rate),
+    noise_height: noise_at(rate),
   }
 }
 
 pub fn Synth.set(edit self, controls: Controls) {
-  if controls.note != @controls.note { @key_blow = 14.0 }
+  if controls.note != @controls.note { @key_blow = blow_at(@rate, 14.0) }
   @controls = controls
 }
 
@@ -88,7 +90,7 @@ fn Synth.next(edit self, melody_hertz: F64, drone_hertz: F64) -> F64 {
   bowing = speed / (speed + 12.0) * (1.0 + 0.07 * sway)
   per_hertz = (1.0 + 0.0012 * sway) / @rate
 
-  hiss = 2.0 * @noise.float() - 1.0
+  hiss = @noise_height * (2.0 * @noise.float() - 1.0)
   bowed = bowing * (@strings.next(melody_hertz * per_hertz, drone_hertz * per_hertz) + 0.02 * hiss)
   var sound = 0.25 * bowed
   for edit resonance in @body { sound += 0.6 * resonance.next(bowed) }
@@ -116,19 +118,27 @@ fn Strings.next(edit self, melody_step: F64, drone_step: F64) -> F64 {
 }
 
 // While it's loose, the bridge strikes the soundboard once in each swing of the trompette string.
-type Dog { looseness: Glide, rattle: F64 = 0.0, soundboard: List<Resonance> }
+type Dog {
+  looseness: Glide,
+  strike: F64,
+  rattle: F64 = 0.0,
+  rattle_decay: F64,
+  soundboard: List<Resonance>,
+}
 
 fn Dog.new(rate: F64) -> Dog {
   Dog {
     looseness: Glide(0.0, 0.002, 0.012, rate),
+    strike: blow_at(rate, 9.0),
+    rattle_decay: decay_at(rate, 0.985),
     soundboard: [1250.0, 2600.0, 3900.0].map(hertz => Resonance(hertz, hertz * 0.2, rate)),
   }
 }
 
 fn Dog.next(edit self, is_buzzing: Bool, is_struck: Bool, hiss: F64) -> F64 {
   looseness = @looseness.toward(if is_buzzing { 1.0 } else { 0.0 })
-  @rattle = if is_struck { looseness } else { @rattle * 0.985 }
-  blow = (if is_struck { 9.0 * looseness } else { 0.0 }) + 0.8 * @rattle * hiss
+  @rattle = if is_struck { looseness } else { @rattle * @rattle_decay }
+  blow = (if is_struck { @strike * looseness } else { 0.0 }) + 0.8 * @rattle * hiss
 
   var sound = 0.0
   for edit resonance in @soundboard { sound += resonance.next(blow) }
