@@ -157,3 +157,23 @@ test "a tempo that's chosen while the beat is silent starts the next one" {
   session.set_beat_start(1200)
   expect session.beat == Beat(40, 4, 1200)
 }
+
+// At Four and 50, plays a turn on each of these strong clicks, and creeps on through the rests.
+fn on_strong_clicks(strong_clicks: [Int]) -> (Practice, Timekeeping) {
+  scores(Rhythm { times: strong_clicks.flat_map(turn => evenly(1200 * turn, 300, 4)) }.play_at(50))
+}
+
+test "six turns in time with rests between them all count, but earn no tempo" {
+  apart = each(2, 4)
+  (practice, timed) = on_strong_clicks(List.filled_by(6, i => apart * (i + 1)))
+  expect (practice.counted, practice.attempted, practice.streak, timed.in_time) == (6, 6, 6, 6)
+  expect timed.streak == 1 and timed.fastest is none
+  expect_habits(timed, [0, 0, 0, 0])
+}
+
+test "after a rest, the run in time starts again from 1, and takes six more to earn the tempo" {
+  turns = each(1..=9)
+  (_, timed) = on_strong_clicks([2, 3, 4, 6, 7, 8, 9, 10, 11][..turns])
+  expect timed.streak == [1, 2, 3, 1, 2, 3, 4, 5, 6][turns - 1]
+  expect timed.fastest == (if turns == 9 { some(50) } else { none })
+}

@@ -1,6 +1,6 @@
 import test_tabs { BrowserTab, css, open_tab }
 import ./ears { SilentSpeaker, come_again }
-import ./gestures { grab, play_to_beat }
+import ./gestures { grab, lead_in, play_to_beat }
 import ./speaker { Speaker }
 
 with test_tabs, Speaker = SilentSpeaker {}
@@ -104,4 +104,25 @@ test "six turns in time are remembered in every tab, and never lower what anothe
   come_again(first)
   first.click("Keep time")
   expect shown_tempos(first) == [kept, "", "44"]
+}
+
+test "six turns in time with a rest after each leave no fastest tempo, now or after a reload" {
+  set_time_limit(3m)
+  tab = open_tab("/")
+  tab.set_frame_rate(10)
+  tab.type("Tempo", "50")
+  tab.click("Keep time")
+  var mouse = lead_in(tab)
+
+  // Each turn's second stroke creeps on while a strong click goes by.
+  for _ in 0..6 {
+    mouse.stroke(600ms)
+    mouse.stroke(1800ms)
+  }
+
+  expect tab.texts(css(".scoreboard dd")) == ["6 of 6", "6", "6", "6 of 6", "1", ""]
+  tab.pointer_up()
+  come_again(tab)
+  tab.click("Keep time")
+  expect tab.texts(css(".scoreboard dd")) == ["0 of 0", "0", "6", "0 of 0", "0", ""]
 }
