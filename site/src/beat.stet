@@ -156,7 +156,7 @@ fn Beat.nearest_turn(self, time: Int) -> Int {
 
 // The turn of the beat whose strong click is nearest to `time`, or the earlier of two that are
 // equally near. The first is 0.
-spec fn Beat.own_turn(self, time: Int) -> Int {
+pub spec fn Beat.own_turn(self, time: Int) -> Int {
   claim result >= 0
   claim every earlier in 0..result { @distance(result, time) < @distance(earlier, time) }
   claim every other: Int {

@@ -47,27 +47,46 @@ spec fn is_in_time_at(pattern: Pattern, tempo: Int, played: Played) -> Bool {
   is_in_time(pattern, played) and played.beat is some(beat) and beat.own_tempo(played.turn) == tempo
 }
 
-// How many turns in a row have been in time, up to the last of these.
+// Whether the turn at `place` belongs to the very next strong click after the turn before's, in a
+// beat that hasn't restarted.
+spec fn comes_next(turns: [Played], place: Int) -> Bool {
+  before = turns.get(place - 1) else return false
+  strong_click_of(before) is some((start, turn))
+    and strong_click_of(turns[place]) == some((start, turn + 1))
+}
+
+// When a turn's beat started, and which of that beat's turns it belongs to.
+spec fn strong_click_of(played: Played) -> (Int, Int)? {
+  beat = played.beat else return none
+  first = played.turn.buzzes.first() else return none
+  (beat.start, beat.own_turn(first.time))
+}
+
+// How many turns have been in time on successive strong clicks, up to the last of these.
 spec fn latest_run(pattern: Pattern, turns: [Played]) -> Int {
   last = turns.last() else return 0
   if not is_in_time(pattern, last) { return 0 }
+  if not comes_next(turns, turns.size - 1) { return 1 }
   latest_run(pattern, turns[..turns.size - 1]) + 1
 }
 
 spec fn latest_run_at(pattern: Pattern, tempo: Int, turns: [Played]) -> Int {
   claim 0 <= result <= turns.size
   claim every i in turns.size - result..turns.size { is_in_time_at(pattern, tempo, turns[i]) }
+  claim every i in turns.size - result + 1..turns.size { comes_next(turns, i) }
 
   last = turns.last() else return 0
   if not is_in_time_at(pattern, tempo, last) { return 0 }
+  if not comes_next(turns, turns.size - 1) { return 1 }
   latest_run_at(pattern, tempo, turns[..turns.size - 1]) + 1
 }
 
 // The highest tempo at which six of these turns in a row were in time, or 0 if there's none.
 pub spec fn fastest_earned(pattern: Pattern, turns: [Played]) -> Int {
-  // Slower turns never help to earn a tempo, however the run is made up.
+  // Neither slower turns nor rests ever help to earn a tempo, however the run is made up.
   claim result == 0 or any end in 6..=turns.size {
-    every i in end - 6..end { is_in_time_at(pattern, result, turns[i]) }
+    (every i in end - 6..end { is_in_time_at(pattern, result, turns[i]) })
+      and every i in end - 5..end { comes_next(turns, i) }
   }
 
   last = turns.last() else return 0

@@ -59,3 +59,42 @@ test "a run in time carries on through a change, but only six in a row at one te
   expect played_at([30, 30, 30, 30, 30, 30, 40, 40, 40, 40, 40, 40]).fastest == 40
   expect played_at([40, 40, 40, 40, 40, 40, 30, 30, 30, 30, 30, 30]).fastest == 40
 }
+
+type Rest = Int where 1 <= it <= 5
+
+// What can come between two turns in time. A turn may also be played on the same click again.
+type Interlude = rest(Rest) | same_click | restart | new_tempo(Tempo)
+type Spell = Int where 1 <= it <= 7
+
+// This goes by the clock, and knows nothing of how the clicks are numbered.
+test "a run is of turns that each begin as the last one's clicks end, and six at a tempo earn it" (
+  spells: List<(Spell, Interlude)>,
+) {
+  var score = Timekeeping(:two), beat = Beat(30, 2, 0), click = 0
+  var due: Int? = none, run = List<Int>(), earned = 0
+  for (turns, interlude) in spells {
+    for _ in 0..turns {
+      times = [beat.time_of(click), beat.time_of(click + 1)]
+      expect score.record(turn_at(times), beat) == Timing.in_time
+      if due != times[0] { run.clear() }
+      run.push(beat.tempo_at(click))
+      if run.size >= 6 and Set.of(run[run.size - 6..]).size == 1 {
+        earned = max(earned, beat.tempo_at(click))
+      }
+
+      expect score.streak == run.size and (score.fastest else 0) == earned
+      click += 2
+      due = beat.time_of(click)
+    }
+
+    match interlude {
+      :rest(clicks) => click += 2 * clicks
+      :same_click => click -= 2
+      :new_tempo(tempo) => beat.change_tempo(tempo, beat.time_of(click - 2))
+      // The next turn has the number that it would have had, but in another beat.
+      :restart => {
+        beat = Beat(beat.tempo_at(click), 2, beat.time_of(click) + 1)
+      }
+    }
+  }
+}
