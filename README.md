@@ -95,14 +95,15 @@ The proofs cover the rules behind the page, in calls that don't panic. Two thing
 - Only tested: the buzzes and marks that come after it, as for the beat above.
 
 **A turn is in time just when it counts and each buzz began within 80 ms of its own click.** The first buzz belongs to the nearest strong click, or the earlier of two equally near, and the others to the clicks that follow. That comes with the turn's verdict, and never changes.
-- Proved: that rule, going by when the clicks are due, so each turn is judged by the tempo of its own clicks. A buzz is timed at the same moment as it's marked. The turns in time, and the run of them, follow from the same turns as the rest of the score. Any turn that isn't in time ends that run.
+- Proved: that rule, going by when the clicks are due, so each turn is judged by the tempo of its own clicks. A buzz is timed at the same moment as it's marked. The turns in time, and the run of them, follow from the same turns as the rest of the score.
+- Proved: any turn that isn't in time ends that run. One that's in time adds to it only if it belongs to the very next strong click after the previous turn's, in a beat with the same start, and otherwise starts a new run of 1.
 - Proved: from one buzz of a turn that's in time to the next is one click's time, give or take 161 ms. Judging a turn that's off the beat finds the buzz that's furthest from its click, and the first of equals.
 - Only tested: that those are the clicks that you hear, that the verdict names the buzz that was found, working out your habits, and that every turn of "Show me" is in time at sensitivity 5.
 
-**"Fastest in time" never falls.** Only six of your own turns in a row, in time at that pattern and tempo, raise it.
-- Proved: recording a practice raises its pattern's "Fastest in time" to the highest tempo at which it had six turns in a row in time, if that's higher. Nothing else changes, and the other patterns are left alone.
+**"Fastest in time" never falls.** Only six of your own turns in time at that pattern, on six successive strong clicks at one tempo, raise it.
+- Proved: recording a practice raises its pattern's "Fastest in time" to the highest tempo at which it had six turns in time on successive strong clicks, if that's higher. Nothing else changes, and the other patterns are left alone.
 - Checked by the compiler: only the player's file records a tempo, and it can't read the demonstration.
-- Only tested: that it's recorded and stored, across reloads and tabs. As with best runs, one of two saves within a few milliseconds may be lost.
+- Only tested: that a restarted beat has a new start, and that the tempo is recorded and stored, across reloads and tabs. As with best runs, one of two saves within a few milliseconds may be lost.
 
 **The instrument sounds the same at any sample rate from 22.05 to 192 kHz.** At 70 turns a minute, a buzz makes it about 1.4 times as loud as the drone alone.
 - Only tested: that the drone, a buzz, a key's knock and a click are each within 1.5 dB of what they are at 48 kHz, in four bands up to 5 kHz.
@@ -134,6 +135,7 @@ It's also proved that the highest of the held keys is the note that's chosen, th
 - After a silence, a short move is taken for a start from rest. A hand that goes half a turn or more unseen is taken to have gone the other way.
 - A flick that's let go before it's heard makes no buzz, and leaves no mark.
 - Changing the pattern or "Keep time" starts a new score, and restarts the beat on a strong click.
+- A rest changes nothing until the next turn, which then starts a new run in time. That turn still adds to your counts, your habits and your ordinary run. Tempos that were saved with rests in them stay.
 - A run in time carries on through a change of tempo, but "Fastest in time" still needs six in a row at one tempo. So three at 40 and then three at 41 earn nothing. A turn's tempo is that of the clicks that it was judged by, and not one that's still waiting.
 - Z and X go by their places on the keyboard, and a touch screen doesn't show them, as with the melody keys.
 - Leaving the tab or its window lets go of the crank and the keys, and silences the beat. Coming back restarts the beat, and keeps the score.

@@ -145,7 +145,7 @@ pub spec fn Beat.has_changed_from(self, before: Beat, tempo: Tempo, now: Int) ->
     and every click: Int { click < taken_up or @tempo_after(click) == tempo }
 }
 
-fn Beat.nearest_turn(self, time: Int) -> Int {
+pub fn Beat.nearest_turn(self, time: Int) -> Int {
   claim result == @own_turn(time)
 
   turn = @first_turn_from(time)
@@ -220,13 +220,6 @@ spec fn Beat.place_of(self, click: Int, among: Int) -> Int {
 }
 
 // The tempo of the clicks that a turn is judged by.
-pub fn Beat.tempo_for(self, turn: Turn) -> Tempo {
-  require turn.buzzes.size > 0
-  claim result == @own_tempo(turn)
-
-  @tempo_at(@nearest_turn(turn.buzzes[0].time) * @strokes)
-}
-
 pub spec fn Beat.own_tempo(self, turn: Turn) -> Tempo {
   @tempo_after(@own_turn(turn.buzzes[0].time) * @strokes)
 }

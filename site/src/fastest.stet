@@ -1,4 +1,4 @@
-// The highest tempo at which each pattern has been played six turns in a row in time.
+// The highest tempo at which each pattern has been played in time on six successive strong clicks.
 import json { Json }
 import ./beat { Tempo }
 import ./pattern { Pattern }

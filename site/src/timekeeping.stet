@@ -6,7 +6,7 @@ import ./turns { Turn }
 // A habit is the middle value of this many turns.
 const habit_turns = 5
 
-// A tempo is earned by this many turns in a row in time at it.
+// A tempo is earned by this many turns in time at it, with no rest between them.
 const run_needed = 6
 
 // The beat can change its tempo or start afresh, so each turn is kept with the beat that it was
@@ -17,6 +17,8 @@ pub type Timekeeping {
   pub readonly pattern: Pattern,
   pub readonly in_time: Int = 0,
   pub readonly streak: Int = 0,
+  // The strong click of the streak's latest turn: when its beat started, and its turn of that beat.
+  latest_click: (Int, Int)? = none,
   // The streak's latest tempo, and how many turns in a row have been in time at it.
   steady_tempo: Tempo? = none,
   steady_streak: Int = 0,
@@ -31,6 +33,9 @@ pub type Timekeeping {
   // The score comes from those turns, and from nothing else.
   claim @in_time == @history.count(played => is_in_time(@pattern, played))
   claim @streak == latest_run(@pattern, @history)
+  claim if @streak > 0 {
+    @history.last() is some(last) and @latest_click == strong_click_of(last)
+  }
   claim every tempo: Tempo {
     latest_run_at(@pattern, tempo, @history)
       == if @steady_tempo == tempo { @steady_streak } else { 0 }
@@ -103,7 +108,8 @@ pub fn Timekeeping.new(pattern: Pattern) -> Timekeeping {
   Timekeeping { pattern }
 }
 
-// Returns the timing of a turn that counts. Any turn that isn't in time ends the streak.
+// Returns the timing of a turn that counts. Any turn that isn't in time ends the streak, and one
+// that's in time but not on the very next strong click starts another.
 pub fn Timekeeping.record(edit self, turn: Turn, beat: Beat?) -> Timing? {
   spec played = Played { turn, beat }
   claim @pattern == old @pattern and @history == old @history + [played]
@@ -118,7 +124,14 @@ pub fn Timekeeping.record(edit self, turn: Turn, beat: Beat?) -> Timing? {
 
   @history = proof_only(@history + [Played { turn, beat }])
   if timing == Timing.in_time and beat is some(playing) {
-    tempo = playing.tempo_for(turn)
+    number = playing.nearest_turn(turn.buzzes[0].time)
+    tempo = playing.tempo_at(number * playing.strokes)
+    if @latest_click != some((playing.start, number - 1)) {
+      @streak = 0
+      @steady_streak = 0
+    }
+
+    @latest_click = (playing.start, number)
     @in_time += 1
     @streak += 1
     @steady_streak = if @steady_tempo == tempo { @steady_streak + 1 } else { 1 }

@@ -2,14 +2,15 @@ import ./helpers { turn_at }
 
 const steady = Beat(30, 2, 0)
 
-// At two strokes and tempo 30, this turn's clicks are at 0 and 1000.
-fn Timekeeping.play(edit self, first_lag: Int, second_lag: Int) -> Timing? {
-  @record(turn_at([first_lag, 1000 + second_lag]), steady)
+// At two strokes and tempo 30, this turn's clicks are at `from` and 1000 later.
+fn Timekeeping.play(edit self, first_lag: Int, second_lag: Int, from: Int = 0) -> Timing? {
+  @record(turn_at([from + first_lag, from + 1000 + second_lag]), steady)
 }
 
 test "any other turn ends a run in time, even one that's broken off or has no beat" {
   var score = Timekeeping(:two)
-  for _ in 0..2 { expect score.play(0, 0) == Timing.in_time }
+  for from in [0, 2000] { expect score.play(0, 0, from: from) == Timing.in_time }
+  expect score.streak == 2
   match each("off the beat", "too few", "broken off", "no beat") {
     "off the beat" => expect score.play(0, 81) == Timing.off_beat(1, 81)
     "too few" => expect score.record(turn_at([0]), steady) is none
@@ -18,7 +19,8 @@ test "any other turn ends a run in time, even one that's broken off or has no be
     else => expect score.record(turn_at([0, 1000]), none) == Timing.no_beat
   }
 
-  _ = score.play(0, 0)
+  // No strong click has gone by, so it's only that turn which has ended the run.
+  _ = score.play(0, 0, from: 4000)
   expect (score.in_time, score.streak, score.steady_streak) == (3, 1, 1)
 }
 
