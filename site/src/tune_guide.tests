@@ -50,3 +50,17 @@ test "another tune starts from its beginning, and retunes the drones" {
   play(tab, "g")
   expect tab.count(css(".next")) == 0 and heard().keynote == 0
 }
+
+test "a held note lasts through stray keys on the closed list, until a key opens it" {
+  tab = open_tab("/")
+  tab.type("Tune", "Scarborough Fair")
+  tab.focus("Tune")
+  tab.key_down("k")
+  for stray in ["l", "e", "y", "1", ";", "shift"] {
+    tab.press(stray)
+    expect heard().note == 14 and tab.texts(css("#instrument .note")) == ["A′"]
+  }
+
+  tab.press(each("space", "enter", "up", "down", "alt+down", "f4"))
+  expect heard().note == 0 and tab.count(css(".keyboard [aria-pressed=true]")) == 0
+}
