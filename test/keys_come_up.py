@@ -1,10 +1,10 @@
 #!/usr/bin/env python3
-"""Checks that a melody key can't be left down by something that takes the keyboard from the page.
+"""Checks that a melody key is let go when something takes the keyboard from the page, and only then.
 
 A page test never opens the browser's own menus, so this drives the built site in Chromium. It holds
 a key while it uses each kind of control in each way.
 """
-import sys
+import string, sys
 
 from built_site import open_site
 
@@ -20,6 +20,17 @@ FIND_TARGETS = """{
 
 ALT = 1
 
+# Every letter but the K that's held, every digit and mark, and the keys that lie round them.
+MARKS = {"`": "Backquote", "-": "Minus", "=": "Equal", "[": "BracketLeft", "]": "BracketRight",
+         "\\": "Backslash", ";": "Semicolon", "'": "Quote", ",": "Comma", ".": "Period", "/": "Slash"}
+STRAYS = [
+    *[(it.lower(), f"Key{it}", ord(it), it.lower()) for it in string.ascii_uppercase if it != "K"],
+    *[(it, f"Digit{it}", ord(it), it) for it in string.digits],
+    *[(mark, code, 0, mark) for mark, code in MARKS.items()],
+    ("é", "Digit2", 0, "é"), ("Dead", "BracketLeft", 0), ("Shift", "ShiftLeft", 16),
+    ("CapsLock", "CapsLock", 20), ("Control", "ControlLeft", 17), ("Backspace", "Backspace", 8),
+]
+
 
 def press(tab, key, code, number, text="", modifiers=0):
     for kind in ["keyDown", "keyUp"]:
@@ -33,6 +44,12 @@ def by_key(*key):
         press(tab, *key)
 
     return use
+
+
+def by_stray_keys(tab, target):
+    tab.on(target, "focus()")
+    for key in STRAYS:
+        press(tab, *key)
 
 
 def by_button(button):
@@ -52,6 +69,9 @@ WAYS = {
     "Space": by_key(" ", "Space", 32, " "),
     "Enter": by_key("Enter", "Enter", 13, "\r"),
     "Alt+Down": by_key("ArrowDown", "ArrowDown", 40, "", ALT),
+    "Alt+Up": by_key("ArrowUp", "ArrowUp", 38, "", ALT),
+    "F4": by_key("F4", "F4", 115),
+    "stray keys": by_stray_keys,
 }
 
 
