@@ -144,7 +144,7 @@ It's also proved that the highest of the held keys is the note that's chosen, th
 - Each open tab keeps its own tempo, and a new visit starts with the one that was chosen last.
 - A chosen turn's reason takes the place of the verdict until the next whole turn.
 - "Show me" joins the beat without restarting it, so it can lead in for a little over a turn. It starts over when the tempo changes, and waits for the strong click that takes up the change.
-- Opening the list of tunes or a context menu lets go of the keys, since the page wouldn't hear them come up.
+- Opening the list of tunes or a context menu lets go of the keys, since the page wouldn't hear them come up. While the closed list has the focus, so does any key that opens it on some system: Space, Enter, Up, Down or F4.
 
 ## The code
 

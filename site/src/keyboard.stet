@@ -4,7 +4,7 @@ import ./keybox { Key, Note, note_name }
 import ./melody
 import ./metronome
 
-pub fn is_playing_key(code: Str) -> Bool {
+fn is_playing_key(code: Str) -> Bool {
   keybox.note_for_code(code) is not none or metronome.step_for_code(code) is not none
 }
 

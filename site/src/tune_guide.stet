@@ -1,5 +1,4 @@
 // The choice of tune, and the next few notes of it.
-import ./keyboard
 import ./keybox { Note, note_name }
 import ./melody
 import ./tunes { Tune }
@@ -12,10 +11,9 @@ pub view TuneGuide(place: Int) {
       aria-label="Tune"
       value={melody.tune?.name else "none"}
       on.change={melody.choose(Tune.from_name(value))}
-      // The open list takes the keyboard, so the page wouldn't hear a key come up. The keys that
-      // open it differ from one system to another, but none of them is used for playing.
+      // The open list takes the keyboard, so the page wouldn't hear a key come up.
       on.pointerdown={melody.release_all()}
-      on.keydown={if not keyboard.is_playing_key(event.code) { melody.release_all() }}
+      on.keydown={if may_open_list(event.key) { melody.release_all() }}
     >
       for tune in Tune.all { <option value={tune.name}>{tune.title}</option> }
       <option value="none">"No tune"</option>
@@ -32,6 +30,9 @@ pub view TuneGuide(place: Int) {
     }
   </div>
 }
+
+// Each of these opens a list on some system, with Alt or without.
+fn may_open_list(key: Str) -> Bool { key is " " | "Enter" | "ArrowUp" | "ArrowDown" | "F4" }
 
 fn letter_for(note: Note) -> Text {
   keybox.keys.first_where(key => key.note == note)?.letter else "let go"
