@@ -1,6 +1,7 @@
-import test_tabs { BrowserTab, css, open_tab, wait }
+import test_tabs { BrowserTab, becomes_true, css, open_tab, wait }
 import ./ears { SilentSpeaker, heard, heard_beat }
 import ./gestures { grab }
+import ./keybox { Note }
 import ./speaker { Speaker }
 
 with test_tabs, Speaker = SilentSpeaker {}
@@ -134,4 +135,48 @@ test "it slows down with the beat, and every whole turn is in time" {
     expect tab.texts(css(".scoreboard dd")) == [score, "{played}", "0", score, "{played}", ""]
     wait(3s)
   }
+}
+
+fn show_me_in_time() -> BrowserTab {
+  tab = open_tab("/")
+  tab.set_frame_rate(10)
+  tab.click("Keep time")
+  tab.click("Show me")
+  wait(4s)
+  tab
+}
+
+// Through all of `steps`, this is the only note that's shown or sounded, and the wheel never stops.
+fn expect_unbroken(tab: BrowserTab, note: Note, steps: fn()) {
+  from = Speaker.play.calls.size - 1
+  always(() => tab.texts(css("#instrument .note")) == [keybox.note_name(note)], steps)
+  for call in Speaker.play.calls[from..] {
+    expect call.args.controls.note == note
+    expect call.args.controls.speed > 0
+  }
+}
+
+test "the melody stays hers through changes of tempo, until Show me is started again" {
+  tab = show_me_in_time()
+  tab.key_down("k")
+  wait(200ms)
+  expect_unbroken(tab, 14, () => {
+    for _ in 0..3 {
+      tab.press("x")
+      wait(200ms)
+    }
+
+    tab.type("Tempo", "40")
+    wait(3s)
+  })
+
+  tab.key_up("k")
+  expect_unbroken(tab, 0, () => {
+    tab.press("z")
+    wait(6s)
+  })
+
+  tab.click("Stop")
+  tab.click("Show me")
+  expect becomes_true(3s, () => heard().note == 9)
 }
