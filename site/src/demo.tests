@@ -1,3 +1,4 @@
+import ./beat { Tempo }
 import ./tunes { Tune }
 
 test "every turn of the demonstration counts, for each pattern and each sensitivity" {
@@ -79,4 +80,25 @@ test "it waits for a change of tempo, and then keeps to the clicks that are hear
     expect practice.attempted == 3 and practice.timekeeping?.streak == 3
     for attempt in practice.recent { expect beat.lags(attempt.turn).all(lag => lag.abs() <= 20) }
   }
+}
+
+type JoiningTime = Int where 0 <= it <= 6000
+
+// A wheel that stopped would silence the note that she's holding.
+test "it keeps the wheel turning while it waits for any change of tempo, and then is in time" (
+  pattern: Pattern,
+  from: Tempo,
+  to: Tempo,
+  joined_at: JoiningTime,
+) {
+  var beat = Beat(from, pattern.strokes, 0), now = F64(joined_at)
+  beat.change_tempo(to, joined_at)
+  var demo = Demo.joining(pattern, beat, now)
+  while demo.time < 2.0 * demo.turn_time {
+    now += 17.0
+    demo.catch_up(now, bridge.thresholds(5))
+    expect demo.time > 0.0 or demo.session.crank.speed >= 15
+  }
+
+  expect demo.session.practice?.attempted == 2 and demo.session.practice?.timekeeping?.streak == 2
 }

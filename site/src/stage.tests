@@ -1,4 +1,5 @@
 import test_tabs { BrowserTab, becomes_true, css, open_tab, wait }
+import ./beat { Tempo }
 import ./ears { SilentSpeaker, heard, heard_beat }
 import ./gestures { grab }
 import ./keybox { Note }
@@ -179,4 +180,47 @@ test "the melody stays hers through changes of tempo, until Show me is started a
   tab.click("Stop")
   tab.click("Show me")
   expect becomes_true(3s, () => heard().note == 9)
+}
+
+type Choice = key(is_faster: Bool) | slider(Tempo)
+type Choices = List<(Choice, u8)> where it.size <= 4
+
+// A tap here is over before the next frame. Each choice is followed by a pause, in 10s of ms.
+test "no changes of tempo break into the melody once she has touched a key" (
+  is_held: Bool,
+  choices: Choices,
+) {
+  set_time_limit(3m)
+  tab = show_me_in_time()
+  if is_held { tab.key_down("k") } else { tab.press("k") }
+  expect_unbroken(tab, if is_held { 14 } else { 0 }, () => {
+    for (choice, pause) in choices {
+      match choice {
+        :key(is_faster) => tab.press(if is_faster { "x" } else { "z" })
+        :slider(tempo) => tab.type("Tempo", "{tempo}")
+      }
+
+      wait(10ms * Int(pause))
+    }
+
+    wait(3s)
+  })
+}
+
+test "any other fresh start gives the melody back to it, unless she's holding a key" {
+  tab = show_me_in_time()
+  tab.key_down("k")
+  wait(200ms)
+  is_held = each(true, false)
+  if not is_held { tab.key_up("k") }
+  from = Speaker.play.calls.size
+  match each("Three", "Keep time", "another tune", "Show me") {
+    "another tune" => tab.type("Tune", "Scarborough Fair")
+    "Show me" => for label in ["Stop", "Show me"] { tab.click(label) }
+    label => tab.click(label)
+  }
+
+  wait(4s)
+  notes = Set.of(Speaker.play.calls[from..].map(call => call.args.controls.note))
+  expect if is_held { notes == Set.of([14]) } else { notes.has(9) }
 }
