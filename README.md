@@ -22,7 +22,7 @@ The figures below come from made-up hands. Distances are in 520ths of the pad's 
 - **Keep time** gives a click for each stroke, at 20 to 50 turns a minute, and a guide to follow round the dial. Each turn's first click is stronger. The page then also says which turns were in time, how far ahead or behind each stroke tends to fall, and your fastest tempo at each pattern.
 - **Change the tempo as you play,** with Z for slower and X for faster, or with the slider. The beat takes it up at the first strong click that's at least half a second away. The crank, your score and your habits all carry on.
 - **Melody.** Use the keys on the screen, or A to K and the row above. There are three tunes to follow.
-- **Show me** cranks the pattern and plays the tune, at your tempo if you're keeping time. Touch a key, and it leaves the melody to you. It never adds to your score.
+- **Show me** cranks the pattern and plays the tune, at your tempo if you're keeping time. Touch a key, and it leaves the melody to you, through any change of tempo. It never adds to your score.
 
 ## The rules that it keeps
 
@@ -105,6 +105,9 @@ The proofs cover the rules behind the page, in calls that don't panic. Two thing
 - Checked by the compiler: only the player's file records a tempo, and it can't read the demonstration.
 - Only tested: that a restarted beat has a new start, and that the tempo is recorded and stored, across reloads and tabs. As with best runs, one of two saves within a few milliseconds may be lost.
 
+**Neither a stray letter nor a change of tempo cuts off a note that you hold.** Nor does a digit, a punctuation mark or Shift.
+- Only tested: every such key on each kind of control, and all kinds of changes of tempo during "Show me".
+
 **The instrument sounds the same at any sample rate from 22.05 to 192 kHz.** At 70 turns a minute, a buzz makes it about 1.4 times as loud as the drone alone.
 - Only tested: that the drone, a buzz, a key's knock and a click are each within 1.5 dB of what they are at 48 kHz, in four bands up to 5 kHz.
 
@@ -143,7 +146,8 @@ It's also proved that the highest of the held keys is the note that's chosen, th
 - A turn that's cranked by hovering, while another window has the focus, has no beat. It can count, but isn't in time and adds nothing to your habits.
 - Each open tab keeps its own tempo, and a new visit starts with the one that was chosen last.
 - A chosen turn's reason takes the place of the verdict until the next whole turn.
-- "Show me" joins the beat without restarting it, so it can lead in for a little over a turn. It starts over when the tempo changes, and waits for the strong click that takes up the change.
+- "Show me" joins the beat without restarting it, so it can lead in for a little over a turn. Its cranking starts over when the tempo changes, and leads in slowly to the strong click that takes up the change, so the wheel never stops.
+- "Show me" takes the melody back when you start it again, or change the pattern, the tune or "Keep time", unless you're holding a key.
 - Opening the list of tunes or a context menu lets go of the keys, since the page wouldn't hear them come up. While the closed list has the focus, so does any key that opens it on some system: Space, Enter, Up, Down or F4.
 
 ## The code

@@ -25,6 +25,9 @@ const start_time = -300.0
 // The hand moves in steps of this length at any frame rate, so a slow screen can't spoil a flick.
 const tick = 8.0
 
+// A hand that joins a beat has been moving for this long already, so the wheel doesn't falter.
+const running_start = 8.0 * tick
+
 // A key comes up this long before it's played again.
 const breath = 60.0
 
@@ -35,6 +38,9 @@ pub type Demo {
   strokes: Int,
   // The session's time at the demonstration's time 0. With a beat, that's on the page's clock.
   origin: F64 = -start_time,
+  // The hand leads in for a lap at most, since any more would be a whole turn with no buzz. If it
+  // has longer to wait, it goes at this share of its speed. Stopping would silence the melody.
+  lead_in_pace: F64 = 1.0,
   owed: F64 = 0.0,
 }
 
@@ -47,21 +53,24 @@ pub fn Demo.new(pattern: Pattern?) -> Demo {
 
 // The beat goes on undisturbed, so time 0 is the first strong click that leaves room to lead in,
 // and has no change of tempo waiting after it.
-pub fn Demo.joining(pattern: Pattern?, beat: Beat, now: F64) -> Demo {
+pub fn Demo.joining(pattern: Pattern?, beat: Beat, now: F64, limits: Thresholds) -> Demo {
   soonest = (beat.turns_by(now) - start_time / usual_turn_time).ceil().to_int_clamped(low: 0)
   first_click = max(soonest, beat.latest_change()) * beat.strokes
   (start, tempo) = (beat.time_of(first_click), beat.tempo_at(first_click))
-  origin = F64(start)
+  (origin, turn_time) = (F64(start), 60_000.0 / F64(tempo))
+  wait = origin - now + running_start
   var demo = Demo {
     session: Session(pattern, tempo: tempo),
-    time: now - origin,
-    turn_time: 60_000.0 / F64(tempo),
+    time: -wait,
+    turn_time,
     strokes: (pattern else Pattern.two).strokes,
     origin,
+    lead_in_pace: min(turn_time / wait, 1.0),
   }
 
   demo.session.set_beat_start(start)
   demo.take_hold()
+  demo.catch_up(now, limits)
   demo
 }
 
@@ -81,10 +90,9 @@ pub fn Demo.catch_up(edit self, now: F64, limits: Thresholds) {
   @advance(now - @origin - @time - @owed, limits)
 }
 
-// The hand leads in for a lap at most, since any more would be a whole turn with no buzz.
 fn Demo.hand(self) -> Point {
-  early = if @session.tempo is none { 0.0 } else { time_to_speed }
-  hand_at(max(@time + early, -@turn_time), @strokes, turn_time: @turn_time)
+  time = @time + (if @session.tempo is none { 0.0 } else { time_to_speed })
+  hand_at(if time < 0.0 { time * @lead_in_pace } else { time }, @strokes, turn_time: @turn_time)
 }
 
 // The hand drifts steadily round, with a smooth surge added at the start of each stroke. It leads

@@ -50,7 +50,7 @@ test "to a beat, every whole turn is in time, whenever it joins and though a fra
   beat = Beat(tempo, pattern.strokes, 5000)
   for twentieth in -2..=20 {
     var now = 5000.0 + F64(twentieth * 3000 / tempo)
-    var demo = Demo.joining(pattern, beat, now)
+    var demo = Demo.joining(pattern, beat, now, bridge.thresholds(5))
     while demo.time < 7.0 * demo.turn_time {
       now += if 7000.0 < now < 7020.0 { 700.0 } else { 17.0 }
       demo.catch_up(now, bridge.thresholds(5))
@@ -69,7 +69,7 @@ test "it waits for a change of tempo, and then keeps to the clicks that are hear
     var beat = Beat(from, pattern.strokes, 5000), now = 5000 + twentieth * 3000 / from
     beat.change_tempo(by_way_of, now - 300)
     beat.change_tempo(to, now)
-    var demo = Demo.joining(pattern, beat, F64(now))
+    var demo = Demo.joining(pattern, beat, F64(now), bridge.thresholds(5))
     expect demo.turn_time == 60_000.0 / F64(to) and demo.time > -3500.0
     while demo.time < 3.0 * demo.turn_time {
       now += 17
@@ -93,7 +93,7 @@ test "it keeps the wheel turning while it waits for any change of tempo, and the
 ) {
   var beat = Beat(from, pattern.strokes, 0), now = F64(joined_at)
   beat.change_tempo(to, joined_at)
-  var demo = Demo.joining(pattern, beat, now)
+  var demo = Demo.joining(pattern, beat, now, bridge.thresholds(5))
   while demo.time < 2.0 * demo.turn_time {
     now += 17.0
     demo.catch_up(now, bridge.thresholds(5))

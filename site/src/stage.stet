@@ -24,9 +24,14 @@ pub live fingering = demonstrated_fingering()
 
 pub fn start_demo() {
   player.let_go()
-  @has_joined_in = false
+  @has_joined_in = not melody.held.is_empty()
+  restart_crank()
+}
+
+// This leaves the melody with whoever has it.
+fn restart_crank() {
   @demonstration = match player.beat {
-    some(beat) => Demo.joining(player.pattern, beat, metronome.now)
+    some(beat) => Demo.joining(player.pattern, beat, metronome.now, saved.limits)
     none => Demo(player.pattern)
   }
 }
@@ -45,10 +50,9 @@ task run_demo {
   var last_frame = await Window.next_frame()
   loop {
     now = await Window.next_frame()
-    if not melody.held.is_empty() { @has_joined_in = true }
     limits = saved.limits
     if metronome.is_on and now - last_frame > longest_catch_up {
-      start_demo()
+      restart_crank()
     } else if edit @demonstration is some(running) {
       // If the beat is still waiting for the sound, so does the demonstration.
       if running.session.tempo is not none {
@@ -62,8 +66,20 @@ task run_demo {
   }
 }
 
+task notice_keys {
+  run while not melody.held.is_empty()
+
+  @has_joined_in = true
+}
+
 task follow_choices {
-  restart on player.pattern, metronome.is_on, player.beat, melody.tune
+  restart on player.pattern, metronome.is_on, melody.tune
 
   if @is_demonstrating { start_demo() }
+}
+
+task follow_beat {
+  restart on player.beat
+
+  if @is_demonstrating { restart_crank() }
 }
