@@ -102,3 +102,23 @@ test "it keeps the wheel turning while it waits for any change of tempo, and the
 
   expect demo.session.practice?.attempted == 2 and demo.session.practice?.timekeeping?.streak == 2
 }
+
+// At Two and 36, the fourth stroke begins at 2500 ms, which this hand reaches exactly.
+test "a step that lands just on the start of a stroke doesn't break off the turn" {
+  var beat = Beat(23, 2, 0)
+  beat.change_tempo(36, 913)
+  var demo = Demo.joining(Pattern.two, beat, 913.0, bridge.thresholds(5))
+  demo.catch_up(6000.0, bridge.thresholds(5))
+  expect demo.session.practice?.counted == 2
+}
+
+test "at any tempo, the hand only ever goes a little way onward in a millisecond" {
+  (strokes, turn_time) = (each(2..=4), 60_000.0 / F64(each(20..=50)))
+  bearings = List.filled_by(12_000, time => {
+    hand_at(F64(time), strokes, turn_time: turn_time).bearing_from(pad_center)
+  })
+
+  for i in 1..bearings.size {
+    expect 0.0 < (bearings[i] - bearings[i - 1]).floor_mod(360.0) < 2.0
+  }
+}
