@@ -103,8 +103,9 @@ fn hand_at(time: F64, strokes: Int, turn_time: F64 = usual_turn_time) -> Point {
   }
 
   stroke_time = turn_time / F64(strokes)
-  progress = min(time.floor_mod(stroke_time) / flick_time, 1.0)
-  flicks = (time / stroke_time).floor() + progress - (tau * progress).sin() / tau
+  stroke = (time / stroke_time).floor()
+  progress = min((time - stroke * stroke_time) / flick_time, 1.0)
+  flicks = stroke + progress - (tau * progress).sin() / tau
   drift = (360.0 - F64(strokes) * flick_degrees) * time / turn_time
   pad_center + polar(handle_radius, drift + flicks * flick_degrees - anticipation)
 }
