@@ -30,7 +30,7 @@ The proofs cover the rules behind the page, in calls that don't panic. Two thing
 - **Reading your hand.** From the pointer, the page estimates your center, where you are on the circle, how fast you're going, and where and when each flick began. The proofs take those estimates as true.
 - **The page around the rules.** That's passing on the pointer, the keys, the sliders and the frames, and all that's drawn, worded, played or stored.
 
-"The line" is where one turn ends and the next begins, 45° before the top. Your "pace" is your speed with any tremor taken out. REVIEWS.md has the bugs that are known.
+"The line" is where one turn ends and the next begins, 45° before the top. Your "pace" is your speed with any tremor taken out.
 
 **A buzz begins only above one speed, and ends only below a lower one or on letting go.** Crossing a threshold counts once it's more than a tremor could do. So to end a buzz, your pace has to drop below the midpoint of the two thresholds. To begin one, it has to rise above that midpoint, or above your slowest pace since the last buzz.
 - Proved: a buzz begins and ends just then, going by the estimates. At any one sensitivity, no speed within 12 turns a minute of the one that began or ended a buzz can undo that. A crank with no speed never buzzes.
@@ -40,8 +40,8 @@ The proofs cover the rules behind the page, in calls that don't panic. Two thing
 - Proved: one buzz begins at most, as long as the estimates all fit one steady pace, and never show a fast hand as standing still.
 - Only tested: that a steady hand gives such estimates, and so the promise itself. The tests try all kinds of such tremors.
 
-**A steady delay of up to 200 ms neither makes the bridge stutter nor costs you a turn.** A report's delay is the time from its stamp until it reaches the page. If that's steady or changes slowly, you get the buzzes, marks, verdicts and timings of a prompt pointer, only that much later. No report is held back, and wherever this page says how soon something follows a report, that counts from its arrival.
-- Proved: a frame takes none of the latest report's delay for silence, and doesn't touch the hand until 50 ms more have passed.
+**A steady delay of up to 200 ms neither makes the bridge stutter nor costs you a turn.** A report's delay is the time from its stamp until it reaches the page. If that's steady or changes slowly, you get the buzzes, marks, verdicts and timings of a prompt pointer, only that much later. No report is held back, and each promise here of how soon the page responds counts from a report's arrival.
+- Proved: no frame takes your hand to have stopped until 50 ms after its latest report arrived.
 - Only tested: the promise itself, by comparing all kinds of late hands with prompt ones, and that the built page measures the delay.
 
 **A buzz is marked and judged where the hand went above the upper threshold.** It's heard a moment later, since the speed is averaged over 60 ms. On a steady circle that the dial has found, with a pointer that reports 60 times a second or more, the mark is within 10° of that place. That holds for gentle and hard flicks, at any sensitivity and in either direction, but not for the sharpest from a dead stop.
@@ -119,6 +119,9 @@ It's also proved that the highest of the held keys is the note that's chosen, th
 - **A gentle flick can be heard later than that.** Above sensitivity 5, one from a pace near the lower threshold can still look just like a tremor after 20 ms. It's heard as soon as it can be told from one, which can be about 100 ms late on the small circle and 40 ms on the ring. It's still marked and timed where it began.
 - **A flick or a lull that's too slight to tell from a tremor may go unheard,** though the chart shows it crossing a threshold. A flick has to gain about 8 along the rim on the pace before it, which is 4° on the ring and 8° on the small circle. A lull has to lose as much to a hand at the middle speed.
 - **The bridge can sound before the circle is found.** For about the first half lap, the radius is a guess. A wide circle that starts near the middle of the pad can then read up to twice its speed, and buzz with no flick. That also happens when a small circle suddenly widens.
+- **A turn can be scored as a miss before its circle is found,** however well it's played. Hovering in from the pad's edge, or starting on a long oval, can cost the first turn, and a circle that shrinks a lot can cost two or more.
+- **A hand may wander by about a fifth of its circle's width in each turn.** At two seconds a turn, that's 22 a second on the ring and 11 on the small circle. The dial's center trails behind, so from about a quarter, flicks in the middle of their sectors can be called early or late, and turns are lost.
+- **A first counterclockwise turn may go unscored.** A new score expects you to go clockwise, and takes 40° to see that you don't. If you reach the line within that, the turn which starts there gets no verdict. The same goes for any later change of direction.
 - **50 ms of silence is the sign of a stop,** since a real stop mustn't ring on. A pointer that stops looks just like one whose reports are lost, so a silence of 100 ms in mid-buzz can split it into two, each heard and marked.
 - **A delay that suddenly grows is a silence too,** since that counts from the last report's arrival. At 60 reports a second, it can grow by 30 ms from one to the next. More looks like a stop, so from about 60 ms it can split a buzz in two, or spoil a flick, and cost you that turn. A steady delay of over 200 ms is followed like a shorter one, but isn't promised, and every buzz is heard that late.
 - **A move of more than about 10° after a silence is spread over all of it,** so a steady hand never buzzes there. But a flick whose reports are all lost may go unheard. And one from a dead stop is marked up to 30° late if it takes only 40 ms. At 30 reports a second, slower ones can be late or unheard too.
@@ -126,6 +129,8 @@ It's also proved that the highest of the held keys is the note that's chosen, th
 - **A click's time is when the browser says that it's heard,** which takes in the delay that it knows of in the sound's output. Some wireless headphones, televisions and browsers report too little, and then every habit reads behind by the difference. There's no setting to correct that. If the delay changes, a click or two may be out or missed. The instrument itself, and so "Show me", is still heard late by the whole delay.
 - **A very late output holds up a change of tempo.** If the browser reports a delay of more than 0.65 seconds as the beat starts, a click that the change would move may be on its way already. So that none is skipped, the half second then grows by the excess.
 - **Clicks are cued twelve ahead,** so a page that freezes for over three seconds can miss some. The rest keep their times.
+- **"Show me" can miss at sensitivity 9,** if you're keeping time at 41 or faster. Its lead-in is then fast enough to buzz, which costs its first turn. At Two, from 42 up, that buzz never ends and no turn counts.
+- **While "Show me" plays, "Your habits" are its own,** as are the turns and the runs in a row. Yours come back when it stops.
 - **The keyboard doesn't crank.** Without a pointer, you can play the melody over "Show me", but can't buzz or practice.
 
 ## Where the brief was silent

@@ -75,3 +75,7 @@ Two more bugs, both seen on the built page in Chromium. Neither loses saved data
 - An output delay that grows by 250 ms and shrinks again, and a clock that says the page has been open for 60 days. Seven minutes of "Show me" had 349 of 349 turns in time, and its memory stayed level.
 
 Nobody listened by ear, and I tried no other browser.
+
+## 2027-01-08, what became of those
+
+Bugs 1 to 4 are fixed. A rest now ends a run in time, and a change of tempo leaves the melody with the player. The owner left the rest as it is, and README.md gives the limits.

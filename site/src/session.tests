@@ -484,3 +484,44 @@ test "no mix of missed and late reports makes a steady hand buzz" (
 
   expect session.crank.turns.buzzes_begun == 0
 }
+
+// The center drifts through the middle three of seven turns, by this share of the circle's width in
+// each. Returns how many turns that costs.
+fn turns_lost_wandering(flicker: Flicker, share: F64, toward: Int) -> Int {
+  session = play_patchily(
+    flicker.pattern,
+    bridge.thresholds(5),
+    (8.0 * flicker.turn_time / frame_time).to_int_clamped(low: 0),
+    time => {
+      turns = (time / flicker.turn_time - 2.0).clamp(0.0, 3.0)
+      flicker.point_at(time) + polar(2.0 * flicker.radius * share * turns, F64(toward))
+    },
+    _ => false,
+  )
+
+  7 - (session.practice?.counted else 0)
+}
+
+test "a center may wander by a fifth of the circle's width in a turn, but not by a third" {
+  (radius, lap_time) = (each(55.0, handle_radius), each(1200.0, 2000.0, 3000.0))
+  ways = List.filled_by(12, i => 30 * i)
+  for pattern in Pattern.all {
+    flicker = Flicker { pattern, radius, turn_time: lap_time }
+    for way in ways { expect turns_lost_wandering(flicker, 0.2, way) == 0 }
+  }
+
+  four = Flicker { pattern: :four, radius, turn_time: lap_time }
+  expect ways.any(way => turns_lost_wandering(four, 0.33, way) > 0)
+}
+
+test "a first counterclockwise turn is scored only if it has over 40 degrees of lead-in" {
+  (sign, lead_in, attempted) = each((1, 25, 1), (-1, 25, 0), (-1, 50, 1))
+  var session = Session(Pattern.two)
+  session.take_hold(pad_center + polar(handle_radius, F64(sign * (-45 - lead_in))), 0.0)
+  for degrees in 1..=lead_in + 400 {
+    point = pad_center + polar(handle_radius, F64(sign * (degrees - 45 - lead_in)))
+    session.move_to(point, F64(degrees * 5), bridge.thresholds(5))
+  }
+
+  expect session.practice?.attempted == attempted
+}
