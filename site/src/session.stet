@@ -149,7 +149,7 @@ pub fn Session.move_to(edit self, point: Point, time: F64, limits: Thresholds, d
   claim @has_moved_since(old self)
   claim @has_followed_hand_since(old self, limits)
   claim @has_waited_under(if @crank.doubtful_onset is none { 61.0 } else { 111.0 }, time)
-  claim identical(@delay, delay)
+  claim identical(@delay, delay) and if @hand is some(hand) { not (hand.time() < time) }
 
   @delay = delay
   if edit @hand is some(hand) { hand.move_to(point, time) }
@@ -167,6 +167,7 @@ pub fn Session.wait_until(edit self, now: F64, limits: Thresholds) {
   claim @has_waited_under(111.0, now - old @delay)
 
   // However late the reports are, a hand can't seem to stop until 50 ms after the last one came.
+  claim identical(@delay, old @delay)
   claim if old @hand is some(hand) and now - old @delay - 50.0 <= hand.time() {
     identical(@hand, old @hand)
   }
