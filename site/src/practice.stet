@@ -51,6 +51,20 @@ pub spec fn Practice.carries_on(self, earlier: Practice) -> Bool {
     }
 }
 
+pub proof fn carries_on_twice(first: Practice, second: Practice, third: Practice) {
+  require second.carries_on(first) and third.carries_on(second)
+  require first.attempted <= second.attempted <= third.attempted
+  claim third.carries_on(first)
+
+  // A turn that's recent in the first and the third is recent in the second too.
+  prove every was in first.recent {
+    every now in third.recent {
+      now.number != was.number
+        or second.recent.get(was.number - 1 - second.attempted + second.recent.size) == was
+    }
+  }
+}
+
 spec fn whole_turns(turns: [Turn]) -> [Turn] { turns.filter(turn => turn.is_whole) }
 
 // How many turns in a row have counted, up to the last of these.

@@ -227,7 +227,11 @@ fn Session.follow_hand(edit self, time: F64, limits: Thresholds) {
     @listening_since = hand.time()
   }
 
+  spec midway = @practice
   @settle()
+  proof if old @practice is some(before) and midway is some(between) and @practice is some(after) {
+    practice.carries_on_twice(before, between, after)
+  }
 }
 
 fn Session.settle(edit self) {
