@@ -182,6 +182,12 @@ test "the melody stays hers through changes of tempo, until Show me is started a
   expect becomes_true(3s, () => heard().note == 9)
 }
 
+test "a tap that's over before the next frame takes the melody too" {
+  tab = show_me_in_time()
+  tab.press("k")
+  expect_unbroken(tab, 0, () => wait(3s))
+}
+
 type Choice = key(is_faster: Bool) | slider(Tempo)
 type Choices = List<(Choice, u8)> where it.size <= 4
 
