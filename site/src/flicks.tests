@@ -10,6 +10,13 @@ pub data Flick { degrees: F64, duration: F64 }
 pub const ordinary = Flick { degrees: 50.0, duration: 130.0 }
 pub const hard = Flick { degrees: 70.0, duration: 100.0 }
 
+// The degrees that it has added by this long after its start. The demonstration has a curve of its
+// own, which these tests mustn't share.
+pub fn Flick.added_after(self, time: F64) -> F64 {
+  progress = (time / @duration).clamp(0.0, 1.0)
+  (progress - (tau * progress).sin() / tau) * @degrees
+}
+
 // The flicks are evenly spaced, and the first starts at time 0, `first` degrees past the top. A
 // sign of -1 gives the mirror image.
 pub data Flicker {
@@ -22,6 +29,10 @@ pub data Flicker {
   radius: F64 = handle_radius,
 }
 
+// A hand that rests at the top, and flicks at time 0. Its turn takes days, so it has no pace to
+// speak of and its next flick never comes.
+pub fn from_rest(flick: Flick) -> Flicker { Flicker { pattern: :two, flick, turn_time: 1e9 } }
+
 fn Flicker.stroke_time(self) -> F64 { @turn_time / F64(@pattern.strokes) }
 
 fn Flicker.pace(self) -> F64 {
@@ -31,9 +42,8 @@ fn Flicker.pace(self) -> F64 {
 // Degrees past the top, counting every lap.
 pub fn Flicker.angle_at(self, time: F64) -> F64 {
   stroke = (time / @stroke_time()).floor()
-  progress = min((time - stroke * @stroke_time()) / @flick.duration, 1.0)
-  flicks = stroke + progress - (tau * progress).sin() / tau
-  @first + @pace() * time + flicks * @flick.degrees
+  added = stroke * @flick.degrees + @flick.added_after(time - stroke * @stroke_time())
+  @first + @pace() * time + added
 }
 
 pub fn Flicker.point_at(self, time: F64) -> Point {

@@ -1,5 +1,6 @@
 import random
 import ./geometry { polar }
+import ./paths { in_whole_pixels }
 
 const guess = Point { x: 260.0, y: 240.0 }
 
@@ -9,8 +10,7 @@ fn follow(path: fn(F64) -> Point) -> (Hand, List<Int>) {
   var hand = Hand(path(0.0), 0.0, guess), speeds = List<Int>()
   for frame in 1..=360 {
     seconds = F64(frame) / 60.0
-    point = path(seconds)
-    hand.move_to(Point { x: point.x.round(), y: point.y.round() }, seconds * 1000.0)
+    hand.move_to(in_whole_pixels(path(seconds)), seconds * 1000.0)
     hand.wait_until(seconds * 1000.0 + 5.0)
     if seconds > 2.0 { speeds.push(hand.speed()) }
   }

@@ -3,9 +3,10 @@ import math { tau }
 import ./beat { Tempo }
 import ./bridge
 import ./flicks { ordinary }
-import ./geometry { Point, polar }
+import ./geometry { Point }
+import ./paths { on_ring }
 import ./pattern { Pattern }
-import ./session { Session, handle_radius, pad_center }
+import ./session { Session }
 
 const lead_in = 1500.0
 
@@ -53,9 +54,7 @@ fn Rhythm.angle_at(self, time: F64) -> F64 {
   var flick = @times.size - 1
   while time < @start_of(flick) { flick -= 1 }
   since = time - @start_of(flick)
-  progress = min(since / ordinary.duration, 1.0)
-  added = (progress - (tau * progress).sin() / tau) * ordinary.degrees
-  @past + F64(flick) * @spacing() + @pace(flick) * since + added
+  @past + F64(flick) * @spacing() + @pace(flick) * since + ordinary.added_after(since)
 }
 
 // A pointer's reports, at 60 a second, from the lead-in until the last turn's verdict is due.
@@ -63,7 +62,7 @@ pub fn Rhythm.reports(self) -> List<(F64, Point)> {
   last_line = F64(@times.size) * @spacing() - 45.0
   var reports = List<(F64, Point)>(), time = @start_of(0) - lead_in
   while @angle_at(time - 150.0) < last_line {
-    reports.push((time, pad_center + polar(handle_radius, F64(@sign) * @angle_at(time))))
+    reports.push((time, on_ring(F64(@sign) * @angle_at(time))))
     time += 1000.0 / 60.0
   }
 

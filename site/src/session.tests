@@ -1,7 +1,8 @@
 import random
 import ./bridge { Sensitivity }
-import ./flicks { Flick, Flicker, hard, ordinary }
+import ./flicks { Flick, Flicker, from_rest, hard, ordinary }
 import ./geometry { polar }
+import ./paths { in_whole_pixels, on_ring, steady_hand }
 import ./practice { Attempt }
 import ./turns { Bearing, Direction }
 
@@ -52,8 +53,7 @@ test "a tremor of a pixel either way doesn't make a buzz stutter on the dial's r
     // A flick of 30 degrees sets off the buzz.
     angle = F64(limits.start + limits.stop) / 2.0 * 0.006 * time + min(time, 60.0) / 2.0
     tremor = Point { x: (F64(hertz) * 0.36 * time).to_radians().sin() }
-    point = pad_center + polar(handle_radius, angle) + tremor
-    session.move_to(Point { x: point.x.round(), y: point.y.round() }, time, limits)
+    session.move_to(in_whole_pixels(on_ring(angle) + tremor), time, limits)
     expect frame < 4 or session.crank.is_buzzing
   }
 
@@ -62,9 +62,9 @@ test "a tremor of a pixel either way doesn't make a buzz stutter on the dial's r
 
 test "scrubbing back and forth buzzes, but never makes a whole turn" {
   var session = Session(Pattern.two)
-  session.take_hold(pad_center + polar(110.0, 0.0), 0.0)
+  session.take_hold(on_ring(0.0), 0.0)
   for frame in 1..600 {
-    point = pad_center + polar(110.0, 150.0 * (F64(frame) / 10.0).sin())
+    point = on_ring(150.0 * (F64(frame) / 10.0).sin())
     session.move_to(point, F64(frame * 16), bridge.thresholds(5))
   }
 
@@ -128,8 +128,7 @@ test "flicks at each quarter count near the pad's edges, once the circle is foun
   var session = Session(Pattern.four)
   session.take_hold(flicker.point_at(0.0), 0.0)
   for time in flicker.reports(7, each(60, 125), overrun: 130) {
-    point = flicker.point_at(time)
-    session.move_to(Point { x: point.x.round(), y: point.y.round() }, time, bridge.thresholds(5))
+    session.move_to(in_whole_pixels(flicker.point_at(time)), time, bridge.thresholds(5))
   }
 
   expect (session.practice?.streak else 0) >= 6
@@ -183,7 +182,7 @@ test "a verdict comes within 0.15 seconds and stays, whether the hand stops, goe
   // The line was crossed at most one frame ago, and nine frames are 0.15 seconds.
   for frame in 1..=20 {
     time = hand.time() + F64(frame) * 1000.0 / 60.0
-    point = pad_center + polar(110.0, F64(hand.bearing()) + degrees_per_frame * F64(frame))
+    point = on_ring(F64(hand.bearing()) + degrees_per_frame * F64(frame))
     if degrees_per_frame != 0.0 { session.move_to(point, time, bridge.thresholds(5)) }
     session.wait_until(time, bridge.thresholds(5))
     if frame >= 8 {
@@ -282,9 +281,7 @@ test "a pointer that reports whole pixels is marked as truly" (
   for flick in [Flick { degrees: 35.0, duration: 150.0 }, ordinary, hard] {
     flicker = Flicker { pattern, flick, first: F64(first), sign: direction.sign }
     for rate in [60, 125, 1000] {
-      expect_true_marks(flicker, bridge.thresholds(sensitivity), rate, point => {
-        Point { x: point.x.round(), y: point.y.round() }
-      })
+      expect_true_marks(flicker, bridge.thresholds(sensitivity), rate, in_whole_pixels)
     }
   }
 }
@@ -339,11 +336,6 @@ fn play_patchily(
   }
 
   session
-}
-
-// A hand that leaves the top at time 0, at this many turns a minute.
-fn steady_hand(speed: Int, time: F64) -> Point {
-  pad_center + polar(handle_radius, F64(speed) * 360.0 * time / 60_000.0)
 }
 
 test "a steady hand below the threshold never buzzes, however many reports in a row are missed" {
@@ -426,9 +418,8 @@ test "a long silence ends a buzz as a stop would, and the buzz that follows has 
 }
 
 test "a flick from a standstill sounds as soon as its reports show that it's fast enough" {
-  // This hand has no pace of its own to speak of, and flicks at time 0. An ordinary flick then
-  // needs a sensitivity of 3.
-  flicker = Flicker { pattern: :two, flick: each(ordinary, hard), turn_time: 1e9 }
+  // With no pace to add to, an ordinary flick needs a sensitivity of 3.
+  flicker = from_rest(each(ordinary, hard))
   limits = bridge.thresholds(each(3..10))
   phase = each(1.0, 6.0, 11.0, 16.0)
   var session = Session(none)
@@ -517,9 +508,9 @@ test "a center may wander by a fifth of the circle's width in a turn, but not by
 test "a first counterclockwise turn is scored only if it has over 40 degrees of lead-in" {
   (sign, lead_in, attempted) = each((1, 25, 1), (-1, 25, 0), (-1, 50, 1))
   var session = Session(Pattern.two)
-  session.take_hold(pad_center + polar(handle_radius, F64(sign * (-45 - lead_in))), 0.0)
+  session.take_hold(on_ring(F64(sign * (-45 - lead_in))), 0.0)
   for degrees in 1..=lead_in + 400 {
-    point = pad_center + polar(handle_radius, F64(sign * (degrees - 45 - lead_in)))
+    point = on_ring(F64(sign * (degrees - 45 - lead_in)))
     session.move_to(point, F64(degrees * 5), bridge.thresholds(5))
   }
 

@@ -1,34 +1,12 @@
 // Hands that tremble, as a pointer reports them in whole units. Times are in milliseconds.
 import ./bridge { Sensitivity, Thresholds }
-import ./flicks { Flick, Flicker, hard, ordinary }
-import ./geometry { Point, polar }
+import ./flicks { Flick, Flicker, from_rest, hard, ordinary }
+import ./geometry { Point }
+import ./paths { Sway, Tremor, no_tremor, small_radius }
 import ./pattern { Pattern }
 import ./practice { Practice }
-import ./session { Session, handle_radius, pad_center }
-import ./turns { Bearing, Direction }
-
-const small_radius = 55.0
-
-// Which way a tremor goes: toward a bearing and back, with the circle, or round a loop of its own.
-type Sway = straight(Bearing) | along_rim | across_rim | looping(Direction)
-
-// A sine wave, `size` either way.
-data Tremor { size: F64, hertz: F64 = 8.0, sway: Sway = :straight(90) }
-
-// The report of a hand that's `angle` degrees round a circle in the middle of the pad.
-fn Tremor.report(self, radius: F64, angle: F64, time: F64) -> Point {
-  phase = 0.36 * @hertz * time
-  swing = @size * phase.to_radians().sin()
-  offset = match @sway {
-    :straight(bearing) => polar(swing, F64(bearing))
-    :along_rim => polar(swing, angle + 90.0)
-    :across_rim => polar(swing, angle)
-    :looping(direction) => polar(@size, F64(direction.sign) * phase)
-  }
-
-  point = pad_center + polar(radius, angle) + offset
-  Point { x: point.x.round(), y: point.y.round() }
-}
+import ./session { Session, handle_radius }
+import ./turns { Direction }
 
 // Follows a path from time 0 to `end`, with a frame after each report, and calls `watch` after
 // that.
@@ -60,7 +38,7 @@ fn steady_buzzes(limits: Thresholds, rate: Int, speed: F64, radius: F64, tremor:
     limits,
     rate,
     warm_up + 10_000.0,
-    time => tremor.report(radius, speed * 0.006 * time, time),
+    time => tremor.point_at(radius, speed * 0.006 * time, time),
     (time, now) => {
       if time <= warm_up { earlier = now.crank.turns.buzzes_begun }
     },
@@ -121,9 +99,7 @@ test "whatever pace a trembling hand keeps after a flick, the flick's buzz is it
 ) {
   limits = bridge.thresholds(sensitivity)
   tremor = Tremor { size: 3.0, hertz: F64(hertz) / 10.0, sway }
-
-  // This hand has no pace of its own to speak of, and flicks at time 0.
-  flicker = Flicker { pattern: :two, turn_time: 1e9 }
+  flicker = from_rest(ordinary)
   for speed in 15..limits.start + 5 by 4 {
     warm_up = 120_000.0 / F64(speed)
     var session = Session(none), earlier = 0
@@ -134,7 +110,7 @@ test "whatever pace a trembling hand keeps after a flick, the flick's buzz is it
       warm_up + 3000.0,
       time => {
         angle = F64(speed) * 0.006 * time + flicker.angle_at(max(time - warm_up, 0.0))
-        tremor.report(small_radius, angle, time)
+        tremor.point_at(small_radius, angle, time)
       },
       (time, now) => {
         if time <= warm_up + flicker.flick.duration { earlier = now.crank.turns.buzzes_begun }
@@ -164,7 +140,7 @@ test "a trembling hand that's well above the threshold buzzes, and one that's be
     time => {
       since = max(time - 5000.0, 0.0)
       fast_time = 1000.0 * (since / 2000.0).floor() + min(since.floor_mod(2000.0), 1000.0)
-      tremor.report(small_radius, slow * time + (fast - slow) * fast_time, time)
+      tremor.point_at(small_radius, slow * time + (fast - slow) * fast_time, time)
     },
     (time, now) => {
       if time > 5000.0 and time.floor_mod(1000.0) > 600.0 {
@@ -182,7 +158,7 @@ fn play_six(flicker: Flicker, tremor: Tremor, sensitivity: Sensitivity) -> Pract
     bridge.thresholds(sensitivity),
     each(60, 125),
     8.0 * flicker.turn_time + 100.0,
-    time => tremor.report(flicker.radius, flicker.angle_at(time), time),
+    time => tremor.point_at(flicker.radius, flicker.angle_at(time), time),
     (_, _) => {},
   )
 
@@ -202,7 +178,7 @@ test "a trembling hand's flicks count on the small circle" {
 }
 
 test "quick flicks at each quarter count, and are marked where they began" {
-  practice = play_six(quick_four, Tremor { size: 0.0 }, 5)
+  practice = play_six(quick_four, no_tremor, 5)
   expect practice.streak >= 6
   for attempt in practice.recent {
     for i, buzz in attempt.turn.buzzes { expect (buzz.from - 45 - (5 + 90 * i)).abs() <= 10 }
@@ -222,7 +198,7 @@ fn expect_prompt_buzzes(flicker: Flicker, limits: Thresholds, rate: Int) {
     limits,
     rate,
     4.0 * flicker.turn_time,
-    time => Tremor { size: 0.0 }.report(flicker.radius, flicker.angle_at(time), time),
+    time => no_tremor.point_at(flicker.radius, flicker.angle_at(time), time),
     (time, now) => {
       (was_plain, was_real) = (plain, real)
       plain = buzzes_plainly(plain, now.crank.speed, limits)
@@ -271,7 +247,7 @@ test "an ordinary or hard flick is timed within 20 ms of when the hand passed th
     flicker = Flicker { pattern, flick, sign: direction.sign, turn_time: F64(turn_time) }
     for (size, per_second) in [(small_radius, 60), (F64(radius), rate)] {
       sized = Flicker { ..flicker, radius: size }
-      expect_true_times(sized, Tremor { size: 0.0 }, sensitivity, per_second)
+      expect_true_times(sized, no_tremor, sensitivity, per_second)
     }
   }
 }
@@ -297,7 +273,7 @@ fn expect_true_times(flicker: Flicker, tremor: Tremor, sensitivity: Sensitivity,
     limits,
     rate,
     5.0 * flicker.turn_time + 100.0,
-    time => tremor.report(flicker.radius, F64(flicker.sign) * flicker.angle_at(time), time),
+    time => tremor.point_at(flicker.radius, F64(flicker.sign) * flicker.angle_at(time), time),
     (_, _) => {},
   )
 
@@ -326,7 +302,7 @@ test "a hand that stops dead rings for at most 60 ms after its speed has fallen"
   speed = F64(limits.stop) + 1.5 * F64(share)
 
   // The hand warms up at 30 turns a minute, and flicks into its last speed.
-  flicker = Flicker { pattern: :two, flick: hard, turn_time: 1e9 }
+  flicker = from_rest(hard)
   var session = Session(none)
   end = 4050.0 + F64(wait)
   follow(
@@ -337,7 +313,7 @@ test "a hand that stops dead rings for at most 60 ms after its speed has fallen"
     time => {
       since = max(time - 4000.0, 0.0)
       angle = 0.18 * (time - since) + speed * 0.006 * since + flicker.angle_at(since)
-      Tremor { size: 0.0 }.report(small_radius, angle, time)
+      no_tremor.point_at(small_radius, angle, time)
     },
     (_, _) => {},
   )
@@ -361,7 +337,7 @@ test "the chart shows each of a trembling hand's buzzes from one threshold to th
     limits,
     each(60, 125),
     6000.0,
-    time => Tremor { size: 3.0 }.report(small_radius, quick_four.angle_at(time), time),
+    time => Tremor { size: 3.0 }.point_at(small_radius, quick_four.angle_at(time), time),
     (_, _) => {},
   )
 
