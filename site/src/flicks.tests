@@ -1,5 +1,6 @@
 // A made-up hand on a steady circle, whose motion is known exactly. Times are in milliseconds.
 import math { tau }
+import ./feeds { Report, reports_at }
 import ./geometry { Point, polar }
 import ./pattern { Pattern }
 import ./session { handle_radius, pad_center }
@@ -67,11 +68,12 @@ pub fn Flicker.passed_speed_at(self, speed: Int, time: F64) -> F64? {
   @angle_at(try @passed_speed_when(speed, time))
 }
 
-// The times of a pointer's reports, from the end of the first flick, through a lead-in and this
-// many whole turns. They go on for `overrun` milliseconds after the first one past the last line.
-pub fn Flicker.reports(self, turns: Int, per_second: Int, overrun: Int = 0) -> List<F64> {
+// A pointer's reports, from the end of the first flick, through a lead-in and this many whole turns.
+// They go on for `overrun` milliseconds after the first one past the last line.
+pub fn Flicker.reports(self, turns: Int, per_second: Int, overrun: Int = 0) -> List<Report> {
   gap = 1000.0 / F64(per_second)
   var count = 0
   while @angle_at(@flick.duration + F64(count) * gap) < 315.0 + 360.0 * F64(turns) { count += 1 }
-  List.filled_by(count + 1 + overrun * per_second / 1000, i => @flick.duration + F64(i) * gap)
+  count += 1 + overrun * per_second / 1000
+  reports_at(List.filled_by(count, i => @flick.duration + F64(i) * gap), time => @point_at(time))
 }

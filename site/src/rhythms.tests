@@ -1,9 +1,8 @@
 // A made-up hand that flicks at given times, on the ring. Times are in milliseconds.
 import math { tau }
 import ./beat { Tempo }
-import ./bridge
+import ./feeds { Report, frame_after_each, frame_time }
 import ./flicks { ordinary }
-import ./geometry { Point }
 import ./paths { on_ring }
 import ./pattern { Pattern }
 import ./session { Session }
@@ -57,31 +56,31 @@ fn Rhythm.angle_at(self, time: F64) -> F64 {
   @past + F64(flick) * @spacing() + @pace(flick) * since + ordinary.added_after(since)
 }
 
-// A pointer's reports, at 60 a second, from the lead-in until the last turn's verdict is due.
-pub fn Rhythm.reports(self) -> List<(F64, Point)> {
+// A pointer's reports, at 60 a second, from the lead-in until the last turn's verdict is due. The
+// rhythm's time 0 is stamped `zero`.
+pub fn Rhythm.reports(self, zero: Int) -> List<Report> {
   last_line = F64(@times.size) * @spacing() - 45.0
-  var reports = List<(F64, Point)>(), time = @start_of(0) - lead_in
+  var reports = List<Report>(), time = @start_of(0) - lead_in
   while @angle_at(time - 150.0) < last_line {
-    reports.push((time, on_ring(F64(@sign) * @angle_at(time))))
-    time += 1000.0 / 60.0
+    reports.push(Report { time: F64(zero) + time, point: on_ring(F64(@sign) * @angle_at(time)) })
+    time += frame_time
   }
 
   reports
 }
 
-// Takes hold and plays, with the rhythm's time 0 at `zero`.
+// Plays those reports, and chooses each tempo as its time comes.
 pub fn Rhythm.play_in(self, edit session: Session, zero: Int) {
-  var chosen = 0
-  for i, (time, point) in @reports() {
-    while @tempos.get(chosen) is some((due, tempo)) and F64(due) <= time {
-      session.change_tempo(tempo, zero + due)
-      chosen += 1
-    }
-
-    if i == 0 { session.take_hold(point, F64(zero) + time) }
-    session.move_to(point, F64(zero) + time, bridge.thresholds(5))
-    session.wait_until(F64(zero) + time + 4.0, bridge.thresholds(5))
+  reports = @reports(zero)
+  var played = 0
+  for (time, tempo) in @tempos {
+    due = reports.partition_point(report => report.time < F64(zero + time))
+    frame_after_each(reports[played..due], pause: 4.0).play_in(edit session)
+    session.change_tempo(tempo, zero + time)
+    played = due
   }
+
+  frame_after_each(reports[played..], pause: 4.0).play_in(edit session)
 }
 
 // Plays to a beat that began at time 1234, from its strong click a minute later.

@@ -1,5 +1,6 @@
 import random
 import ./bridge { Sensitivity }
+import ./feeds { Report, frame_time, rounded, without_frames }
 import ./flicks { Flick, Flicker, from_rest, hard, ordinary }
 import ./geometry { polar }
 import ./paths { in_whole_pixels, on_ring, steady_hand }
@@ -92,14 +93,7 @@ test "wide, steady circles are found and scored, though the hand fidgeted first"
 }
 
 fn play(flicker: Flicker, turns: Int, overrun: Int = 0) -> Session {
-  times = flicker.reports(turns, each(60, 125), overrun: overrun)
-  var session = Session(flicker.pattern)
-  session.take_hold(flicker.point_at(times[0]), times[0])
-  for time in times {
-    session.move_to(flicker.point_at(time), time, bridge.thresholds(5))
-  }
-
-  session
+  without_frames(flicker.reports(turns, each(60, 125), overrun: overrun)).play(flicker.pattern)
 }
 
 // Plays on until the sixth turn's verdict is due.
@@ -125,12 +119,9 @@ test "flicks at each quarter count, in either direction" {
 test "flicks at each quarter count near the pad's edges, once the circle is found" {
   (x, y, radius) = each((260.0, 337.0, 78.0), (410.0, 225.0, 78.0), (65.0, 65.0, 55.0))
   flicker = Flicker { pattern: :four, center: Point { x, y }, radius }
-  var session = Session(Pattern.four)
-  session.take_hold(flicker.point_at(0.0), 0.0)
-  for time in flicker.reports(7, each(60, 125), overrun: 130) {
-    session.move_to(in_whole_pixels(flicker.point_at(time)), time, bridge.thresholds(5))
-  }
-
+  press = Report { time: 0.0, point: flicker.point_at(0.0) }
+  moves = flicker.reports(7, each(60, 125), overrun: 130)
+  session = without_frames([press] + rounded(moves)).play(Pattern.four)
   expect (session.practice?.streak else 0) >= 6
 }
 
@@ -210,21 +201,20 @@ test "a buzz sounds at the first report that takes the last 60 ms above the thre
 // Compares each turn that's judged with what the hand really did, once the dial has had two laps to
 // find the circle. A turn has to have the next buzzes that were heard, each marked between its own
 // lines, and within 10 degrees of where the hand went above the threshold.
-fn expect_true_marks(flicker: Flicker, limits: Thresholds, rate: Int, report: fn(Point) -> Point) {
-  times = flicker.reports(5, rate)
-  var session = Session(flicker.pattern), onsets = List<F64?>(), marked = List<Int>(), turns = 0
-  session.take_hold(report(flicker.point_at(times[0])), times[0])
-  for time in times {
-    (was_buzzing, attempted) = (session.crank.is_buzzing, session.practice?.attempted)
-    session.move_to(report(flicker.point_at(time)), time, limits)
-    if session.crank.is_buzzing and not was_buzzing {
-      onsets.push(flicker.passed_speed_at(limits.start, time))
-    }
+fn expect_true_marks(flicker: Flicker, limits: Thresholds, rate: Int, is_rounded: Bool = false) {
+  exact = flicker.reports(5, rate)
+  feed = without_frames(if is_rounded { rounded(exact) } else { exact })
+  var session = Session(flicker.pattern), is_buzzing = false, attempted = 0
+  var onsets = List<F64?>(), marked = List<Int>(), turns = 0
+  feed.watch(edit session, limits, (time, latest) => {
+    was_buzzing = replace(edit is_buzzing, latest.crank.is_buzzing)
+    if is_buzzing and not was_buzzing { onsets.push(flicker.passed_speed_at(limits.start, time)) }
 
+    attempted_before = replace(edit attempted, latest.practice?.attempted else 0)
     laps = ((flicker.angle_at(time) + 46.0) / 360.0).floor()
-    if laps < 3.0 or session.practice?.attempted == attempted { continue }
+    if laps < 3.0 or attempted == attempted_before { return }
     turns += 1
-    attempt = session.practice?.recent.last() else panic("no turn was kept")
+    attempt = latest.practice?.recent.last() else panic("no turn was kept")
     for buzz in attempt.turn.buzzes {
       onset = onsets[buzz.number] else panic("it buzzed below the threshold")
       error = 360.0 * (laps - 1.0) + F64(buzz.from - 45) - onset
@@ -232,7 +222,7 @@ fn expect_true_marks(flicker: Flicker, limits: Thresholds, rate: Int, report: fn
       expect buzz.from >= 0
       marked.push(buzz.number)
     }
-  }
+  })
 
   expect turns >= 2
   expect marked == List.filled_by(marked.size, i => marked[0] + i)
@@ -267,7 +257,7 @@ test "any flick on any steady circle is marked where it passed the threshold" (
 
   for sensitivity in 1..=9 {
     for per_second in [60, rate] {
-      expect_true_marks(flicker, bridge.thresholds(sensitivity), per_second, point => point)
+      expect_true_marks(flicker, bridge.thresholds(sensitivity), per_second)
     }
   }
 }
@@ -281,7 +271,7 @@ test "a pointer that reports whole pixels is marked as truly" (
   for flick in [Flick { degrees: 35.0, duration: 150.0 }, ordinary, hard] {
     flicker = Flicker { pattern, flick, first: F64(first), sign: direction.sign }
     for rate in [60, 125, 1000] {
-      expect_true_marks(flicker, bridge.thresholds(sensitivity), rate, in_whole_pixels)
+      expect_true_marks(flicker, bridge.thresholds(sensitivity), rate, is_rounded: true)
     }
   }
 }
@@ -297,7 +287,7 @@ test "a buzz that's in doubt at the line is marked in its own turn, or isn't hea
   rate = each(60, 125)
   for first in 260..320 {
     flicker = Flicker { pattern: :two, flick: swell, first: F64(first), radius: 55.0 }
-    expect_true_marks(flicker, bridge.thresholds(9), rate, point => point)
+    expect_true_marks(flicker, bridge.thresholds(9), rate)
   }
 }
 
@@ -315,8 +305,6 @@ test "a turn waits for a buzz that's briefly in doubt" {
     expect session.crank.turns.buzzes_begun == earlier + 4
   }
 }
-
-const frame_time = 1000.0 / 60.0
 
 // Follows a path for this many frames. The pointer reports just before each frame, unless
 // `is_missed` says otherwise.
