@@ -1,7 +1,8 @@
 // A made-up hand on a steady circle, whose motion is known exactly. Times are in milliseconds.
 import math { tau }
-import ./feeds { Report, reports_at }
+import ./feeds { Report, reports_at, times_until }
 import ./geometry { Point, polar }
+import ./paths { Tremor }
 import ./pattern { Pattern }
 import ./session { handle_radius, pad_center }
 
@@ -28,6 +29,12 @@ pub data Flicker {
   turn_time: F64 = 2000.0,
   center: Point = pad_center,
   radius: F64 = handle_radius,
+}
+
+pub const quick_four = Flicker {
+  pattern: :four,
+  flick: Flick { degrees: 45.0, duration: 100.0 },
+  turn_time: 1200.0,
 }
 
 // A hand that rests at the top, and flicks at time 0. Its turn takes days, so it has no pace to
@@ -76,4 +83,11 @@ pub fn Flicker.reports(self, turns: Int, per_second: Int, overrun: Int = 0) -> L
   while @angle_at(@flick.duration + F64(count) * gap) < 315.0 + 360.0 * F64(turns) { count += 1 }
   count += 1 + overrun * per_second / 1000
   reports_at(List.filled_by(count, i => @flick.duration + F64(i) * gap), time => @point_at(time))
+}
+
+// Its reports from time 0 to `end`, in whole pixels and with this tremor, in the middle of the pad.
+pub fn Flicker.trembling(self, tremor: Tremor, end: F64, per_second: Int) -> List<Report> {
+  reports_at(times_until(end, per_second), time => {
+    tremor.point_at(@radius, F64(@sign) * @angle_at(time), time)
+  })
 }

@@ -19,6 +19,8 @@ pub type Sway = straight(Bearing) | along_rim | across_rim | looping(Direction)
 // A sine wave, `size` either way.
 pub data Tremor { size: F64, hertz: F64 = 8.0, sway: Sway = :straight(90) }
 
+pub type HertzTenths = Int where 40 <= it <= 120
+
 pub const no_tremor = Tremor { size: 0.0 }
 
 // The whole pixel that a hand is at, `angle` degrees round a circle in the middle of the pad.

@@ -1,9 +1,9 @@
 import random
 import ./bridge { Sensitivity }
 import ./feeds { Report, frame_time, rounded, without_frames }
-import ./flicks { Flick, Flicker, from_rest, hard, ordinary }
+import ./flicks { Flick, Flicker, hard, ordinary }
 import ./geometry { polar }
-import ./paths { in_whole_pixels, on_ring, steady_hand }
+import ./paths { on_ring, steady_hand }
 import ./practice { Attempt }
 import ./turns { Bearing, Direction }
 
@@ -40,25 +40,6 @@ test "a rough hand that never flicks never buzzes" {
   session = play_roughly(:two, each(0..8), 0.0)
   expect session.crank.turns.buzzes_begun == 0
   expect session.practice?.attempted == 9 and session.practice?.counted == 0
-}
-
-// Halfway between the thresholds is where the least tremor would reach them both.
-test "a tremor of a pixel either way doesn't make a buzz stutter on the dial's ring" {
-  limits = bridge.thresholds(each(1..10))
-  hertz = each(4..=12)
-  var session = Session(none)
-  session.take_hold(steady_hand(0, 0.0), 0.0)
-  for frame in 1..240 {
-    time = F64(frame) * frame_time
-
-    // A flick of 30 degrees sets off the buzz.
-    angle = F64(limits.start + limits.stop) / 2.0 * 0.006 * time + min(time, 60.0) / 2.0
-    tremor = Point { x: (F64(hertz) * 0.36 * time).to_radians().sin() }
-    session.move_to(in_whole_pixels(on_ring(angle) + tremor), time, limits)
-    expect frame < 4 or session.crank.is_buzzing
-  }
-
-  expect session.crank.turns.buzzes_begun == 1
 }
 
 test "scrubbing back and forth buzzes, but never makes a whole turn" {
@@ -180,22 +161,6 @@ test "a verdict comes within 0.15 seconds and stays, whether the hand stops, goe
       expect session.practice?.recent == [Attempt { number: 1, turn: shown, verdict: :counted }]
     }
   }
-}
-
-test "a buzz sounds at the first report that takes the last 60 ms above the threshold" {
-  flicker = Flicker { pattern: :four, flick: each(Flick { ..ordinary, degrees: 55.0 }, hard) }
-  limits = bridge.thresholds(each(1..10))
-  var session = Session(none)
-  session.take_hold(flicker.point_at(-100.0), 0.0)
-  for report in 1..30 {
-    time = F64(report * 10 - 100)
-    session.move_to(flicker.point_at(time), time + 100.0, limits)
-    speed = (flicker.angle_at(time) - flicker.angle_at(time - 60.0)) / 0.36
-    expect session.crank.is_buzzing == (speed.round() > F64(limits.start))
-    if session.crank.is_buzzing { break }
-  }
-
-  expect session.crank.is_buzzing
 }
 
 // Compares each turn that's judged with what the hand really did, once the dial has had two laps to
@@ -403,34 +368,6 @@ test "a long silence ends a buzz as a stop would, and the buzz that follows has 
 
   expect session.log.buzzes().size == buzzes
   expect session.crank.turns.current.buzzes.size == buzzes
-}
-
-test "a flick from a standstill sounds as soon as its reports show that it's fast enough" {
-  // With no pace to add to, an ordinary flick needs a sensitivity of 3.
-  flicker = from_rest(each(ordinary, hard))
-  limits = bridge.thresholds(each(3..10))
-  phase = each(1.0, 6.0, 11.0, 16.0)
-  var session = Session(none)
-  session.take_hold(flicker.point_at(-500.0), -500.0)
-  for frame in -30..10 {
-    time = F64(frame) * frame_time + phase
-    if time > 0.0 { session.move_to(flicker.point_at(time), time, limits) }
-    session.wait_until(time + 4.0, limits)
-    if session.crank.is_buzzing {
-      speed = (flicker.angle_at(time) - flicker.angle_at(time - 60.0)) / 0.36
-      expect speed.round() > F64(limits.start)
-      break
-    }
-
-    // Nothing says when the move up to the first report was made, so that one needn't count.
-    known_speed = (flicker.angle_at(time) - flicker.angle_at(max(time - 60.0, phase))) / 0.36
-    expect known_speed.round() <= F64(limits.start)
-  }
-
-  onset = flicker.passed_speed_at(limits.start, 200.0) else panic("the flick is too gentle")
-  expect (F64(session.crank.turns.current.buzzes[0].from - 45) - onset).abs() <= 10.0
-  passed = flicker.passed_speed_when(limits.start, 200.0) else panic("the flick is too gentle")
-  expect F64(session.crank.turns.current.buzzes[0].time).is_near(passed, 20.0)
 }
 
 // The pointer reports for some milliseconds, and then misses its reports for some more. At the
