@@ -1,4 +1,5 @@
 import ./bridge { Motion, Speed }
+import ./practice { Practice }
 import ./turns { Bearing, Buzz, Onset, Position, Turn }
 
 // A whole clockwise turn, with a buzz at each of these positions.
@@ -24,3 +25,13 @@ pub fn turn_at(times: [Int]) -> Turn {
 pub fn sure(speed: Speed) -> Motion { Motion { speed, reached: speed, dropped_to: speed } }
 
 pub fn onset_at(bearing: Bearing, time: Int = 0) -> Onset { Onset { bearing, time } }
+
+// Each of six turns has a mark within 10 degrees of each of these angles. They're degrees past the
+// top, in the direction of the turn.
+pub fn expect_marks_near(practice: Practice, angles: [Int]) {
+  expect practice.attempted == 6
+  for attempt in practice.recent {
+    expect attempt.turn.buzzes.size == angles.size
+    for i, buzz in attempt.turn.buzzes { expect angles[i] - 10 <= buzz.from - 45 <= angles[i] + 10 }
+  }
+}

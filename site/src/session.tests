@@ -1,9 +1,10 @@
 import random
 import ./bridge { Sensitivity }
-import ./feeds { Report, frame_time, rounded, without_frames }
+import ./feeds { Report, frame_after_each, reports_at, rounded, times_until, without_frames }
 import ./flicks { Flick, Flicker, hard, ordinary }
 import ./geometry { polar }
-import ./paths { on_ring, steady_hand }
+import ./helpers { expect_marks_near }
+import ./paths { on_ring }
 import ./practice { Attempt }
 import ./turns { Bearing, Direction }
 
@@ -80,15 +81,6 @@ fn play(flicker: Flicker, turns: Int, overrun: Int = 0) -> Session {
 // Plays on until the sixth turn's verdict is due.
 fn play_six(flicker: Flicker) -> Practice {
   play(flicker, 6, overrun: 130).practice else panic("there's no pattern")
-}
-
-// The angles are degrees past the top, in the direction of the turn.
-fn expect_marks_near(practice: Practice, angles: [Int]) {
-  expect practice.attempted == 6
-  for attempt in practice.recent {
-    expect attempt.turn.buzzes.size == angles.size
-    for i, buzz in attempt.turn.buzzes { expect angles[i] - 10 <= buzz.from - 45 <= angles[i] + 10 }
-  }
 }
 
 test "flicks at each quarter count, in either direction" {
@@ -271,151 +263,15 @@ test "a turn waits for a buzz that's briefly in doubt" {
   }
 }
 
-// Follows a path for this many frames. The pointer reports just before each frame, unless
-// `is_missed` says otherwise.
-fn play_patchily(
-  pattern: Pattern,
-  limits: Thresholds,
-  frames: Int,
-  path: fn(F64) -> Point,
-  is_missed: fn(Int) -> Bool,
-) -> Session {
-  var session = Session(pattern)
-  session.take_hold(path(0.0), 0.0)
-  for frame in 1..=frames {
-    time = F64(frame) * frame_time
-    if not is_missed(frame) { session.move_to(path(time), time, limits) }
-    session.wait_until(time + 4.0, limits)
-  }
-
-  session
-}
-
-test "a steady hand below the threshold never buzzes, however many reports in a row are missed" {
-  limits = bridge.thresholds(each(1, 5, 9))
-  speed = each(20, limits.start - 2) * each(1, -1)
-  for missed in 1..=12 {
-    session = play_patchily(
-      :two,
-      limits,
-      120,
-      time => steady_hand(speed, time),
-      frame => frame % 23 < missed,
-    )
-    expect session.crank.turns.buzzes_begun == 0
-  }
-}
-
-test "nor does it buzz when its reports are held up, and then come all at once" {
-  limits = bridge.thresholds(5)
-  batch = each(2..=15)
-  var session = Session(none)
-  session.take_hold(steady_hand(70, 0.0), 0.0)
-  for frame in 1..=10 * batch {
-    session.wait_until(F64(frame) * frame_time, limits)
-    if frame % batch != 0 { continue }
-    for report in frame - batch + 1..=frame {
-      time = F64(report) * frame_time
-      session.move_to(steady_hand(70, time), time, limits)
-    }
-  }
-
-  expect session.crank.turns.buzzes_begun == 0 and session.crank.speed == 70
-}
-
-test "reports that are missed between flicks, even across the line, spoil no turn" {
-  flicker = Flicker { pattern: :two }
-
-  // A flick starts every 60 frames, and the line is crossed 40 frames after every second one.
-  (from, missed) = (each(14, 25, 35, 40), each(2, 6, 16))
-  session = play_patchily(
-    :two,
-    bridge.thresholds(5),
-    841,
-    time => flicker.point_at(time),
-    frame => { from <= frame % 60 < from + missed },
-  )
-
-  practice = session.practice else panic("there's no pattern")
-  expect_marks_near(practice, [8, 188])
-  expect practice.streak == 6
-}
-
-test "two reports that are missed at any point of a flick neither split its buzz nor lose it" {
-  flicker = Flicker { pattern: :four, flick: each(ordinary, hard) }
-  from = each(0..15)
-  session = play_patchily(
-    :four,
-    bridge.thresholds(5),
-    358,
-    time => flicker.point_at(time),
-    frame => { from <= frame % 30 < from + 2 },
-  )
-
-  expect session.crank.turns.buzzes_begun == 12
-  expect session.practice?.attempted == 2 and session.practice?.counted == 2
-}
-
-test "a long silence ends a buzz as a stop would, and the buzz that follows has its own mark" {
-  (missed, buzzes) = each((2, 1), (8, 2))
-  session = play_patchily(
-    :two,
-    bridge.thresholds(5),
-    28,
-    time => steady_hand(100, time),
-    frame => { 10 <= frame < 10 + missed },
-  )
-
-  expect session.log.buzzes().size == buzzes
-  expect session.crank.turns.current.buzzes.size == buzzes
-}
-
-// The pointer reports for some milliseconds, and then misses its reports for some more. At the
-// fastest speed here, the hand goes less than half a turn in that time.
-type Spell = Int where 0 <= it <= 200
-type Patches = List<(Spell, Spell)> where it.size <= 8
-type FrameLead = Int where 0 <= it <= 100
-
-test "no mix of missed and late reports makes a steady hand buzz" (
-  patches: Patches,
-  sensitivity: Sensitivity,
-  direction: Direction,
-  lead: FrameLead,
-) {
-  limits = bridge.thresholds(sensitivity)
-  speed = direction.sign * (limits.start - 1)
-  gap = each(2, 8, 16)
-  var session = Session(none), now = 0
-  session.take_hold(steady_hand(speed, 0.0), 0.0)
-  for (reporting, silent) in patches {
-    for since in 0..=reporting + silent by gap {
-      now += gap
-      if since <= reporting {
-        session.move_to(steady_hand(speed, F64(now)), F64(now), limits)
-      }
-
-      if now % 16 == 0 { session.wait_until(F64(now + lead), limits) }
-    }
-  }
-
-  expect session.crank.turns.buzzes_begun == 0
-}
-
 // The center drifts through the middle three of seven turns, by this share of the circle's width in
 // each. Returns how many turns that costs.
 fn turns_lost_wandering(flicker: Flicker, share: F64, toward: Int) -> Int {
-  session = play_patchily(
-    flicker.pattern,
-    bridge.thresholds(5),
-    (8.0 * flicker.turn_time / frame_time).to_int_clamped(low: 0),
-    time => {
-      turns = (time / flicker.turn_time - 2.0).clamp(0.0, 3.0)
-      flicker.point_at(time) + polar(2.0 * flicker.radius * share * turns, F64(toward))
-    },
-    _ => false,
-  )
+  reports = reports_at(times_until(8.0 * flicker.turn_time, 60), time => {
+    turns = (time / flicker.turn_time - 2.0).clamp(0.0, 3.0)
+    flicker.point_at(time) + polar(2.0 * flicker.radius * share * turns, F64(toward))
+  })
 
-  7 - (session.practice?.counted else 0)
+  7 - (frame_after_each(reports, pause: 4.0).play(flicker.pattern).practice?.counted else 0)
 }
 
 test "a center may wander by a fifth of the circle's width in a turn, but not by a third" {
