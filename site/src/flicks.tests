@@ -1,10 +1,10 @@
 // A made-up hand on a steady circle, whose motion is known exactly. Times are in milliseconds.
 import math { tau }
-import ./feeds { Report, reports_at, times_until }
+import ./feeds { Report, reports_at, times_until, without_frames }
 import ./geometry { Point, polar }
 import ./paths { Tremor }
 import ./pattern { Pattern }
-import ./session { handle_radius, pad_center }
+import ./session { Session, handle_radius, pad_center }
 
 // A flick adds `degrees` to a steady pace. The added speed is one wave of 1 - cos.
 pub data Flick { degrees: F64, duration: F64 }
@@ -90,4 +90,9 @@ pub fn Flicker.trembling(self, tremor: Tremor, end: F64, per_second: Int) -> Lis
   reports_at(times_until(end, per_second), time => {
     tremor.point_at(@radius, F64(@sign) * @angle_at(time), time)
   })
+}
+
+// Plays through those reports, at 60 a second and again at 125.
+pub fn Flicker.play(self, turns: Int, overrun: Int = 0) -> Session {
+  without_frames(@reports(turns, each(60, 125), overrun: overrun)).play(@pattern)
 }
