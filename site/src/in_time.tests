@@ -1,6 +1,7 @@
 // Whole practices to a beat, from the pointer's reports to the score.
 import ./beat { Beat, Tempo, Timing }
 import ./coach
+import ./feeds { steady_frames, usual_limits }
 import ./pattern { Pattern }
 import ./practice { Attempt, Practice }
 import ./rhythms { Rhythm, behind_clicks, on_clicks }
@@ -176,4 +177,20 @@ test "after a rest, the run in time starts again from 1, and takes six more to e
   (_, timed) = on_strong_clicks([2, 3, 4, 6, 7, 8, 9, 10, 11][..turns])
   expect timed.streak == [1, 2, 3, 1, 2, 3, 4, 5, 6][turns - 1]
   expect timed.fastest == (if turns == 9 { some(50) } else { none })
+}
+
+test "after a turn that's behind, the run in time starts again, and takes six more to earn the tempo" {
+  rhythm = behind_clicks(:four, 50, 10, (turn, _) => if turn == 3 { 110.0 } else { 0.0 })
+  var session = Session(Pattern.four, tempo: 50), at_verdicts = List<(Int, Tempo?)>()
+  session.set_beat_start(0)
+  steady_frames(rhythm.reports(2400)).watch(edit session, usual_limits, (_, latest) => {
+    if latest.practice?.attempted == at_verdicts.size { return }
+    (_, timed) = scores(latest)
+    at_verdicts.push((timed.streak, timed.fastest))
+  })
+
+  expect at_verdicts.map(seen => seen.0) == [1, 2, 3, 0, 1, 2, 3, 4, 5, 6]
+  expect at_verdicts[8].1 is none and at_verdicts[9].1 == 50
+  (practice, timed) = scores(session)
+  expect (practice.counted, practice.attempted, practice.streak, timed.in_time) == (10, 10, 10, 9)
 }

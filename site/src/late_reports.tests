@@ -1,14 +1,15 @@
 // Hands whose reports reach the page some time after their stamps. Times are in milliseconds.
+import ./best_runs { BestRuns }
 import ./bridge { Sensitivity, Thresholds }
 import ./crank { Crank }
 import ./fastest { Fastest }
-import ./feeds { Report, frame_time, steady_frames, usual_limits }
+import ./feeds { Feed, Report, frame_after_each, frame_time, steady_frames, usual_limits }
 import ./flicks { Flicker, hard, ordinary }
 import ./paths { on_ring }
 import ./pattern { Pattern }
 import ./practice { Attempt }
 import ./rhythms { on_clicks }
-import ./session { Session }
+import ./session { Session, pad_center }
 import ./turns { Direction }
 
 // Six seconds on the ring, with a delay that goes evenly from the first of `delays` to the second.
@@ -52,6 +53,34 @@ test "late flicks on their clicks are all heard, marked and timed as prompt ones
   var fastest = Fastest()
   fastest.record(timed)
   expect fastest.at(:four) == 30
+}
+
+// The reports arrive 60, 70, 85 and 70 ms late, over and over.
+fn unevenly_late(reports: [Report]) -> Feed {
+  delays = [60.0, 70.0, 85.0, 70.0]
+  steady_frames(List.filled_by(reports.size, i => Report { ..reports[i], delay: delays[i % 4] }))
+}
+
+test "an uneven delay neither splits a steady hand's buzz nor costs a flick" {
+  expect unevenly_late(circling(100, (0, 0))).play(Pattern.four).crank.turns.buzzes_begun == 1
+  session = unevenly_late(on_clicks(:four, 30, 6).reports(2000)).play(Pattern.four)
+  expect session.crank.turns.buzzes_begun == 24
+  expect session.practice?.counted == 6 and session.practice?.attempted == 6
+}
+
+test "a late hand that lets go at the first report past the line has that turn in its best run" {
+  reports = on_clicks(:four, 30, 6).reports(2000).map(report => Report { ..report, delay: 200.0 })
+  before_line = reports.find_last_where(report => report.point.bearing_from(pad_center) < -45.0)
+    else panic("the hand never came round")
+  var session = frame_after_each(reports[..before_line + 2], pause: 4.0).play(Pattern.four)
+  expect session.practice?.attempted == 5
+  session.let_go()
+  practice = session.practice else panic("there's no pattern")
+  expect (practice.counted, practice.attempted, practice.streak) == (6, 6, 0)
+
+  var best = BestRuns()
+  best.record(practice)
+  expect best.at(:four) == 6
 }
 
 // How long after its last report arrives a hand that stops dead is still buzzing.

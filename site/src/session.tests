@@ -1,10 +1,15 @@
 // Which turns get a verdict, and when. The other tests of a whole session are in marks.tests,
 // buzz_times.tests, tremor.tests, wandering.tests, lost_reports.tests, late_reports.tests and
 // in_time.tests.
-import ./feeds { Feed, frame_time, reports_at, times_until, usual_limits, without_frames }
-import ./flicks { Flick, Flicker }
-import ./paths { on_ring, small_radius }
+import ./bridge { Sensitivity }
+import ./feeds {
+  Feed, frame_after_each, frame_time, reports_at, steady_frames, times_until, usual_limits,
+  without_frames,
+}
+import ./flicks { Flick, Flicker, hard, ordinary }
+import ./paths { on_ring, small_radius, steady_hand }
 import ./practice { Attempt }
+import ./turns { Bearing }
 
 test "scrubbing back and forth buzzes, but never makes a whole turn" {
   times = List.filled_by(600, i => F64(16 * i))
@@ -62,5 +67,39 @@ test "a turn waits for a buzz that's briefly in doubt" {
     })
 
     expect session.crank.turns.buzzes_begun == earlier + 4
+  }
+}
+
+test "a change of sensitivity reaches a hand that's circling, and doesn't let go of the crank" {
+  reports = reports_at(times_until(8000.0, 60), time => steady_hand(70, time))
+  var session = frame_after_each(reports[..1]).play(Pattern.four)
+  for spell, (sensitivity, is_buzzing) in [(5, false), (7, true), (5, true), (1, false)] {
+    two_seconds = frame_after_each(reports[1 + 120 * spell..1 + 120 * (spell + 1)])
+    two_seconds.play_in(edit session, limits: bridge.thresholds(sensitivity))
+    expect session.crank.is_buzzing == is_buzzing
+  }
+
+  expect session.hand is not none
+  expect session.practice?.counted == 0 and session.practice?.attempted == 8
+}
+
+// A hover takes hold and moves with one report, and a press only takes hold.
+test "for a hand that keeps reporting, neither the frames nor how it took hold alters a turn" (
+  pattern: Pattern,
+  first: Bearing,
+  sensitivity: Sensitivity,
+) {
+  flicker = Flicker { pattern, flick: each(ordinary, hard), first: F64(first) }
+  reports = flicker.reports(2, each(60, 125), overrun: 130)
+  limits = bridge.thresholds(sensitivity)
+  plain = without_frames(reports).play(pattern, limits: limits)
+  expect plain.practice?.attempted != 0
+  for feed in [
+    without_frames(reports[..1] + reports),
+    frame_after_each(reports),
+    frame_after_each(reports, pause: 4.0),
+    steady_frames(reports),
+  ] {
+    expect feed.play(pattern, limits: limits).practice?.recent == plain.practice?.recent
   }
 }
