@@ -1,6 +1,6 @@
 import test_tabs { css, open_blank_tab, open_tab }
 import ./ears { SilentSpeaker }
-import ./gestures { lag_in, play_to_beat }
+import ./gestures { lag_in, play_turns_of_two, tally }
 import ./speaker { Speaker }
 
 with test_tabs, Speaker = SilentSpeaker {}
@@ -20,15 +20,15 @@ test "five turns show the habits, which last through leaving the tab and fit on 
   tab = open_tab("/")
   tab.set_frame_rate(10)
   tab.click("Keep time")
-  play_to_beat(tab, 2s, [-200ms, 60ms, 200ms, 60ms])
+  play_turns_of_two(tab, 2s, [-200ms, 60ms, 200ms, 60ms])
   expect tab.has_text(css(".habits p"), "Play 1 more turn that counts")
   tab.hide()
   tab.show()
-  play_to_beat(tab, 2s, [0ms])
+  play_turns_of_two(tab, 2s, [0ms])
   expect tab.texts(css(".habits dt")) == ["Buzz 1", "Buzz 2"]
   habits = tab.texts(css(".habits dd")).map(words => lag_in(words))
   expect habits[0].abs() <= 20 and (habits[1] - 60).abs() <= 20
-  expect tab.texts(css(".scoreboard dd"))[3] == "3 of 5"
+  expect tally(tab)[3] == "3 of 5"
   for box in tab.bounding_boxes(css("#pad, .scoreboard, .habits")) {
     expect box.y >= 0.0 and box.y + box.height <= 800.0
   }

@@ -1,4 +1,4 @@
-// Moves a test's pointer round the pad, and reads back what the page marked.
+// Moves a test's pointer round the pad, and reads back what the page marked and scored.
 import test_tabs { BrowserTab, css, wait }
 
 pub data Mouse {
@@ -50,10 +50,10 @@ pub fn Mouse.play_turn(edit self, bearings: [Int]) {
   @glide_to(315)
 }
 
-// Takes hold and makes a turn of Two for each of `lags`, to a beat that has only just been started
-// and takes `turn_time`. The second buzz is that far behind its click, or is left out for none. The
-// steps are coarse, since each one takes a browser a while.
-pub fn play_to_beat(tab: BrowserTab, turn_time: Duration, lags: [Duration?]) {
+// Leads in, makes a turn of Two in `turn_time` for each of `lags`, and lets go. The second buzz is
+// that long after the half turn, or is left out for none. The steps are coarse, since each one takes
+// a browser a while.
+pub fn play_turns_of_two(tab: BrowserTab, turn_time: Duration, lags: [Duration?]) {
   var mouse = lead_in(tab)
   for lag in lags {
     to_second = turn_time / 2 + (lag else 0ms)
@@ -64,11 +64,10 @@ pub fn play_to_beat(tab: BrowserTab, turn_time: Duration, lags: [Duration?]) {
   tab.pointer_up()
 }
 
-// Takes hold, and reaches the top on the first click of a beat that has only just been started.
+// Takes hold, and reaches the top 200 ms later. If a beat has only just been started, that's when the
+// stand-in for the speaker has its first click.
 pub fn lead_in(tab: BrowserTab) -> Mouse {
   var mouse = grab(tab)
-
-  // The stand-in for the speaker asks for 200 ms before the first click.
   mouse.leap(90, 200ms, steps: 2)
   mouse
 }
@@ -88,6 +87,10 @@ fn Mouse.leap(edit self, degrees: Int, time: Duration, steps: Int = 1) {
     @point()
   }
 }
+
+// The turns that counted, the turns in a row, and the best run. With a beat, it goes on to the turns
+// in time, the run in time, and the fastest tempo.
+pub fn tally(tab: BrowserTab) -> List<Text> { tab.texts(css(".scoreboard dd")) }
 
 pub fn number_in(tab: BrowserTab, selector: Str, attribute: Str) -> F64 {
   text = tab.attribute(css(selector), attribute) else panic("{selector} has no {attribute}")

@@ -1,6 +1,6 @@
 import test_tabs { BrowserTab, css, open_tab, wait }
 import ./ears { SilentSpeaker, at_first_click, come_again, heard, heard_beat, heard_clicks }
-import ./gestures { grab }
+import ./gestures { grab, tally }
 import ./speaker { Speaker }
 
 with test_tabs, Speaker = SilentSpeaker {}
@@ -132,7 +132,7 @@ test "with the switch off, X keeps the crank and the score, and sets the next be
   mouse.glide_to(315)
   mouse.play_turn([0, 180])
   wait(150ms)
-  expect tab.texts(css(".scoreboard dd")) == ["3 of 3", "3", "3"] and heard_beat() is none
+  expect tally(tab) == ["3 of 3", "3", "3"] and heard_beat() is none
   tab.press_in("Keep time", "space")
-  expect tab.texts(css(".scoreboard dd"))[0] == "0 of 0" and heard_beat()?.tempo_at(0) == 31
+  expect tally(tab)[0] == "0 of 0" and heard_beat()?.tempo_at(0) == 31
 }

@@ -1,7 +1,7 @@
 import test_tabs { BrowserTab, css, open_tab, wait }
 import ./beat { Beat }
 import ./ears { SilentSpeaker, at_first_click, come_again, heard_beat, heard_clicks }
-import ./gestures { grab }
+import ./gestures { grab, tally }
 import ./speaker { Speaker }
 import ./synth { Controls }
 
@@ -68,11 +68,11 @@ test "the switch starts a new score and keeps the best run, and the tempo keeps 
   // The turn is still waiting for its verdict.
   if each(true, false) {
     tab.press_in("Keep time", "space")
-    expect tab.texts(css(".scoreboard dd"))[..3] == ["0 of 0", "0", "1"]
+    expect tally(tab)[..3] == ["0 of 0", "0", "1"]
   } else {
     tab.press_in("Tempo", "up")
     wait(150ms)
-    expect tab.texts(css(".scoreboard dd")) == ["1 of 1", "1", "1"] and tab.count(css(".held")) == 1
+    expect tally(tab) == ["1 of 1", "1", "1"] and tab.count(css(".held")) == 1
   }
 }
 

@@ -1,6 +1,6 @@
-import test_tabs { BrowserTab, css, open_tab }
+import test_tabs { BrowserTab, open_tab }
 import ./ears { SilentSpeaker, come_again }
-import ./gestures { grab, lead_in, play_to_beat }
+import ./gestures { grab, lead_in, play_turns_of_two, tally }
 import ./speaker { Speaker }
 
 with test_tabs, Speaker = SilentSpeaker {}
@@ -14,9 +14,9 @@ fn open_with_runs(saved_text: Str) -> BrowserTab {
 
 // The best runs that the page shows for two, three and four buzzes.
 fn shown_runs(tab: BrowserTab) -> List<Text> {
-  ["Two", "Three", "Four"].flat_map(label => {
+  ["Two", "Three", "Four"].map(label => {
     tab.click(label)
-    tab.texts(css(".scoreboard dl > :last-child dd"))
+    tally(tab)[2]
   })
 }
 
@@ -66,7 +66,7 @@ test "a turn is part of the best run even if the tab is left right at the line" 
 fn shown_tempos(tab: BrowserTab) -> List<Text> {
   ["Two", "Three", "Four"].map(label => {
     tab.click(label)
-    tab.texts(css(".scoreboard dl > :last-child dd")).join("")
+    tally(tab)[5]
   })
 }
 
@@ -97,8 +97,8 @@ test "six turns in time are remembered in every tab, and never lower what anothe
   first.store(:local, "fastest_in_time", other_tabs, is_heard: false)
 
   // The first turn only counts, so the best run has got to six before the run in time does.
-  play_to_beat(first, 1500ms, [200ms, 0ms, 0ms, 0ms, 0ms, 0ms, 0ms])
-  expect first.texts(css(".scoreboard dd")) == ["7 of 7", "0", "7", "6 of 7", "0", kept]
+  play_turns_of_two(first, 1500ms, [200ms, 0ms, 0ms, 0ms, 0ms, 0ms, 0ms])
+  expect tally(first) == ["7 of 7", "0", "7", "6 of 7", "0", kept]
   second.click("Keep time")
   expect shown_tempos(second) == [kept, "", "44"]
   come_again(first)
@@ -120,9 +120,9 @@ test "six turns in time with a rest after each leave no fastest tempo, now or af
     mouse.stroke(1800ms)
   }
 
-  expect tab.texts(css(".scoreboard dd")) == ["6 of 6", "6", "6", "6 of 6", "1", ""]
+  expect tally(tab) == ["6 of 6", "6", "6", "6 of 6", "1", ""]
   tab.pointer_up()
   come_again(tab)
   tab.click("Keep time")
-  expect tab.texts(css(".scoreboard dd")) == ["0 of 0", "0", "6", "0 of 0", "0", ""]
+  expect tally(tab) == ["0 of 0", "0", "6", "0 of 0", "0", ""]
 }

@@ -1,13 +1,10 @@
 import test_tabs { BrowserTab, css, open_blank_tab, open_tab, wait }
 import ./ears { SilentSpeaker }
 import ./flicks { Flicker }
-import ./gestures { Mouse, grab, lag_in, lead_in, marks_in, number_in, play_to_beat }
+import ./gestures { Mouse, grab, lag_in, lead_in, marks_in, number_in, play_turns_of_two, tally }
 import ./speaker { Speaker }
 
 with test_tabs, Speaker = SilentSpeaker {}
-
-// The turns that counted, the turns in a row, and the best run.
-fn tally(tab: BrowserTab) -> List<Text> { tab.texts(css(".scoreboard dd")) }
 
 // A verdict may come this long after the line.
 const verdict_delay = 150ms
@@ -154,7 +151,7 @@ test "with a beat, a turn is in time, off the beat or a miss, and a tap shows wh
   tab.visit("/")
   tab.set_frame_rate(10)
   tab.click("Keep time")
-  play_to_beat(tab, 2s, [0ms, -200ms, none, 50ms])
+  play_turns_of_two(tab, 2s, [0ms, -200ms, none, 50ms])
   expect tally(tab)[..5] == ["3 of 4", "0", "2", "2 of 4", "0"]
   expect tab.texts(css(".remark")) == ["In time: a clean coup de deux."]
 
@@ -175,12 +172,12 @@ test "with no beat, the keyboard can choose a turn too, whose reason stays until
   set_time_limit(3m)
   tab = open_tab("/")
   tab.set_frame_rate(10)
-  play_to_beat(tab, 2s, [none, -200ms])
+  play_turns_of_two(tab, 2s, [none, -200ms])
   expect tally(tab) == ["1 of 2", "0", "1"]
   expect tab.texts(css(".remark")) == ["That counts: a clean coup de deux."]
   tab.press_in(css("li:nth-child(1) button"), "enter")
   expect tab.texts(css(".remark")) == ["Only 1 buzz of 2. Slow down between flicks."]
-  play_to_beat(tab, 2s, [0ms])
+  play_turns_of_two(tab, 2s, [0ms])
   expect tab.texts(css(".remark")) == ["That counts: a clean coup de deux."]
 }
 

@@ -1,7 +1,7 @@
 import test_tabs { BrowserTab, becomes_true, css, open_tab, wait }
 import ./beat { Tempo }
 import ./ears { SilentSpeaker, heard, heard_beat }
-import ./gestures { grab }
+import ./gestures { grab, tally }
 import ./keybox { Note }
 import ./speaker { Speaker }
 
@@ -19,10 +19,10 @@ test "the demonstration plays the pattern and the tune, and earns the player not
   tab = watch_demo()
   expect Speaker.wake.calls.size > 0
   expect heard().speed > 0 and heard().note == 9
-  expect tab.texts(css("dd")) == ["1 of 1", "1", "0"]
+  expect tally(tab) == ["1 of 1", "1", "0"] and tab.count(css(".habits")) == 0
   tab.click("Stop")
   expect heard().speed == 0 and heard().note == 0
-  expect tab.texts(css("dd")) == ["0 of 0", "0", "0"]
+  expect tally(tab) == ["0 of 0", "0", "0"] and tab.count(css(".habits")) == 0
 }
 
 test "it starts over with a new pattern" {
@@ -74,9 +74,9 @@ test "with a beat, all of its turns are in time, and none is the player's" {
 
   // It begins on the second strong click, which is 200 ms and one turn after the switch.
   wait(8m / tempo - 200ms)
-  expect tab.texts(css(".scoreboard dd")) == ["7 of 7", "7", "0", "7 of 7", "7", ""]
+  expect tally(tab) == ["7 of 7", "7", "0", "7 of 7", "7", ""]
   tab.click("Stop")
-  expect tab.texts(css(".scoreboard dd")) == ["0 of 0", "0", "0", "0 of 0", "0", ""]
+  expect tally(tab) == ["0 of 0", "0", "0", "0 of 0", "0", ""]
   expect heard_beat() == beat
   expect tab.stored(:local, "best_runs") is none and tab.stored(:local, "fastest_in_time") is none
 }
@@ -106,15 +106,15 @@ test "it starts over with the switch or the tempo" {
   tab = watch_demo()
   tab.click("Keep time")
   wait(4200ms)
-  expect tab.texts(css(".scoreboard dd")) == ["1 of 1", "1", "0", "1 of 1", "1", ""]
+  expect tally(tab) == ["1 of 1", "1", "0", "1 of 1", "1", ""]
   tab.type("Tempo", "40")
 
   // The beat takes that up two seconds later.
   wait(5000ms)
-  expect tab.texts(css(".scoreboard dd")) == ["2 of 2", "2", "0", "2 of 2", "2", ""]
+  expect tally(tab) == ["2 of 2", "2", "0", "2 of 2", "2", ""]
   tab.click("Keep time")
   wait(2500ms)
-  expect tab.texts(css(".scoreboard dd")) == ["1 of 1", "1", "0"]
+  expect tally(tab) == ["1 of 1", "1", "0"]
 }
 
 test "it slows down with the beat, and every whole turn is in time" {
@@ -133,7 +133,7 @@ test "it slows down with the beat, and every whole turn is in time" {
   for more in [0, 1, 2] {
     played = turns + more
     score = "{played} of {played}"
-    expect tab.texts(css(".scoreboard dd")) == [score, "{played}", "0", score, "{played}", ""]
+    expect tally(tab) == [score, "{played}", "0", score, "{played}", ""]
     wait(3s)
   }
 }
