@@ -75,8 +75,8 @@ pub fn Flicker.passed_speed_at(self, speed: Int, time: F64) -> F64? {
   @angle_at(try @passed_speed_when(speed, time))
 }
 
-// A pointer's reports, from the end of the first flick, through a lead-in and this many whole turns.
-// They go on for `overrun` milliseconds after the first one past the last line.
+// A pointer's reports, from the end of the first flick, through a lead-in and this many whole
+// turns. They go on for `overrun` milliseconds after the first one past the last line.
 pub fn Flicker.reports(self, turns: Int, per_second: Int, overrun: Int = 0) -> List<Report> {
   gap = 1000.0 / F64(per_second)
   var count = 0

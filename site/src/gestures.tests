@@ -51,8 +51,8 @@ pub fn Mouse.play_turn(edit self, bearings: [Int]) {
 }
 
 // Leads in, makes a turn of Two in `turn_time` for each of `lags`, and lets go. The second buzz is
-// that long after the half turn, or is left out for none. The steps are coarse, since each one takes
-// a browser a while.
+// that long after the half turn, or is left out for none. The steps are coarse, since each one
+// takes a browser a while.
 pub fn play_turns_of_two(tab: BrowserTab, turn_time: Duration, lags: [Duration?]) {
   var mouse = lead_in(tab)
   for lag in lags {
@@ -64,8 +64,8 @@ pub fn play_turns_of_two(tab: BrowserTab, turn_time: Duration, lags: [Duration?]
   tab.pointer_up()
 }
 
-// Takes hold, and reaches the top 200 ms later. If a beat has only just been started, that's when the
-// stand-in for the speaker has its first click.
+// Takes hold, and reaches the top 200 ms later. If a beat has only just been started, that's when
+// the stand-in for the speaker has its first click.
 pub fn lead_in(tab: BrowserTab) -> Mouse {
   var mouse = grab(tab)
   mouse.leap(90, 200ms, steps: 2)
@@ -88,8 +88,8 @@ fn Mouse.leap(edit self, degrees: Int, time: Duration, steps: Int = 1) {
   }
 }
 
-// The turns that counted, the turns in a row, and the best run. With a beat, it goes on to the turns
-// in time, the run in time, and the fastest tempo.
+// The turns that counted, the turns in a row, and the best run. With a beat, it goes on to the
+// turns in time, the run in time, and the fastest tempo.
 pub fn tally(tab: BrowserTab) -> List<Text> { tab.texts(css(".scoreboard dd")) }
 
 pub fn number_in(tab: BrowserTab, selector: Str, attribute: Str) -> F64 {

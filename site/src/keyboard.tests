@@ -51,6 +51,17 @@ test "a key comes up when the pointer lifts, even if it has slid off" {
   expect shown_note(tab) == "G"
 }
 
+test "a key that the keyboard and the pointer both hold comes up once both have let go" {
+  tab = open_tab("/")
+  tab.key_down("k")
+  tab.hover("Play A′")
+  tab.pointer_down()
+  tab.key_up("k")
+  expect shown_note(tab) == "A′" and heard().note == 14
+  tab.pointer_up()
+  expect shown_note(tab) == "G" and heard().note == 0
+}
+
 test "Space holds the key that has the focus" {
   tab = open_tab("/")
   tab.focus("Play E")

@@ -84,6 +84,18 @@ test "runs and settings that were saved before there was a beat are still there"
   expect shown_tempos(tab) == ["", "", ""]
 }
 
+test "settings and tempos that can't be read start afresh, and leave the best runs alone" {
+  tab = open_tab("/")
+  tab.store(:local, "settings", "oops")
+  tab.store(:local, "fastest_in_time", "oops")
+  tab.store(:local, "best_runs", `{"turns":{"four":9}}`)
+  tab.reload()
+  expect ["Sensitivity", "Volume", "Tempo"].map(label => tab.value(label)) == ["5", "70", "30"]
+  tab.click("Four")
+  tab.click("Keep time")
+  expect tally(tab) == ["0 of 0", "0", "9", "0 of 0", "0", ""]
+}
+
 test "six turns in time are remembered in every tab, and never lower what another has saved" {
   set_time_limit(3m)
   (other_tabs, kept) =

@@ -1,9 +1,10 @@
 import test_tabs { BrowserTab, becomes_true, css, open_tab, wait }
-import ./beat { Tempo }
+import ./beat { Beat, Tempo }
 import ./ears { SilentSpeaker, heard, heard_beat }
-import ./gestures { grab, tally }
+import ./gestures { Mouse, grab, tally }
 import ./keybox { Note }
 import ./speaker { Speaker }
+import ./synth { Controls }
 
 with test_tabs, Speaker = SilentSpeaker {}
 
@@ -48,6 +49,21 @@ test "taking the crank, or leaving the tab, ends it" {
   expect heard().speed == 0 and tab.is_visible("Show me")
 }
 
+test "with hovering on, it goes on under the mouse, until a click hands her the crank" {
+  tab = open_tab("/")
+  tab.set_frame_rate(10)
+  tab.click("Crank without holding the button")
+  tab.click("Show me")
+  var mouse = Mouse { tab }
+  mouse.glide_to(330)
+  expect tab.is_visible("Stop")
+  tab.pointer_down()
+  tab.pointer_up()
+  expect tab.is_visible("Show me") and tab.count(css(".pad.held")) == 1
+  mouse.glide_to(30)
+  expect heard().speed == 50 and tab.attribute(css(".handle"), "transform") == "rotate(30)"
+}
+
 test "however it ends, none of its turns is saved" {
   tab = watch_demo()
   expect tab.is_visible("1 of 1")
@@ -79,6 +95,24 @@ test "with a beat, all of its turns are in time, and none is the player's" {
   expect tally(tab) == ["0 of 0", "0", "0", "0 of 0", "0", ""]
   expect heard_beat() == beat
   expect tab.stored(:local, "best_runs") is none and tab.stored(:local, "fastest_in_time") is none
+}
+
+test "in free play with a beat and no tune, it flicks twice a turn, with no keys and no score" {
+  tab = open_tab("/")
+  tab.set_frame_rate(10)
+  tab.click("Free")
+  tab.type("Tune", "No tune")
+  tab.click("Keep time")
+  tab.click("Show me")
+  always(() => tab.count(css(".keyboard [aria-pressed=true], dd, .habits")) == 0, () => wait(9s))
+  expect Speaker.play.calls.all(call => call.args.controls.note == 0)
+
+  // The dial's earlier turns go from the latest, so each of these selectors leaves out one more.
+  marks = [".earlier", ".earlier + .earlier", ".earlier + .earlier + .earlier"].map(turns => {
+    tab.count(css("{turns} .mark"))
+  })
+
+  expect marks[0] - marks[1] == 2 and marks[1] - marks[2] == 2
 }
 
 test "a bar of the tune takes a turn of the beat, or 1.8 seconds with the switch off" {
@@ -115,6 +149,40 @@ test "it starts over with the switch or the tempo" {
   tab.click("Keep time")
   wait(2500ms)
   expect tally(tab) == ["1 of 1", "1", "0"]
+}
+
+// Its sound is never ready for a beat.
+data StuckSpeaker {}
+
+StuckSpeaker is Speaker {
+  fn wake(self) {}
+  fn play(self, _controls: Controls) {}
+  fn prepare_beat(self) -> Speaker.prepare_beat { :timed_out }
+  fn play_beat(self, _beat: Beat?) {}
+}
+
+test "while the beat waits for the sound, so does the demonstration"
+    with Speaker = StuckSpeaker {} {
+  tab = open_tab("/")
+  tab.set_frame_rate(10)
+  tab.click("Keep time")
+  tab.click("Show me")
+  wait(1500ms)
+  expect heard_beat() is none and heard().speed == 0 and tab.is_visible("Stop")
+  tab.click("Keep time")
+  wait(1s)
+  expect heard().speed > 0
+}
+
+// With no beat, each of these frames takes it on by only a quarter of a second.
+test "after a long gap between frames, it makes up the time only to a beat" {
+  (is_on, score) = each((true, "3 of 3"), (false, "1 of 1"))
+  tab = open_tab("/")
+  tab.set_frame_rate(1)
+  if is_on { tab.click("Keep time") }
+  tab.click("Show me")
+  wait(8500ms)
+  expect tally(tab)[0] == score
 }
 
 test "it slows down with the beat, and every whole turn is in time" {
