@@ -1,20 +1,35 @@
 const rate = 48_000.0
 
-// Plays for a while, and returns the last tenth of a second.
-fn Synth.play(edit self, controls: Controls, tenths: Int = 4) -> List<F32> {
-  var block = List.filled(4800, F32(0.0))
-  @set(controls)
-  for _ in 0..tenths {
-    block.fill(0.0)
-    @fill(edit block)
-  }
+// Plays on with these controls, at the synthesizer's own rate. It returns the `seconds` that come
+// `after` it has played that long, and a click's `cue` is given as they start.
+fn Synth.record(
+  edit self,
+  controls: Controls,
+  seconds: F64,
+  after: F64 = 0.0,
+  cue: F64 = 0.0,
+) -> List<F32> {
+  start = (after * @rate).to_int_clamped(low: 0)
+  size = (seconds * @rate).to_int_clamped(low: 0)
+  var block = List.filled_by(start + size, i => {
+    F32(if 0.0 <= F64(i - start) < 0.002 * @rate { cue } else { 0.0 })
+  })
 
-  block
+  @set(controls)
+  @fill(edit block)
+  block[start..]
 }
 
+// A tenth of a second of a new synthesizer, once it has settled.
 fn sound_of(controls: Controls) -> List<F32> {
   var synth = Synth(rate)
-  synth.play(controls)
+  synth.record(controls, 0.1, after: 0.3)
+}
+
+// The first 30 ms after a cue, likewise.
+fn click_over(controls: Controls, cue: F64) -> List<F32> {
+  var synth = Synth(rate)
+  synth.record(controls, 0.03, after: 0.4, cue: cue)
 }
 
 fn loudness(samples: [F32]) -> F64 {
@@ -35,9 +50,9 @@ fn strength(samples: [F32], hertz: F64) -> F64 {
 
 test "it's silent until the wheel turns, and dies away when the wheel stops" {
   var synth = Synth(rate)
-  expect loudness(synth.play(Controls {})) == 0.0
-  expect loudness(synth.play(Controls { speed: 40 })) > 0.05
-  expect loudness(synth.play(Controls {}, tenths: 12)) < 0.001
+  expect loudness(synth.record(Controls {}, 0.1, after: 0.3)) == 0.0
+  expect loudness(synth.record(Controls { speed: 40 }, 0.1, after: 0.3)) > 0.05
+  expect loudness(synth.record(Controls {}, 0.1, after: 1.1)) < 0.001
 }
 
 test "a key sounds its own pitch, and not its neighbors'" {
@@ -55,9 +70,9 @@ test "the drones follow the keynote" {
 
 test "a buzz is louder and far brighter than the drone, and stops promptly" {
   var synth = Synth(rate)
-  plain = synth.play(Controls { speed: 60 })
-  buzz = synth.play(Controls { speed: 60, is_buzzing: true }, tenths: 1)
-  after = synth.play(Controls { speed: 60 }, tenths: 2)
+  plain = synth.record(Controls { speed: 60 }, 0.1, after: 0.3)
+  buzz = synth.record(Controls { speed: 60, is_buzzing: true }, 0.1)
+  after = synth.record(Controls { speed: 60 }, 0.1, after: 0.1)
   overtone = 13.0 * 196.0
   expect loudness(buzz) > 1.3 * loudness(plain)
   expect strength(buzz, overtone) > 5.0 * max(strength(plain, overtone), strength(after, overtone))
@@ -67,14 +82,6 @@ test "the loudest playing doesn't clip, and a volume of 0 is silent" {
   wild = Controls { speed: 5000, is_buzzing: true, note: 14, volume: 100 }
   expect sound_of(wild).all(sample => sample.abs() < 1.0)
   expect loudness(sound_of(Controls { ..wild, volume: 0 })) == 0.0
-}
-
-// The first 30 ms after a cue.
-fn click_over(controls: Controls, cue: F64) -> List<F32> {
-  var synth = Synth(rate), block = List.filled_by(1440, i => F32(if i < 96 { cue } else { 0.0 }))
-  _ = synth.play(controls)
-  synth.fill(edit block)
-  block
 }
 
 test "a click sounds with the wheel at rest, and a strong one is louder" {
@@ -96,15 +103,6 @@ test "clicks follow the volume, and don't clip" {
   full = loudness(click_over(Controls { volume: 100 }, strong_cue))
   expect loudness(click_over(Controls { volume: 50 }, strong_cue)).is_near(full / 4.0, 0.001)
   expect loudness(click_over(Controls { volume: 0 }, strong_cue)) == 0.0
-}
-
-// Plays on for this long at the synthesizer's own rate, with a click's `cue` at the start.
-fn Synth.record(edit self, controls: Controls, seconds: F64, cue: F64 = 0.0) -> List<F32> {
-  size = (seconds * @rate).to_int_clamped(low: 0)
-  var block = List.filled_by(size, i => F32(if F64(i) < 0.002 * @rate { cue } else { 0.0 }))
-  @set(controls)
-  @fill(edit block)
-  block
 }
 
 // The mean square of what lies between two frequencies. This filter shares no code with the synth.
@@ -138,8 +136,7 @@ fn buzz_at(per_second: F64) -> (F64, F64) {
   [plain, buzz] = [false, true].map(is_buzzing => {
     var synth = Synth(per_second)
     _ = synth.record(Controls { speed: 100, keynote: 2, is_buzzing }, 0.1)
-    _ = synth.record(Controls { speed: 70, keynote: 2, is_buzzing }, 0.2)
-    synth.record(Controls { speed: 70, keynote: 2, is_buzzing }, 0.86)
+    synth.record(Controls { speed: 70, keynote: 2, is_buzzing }, 0.86, after: 0.2)
   }) else panic("there are two sounds")
 
   added = power_between(buzz, 1000.0, 5000.0, per_second)
