@@ -7,7 +7,7 @@ This takes a minute and a half. Run `stet build`, and then
 import math, pathlib, sys, time
 
 sys.path.insert(0, str(pathlib.Path(__file__).parent.parent / "test"))
-from built_site import PAD_HEIGHT, PAD_WIDTH, open_site
+from built_site import on_ring, open_site
 
 # This runs before the page's own code. `listen` gives the latest power of the whole output, and of
 # its part from 1 to 5 kHz.
@@ -30,11 +30,6 @@ window.AudioContext = class extends AudioContext {
 """
 
 
-def on_ring(degrees):
-    angle = math.radians(degrees)
-    return PAD_WIDTH / 2 + 110 * math.sin(angle), PAD_HEIGHT / 2 - 110 * math.cos(angle)
-
-
 def powers_after(tab, angles):
     """The wheel keeps its last speed meanwhile, since the mouse's clock is ahead."""
     for degrees in angles:
@@ -52,7 +47,7 @@ def buzz_at(rate):
     with open_site() as tab:
         tab.call("Page.enable")
         tab.call("Page.addScriptToEvaluateOnNewDocument", source=EAR % rate)
-        tab.load(1280, 800)
+        tab.load(1280, 800, pattern="Four")
         tab.mouse("mousePressed", *on_ring(0))
         plain = powers_after(tab, range(7, 141, 7))
         buzz = powers_after(tab, [*range(150, 341, 10), *range(347, 481, 7)])

@@ -6,8 +6,8 @@ that runs 0.3% slow. That's far worse than a real one, and it doesn't depend on 
 """
 import time
 
-from beat_player import STALL, expect_even_clicks, late_output, listen, next_clicks, play, slide
-from built_site import open_site
+from beat_player import STALL, expect_turns_at, late_output, listen, next_clicks, play, start_beat
+from built_site import open_site, slide
 
 
 def expect_silence(tab):
@@ -18,34 +18,30 @@ def expect_silence(tab):
 
 
 def the_beat_is_even_through_a_stall(tab):
-    tab.load(1280, 800)
-    tab.click(".segmented button:nth-child(3)")
-    slide(tab, ".tempo input", 37)
-    tab.click(".keep-time input")
+    tab.load(1280, 800, pattern="Three")
+    start_beat(tab, 37)
     next_clicks(tab, 2)
     time.sleep(0.3)
     tab.run(STALL)
-    expect_even_clicks(next_clicks(tab, 13), tempo=37, strokes=3)
+    expect_turns_at(tab, [37] * 4, strokes=3)
 
 
 def it_stops_when_it_should_and_restarts_on_a_strong_click(tab):
     tab.run("dispatchEvent(new Event('blur'))")
     expect_silence(tab)
     tab.run("dispatchEvent(new Event('focus'))")
-    expect_even_clicks(next_clicks(tab, 4), tempo=37, strokes=3)
-    slide(tab, ".volume input", 0)
+    expect_turns_at(tab, [37], strokes=3)
+    tab.run(slide("volume", 0))
     expect_silence(tab)
     tab.click(".keep-time input")
-    slide(tab, ".volume input", 70)
+    tab.run(slide("volume", 70))
     expect_silence(tab)
 
 
 def flicks_on_the_clicks_as_they_are_heard_are_in_time(tab):
-    tab.load(1280, 800)
-    slide(tab, ".tempo input", 50)
-    tab.click(".keep-time input")
-    play(tab, next_clicks(tab, 1)[0]["heard"], [0, 300, 600, 900, 1200, 1500, 1910, 2130])
-    first, second = tab.run("[...document.querySelectorAll('li title')].map(it => it.textContent)")
+    tab.load(1280, 800, pattern="Four")
+    play(tab, start_beat(tab, 50), [0, 300, 600, 900, 1200, 1500, 1910, 2130])
+    first, second = tab.texts("li title")
     assert first == "Turn 1. In time: a clean coup de quatre.", first
     assert second.startswith("Turn 2. Right places, but buzz 3 was "), second
     assert abs(int(second.split()[-5]) - 110) <= 20, second

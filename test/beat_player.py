@@ -1,7 +1,7 @@
 """Listens to the built page's clicks, and plays to them, for the scripts about the beat."""
 import json, math, time
 
-from built_site import PAD_HEIGHT, PAD_WIDTH
+from built_site import flick_after, on_ring, slide
 
 # This runs before the page's own code. It notes each sound that breaks a silence, with its peak and
 # the page's time at which the browser says that it's heard.
@@ -63,20 +63,9 @@ def listen(tab, setup=""):
     tab.call("Page.addScriptToEvaluateOnNewDocument", source=setup + EAR)
 
 
-def slide(tab, selector, value):
-    tab.on(selector, f"value = {value}")
-    tab.on(selector, "dispatchEvent(new Event('input', {bubbles: true}))")
-
-
 def at_time(tab, ms, code):
     """Has the page run this code at a time on its own clock."""
     tab.run(f"setTimeout(() => {{ {code} }}, {ms} - performance.now())")
-
-
-def slider_to(tempo):
-    return f"""const slider = document.querySelector(".tempo input");
-    slider.value = {tempo};
-    slider.dispatchEvent(new Event("input", {{bubbles: true}}));"""
 
 
 def press(letter):
@@ -91,10 +80,29 @@ def next_clicks(tab, count):
     return clicks[:count]
 
 
-def expect_even_clicks(clicks, tempo, strokes):
+def start_beat(tab, tempo):
+    """Starts "Keep time" afresh, and returns the time at which its first click is heard."""
+    if tab.on(".keep-time input", "checked"):
+        tab.on(".keep-time input", "click()")
+
+        # The ear only notes a click that breaks a silence, so the drone has to die away.
+        time.sleep(2)
+    tab.run(slide("tempo", tempo))
+    tab.run("clicks.length = 0")
+    tab.on(".keep-time input", "scrollIntoView()")
+    tab.click(".keep-time input")
+    [first] = next_clicks(tab, 1)
+    assert first["peak"] > 0.4, "the first click is weak"
+    return first["heard"]
+
+
+def expect_turns_at(tab, tempos, strokes=4):
+    """The clicks make a turn at each of these tempos, and go on to the next strong click."""
+    clicks = next_clicks(tab, strokes * len(tempos) + 1)
+    due = clicks[0]["heard"]
     for number, click in enumerate(clicks):
-        error = click["heard"] - clicks[0]["heard"] - number * 60_000 / tempo / strokes
-        assert abs(error) <= 5, f"click {number} is {error} ms out"
+        due += 60_000 / strokes / tempos[(number - 1) // strokes] if number > 0 else 0
+        assert abs(click["heard"] - due) <= 5, f"click {number} is {click['heard'] - due} ms out"
         assert (click["peak"] > 0.4) == (number % strokes == 0), f"click {number} is {click}"
 
 
@@ -115,13 +123,10 @@ def play(tab, strong_click, times, strokes=4, sign=1, in_real_time=False):
             return (ms - starts[0]) / 10
         flick = max(i for i, start in enumerate(starts) if start <= ms)
         since = ms - starts[flick]
-        progress = min(since / 130, 1)
-        added = 50 * (progress - math.sin(math.tau * progress) / math.tau)
-        return flick * spacing + paces[flick] * since + added
+        return flick * spacing + paces[flick] * since + flick_after(since)
 
     def point_at(ms):
-        angle = math.radians(sign * angle_at(ms))
-        return PAD_WIDTH / 2 + 110 * math.sin(angle), PAD_HEIGHT / 2 - 110 * math.cos(angle)
+        return on_ring(sign * angle_at(ms))
 
     tab.on(".crank-side", "scrollIntoView()")
     tab.pad = tab.box("#pad")

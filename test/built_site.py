@@ -1,8 +1,38 @@
 """Serves the built site, and drives it in Chromium for the scripts beside this file."""
-import contextlib, functools, http.server, json, os, shutil, signal, subprocess, sys, tempfile
-import threading, time
+import contextlib, functools, http.server, json, math, os, shutil, signal, subprocess, sys
+import tempfile, threading, time
 
 PAD_WIDTH, PAD_HEIGHT = 520, 450
+
+
+def on_circle(x, y, radius, degrees):
+    """The place on the pad that's this far clockwise from the top of a circle round (x, y)."""
+    angle = math.radians(degrees)
+    return x + radius * math.sin(angle), y - radius * math.cos(angle)
+
+
+def on_ring(degrees):
+    return on_circle(PAD_WIDTH / 2, PAD_HEIGHT / 2, 110, degrees)
+
+
+def toward_middle(x, y):
+    """The bearing of the pad's middle. A press on that side of a circle lands on the pad."""
+    return math.degrees(math.atan2(PAD_WIDTH / 2 - x, y - PAD_HEIGHT / 2))
+
+
+def flick_after(ms):
+    """The degrees that an ordinary flick has added by this long after its start."""
+    progress = min(ms / 130, 1)
+    return 50 * (progress - math.sin(math.tau * progress) / math.tau)
+
+
+def slide(name, value):
+    """Code that moves the "volume" or the "tempo" slider, for the page to run now or later."""
+    return f"""{{
+      const slider = document.querySelector(".{name} input");
+      slider.value = {value};
+      slider.dispatchEvent(new Event("input", {{bubbles: true}}));
+    }}"""
 
 
 class Tab:
@@ -44,14 +74,19 @@ class Tab:
     def box(self, selector):
         return self.on(selector, "getBoundingClientRect().toJSON()")
 
-    def load(self, width, height):
+    def texts(self, selector):
+        return self.run(f"[...document.querySelectorAll({selector!r})].map(it => it.textContent)")
+
+    def load(self, width, height, *, pattern):
+        """Opens the page afresh, and chooses the pattern without a press that would allow sound."""
         self.call("Emulation.setDeviceMetricsOverride",
                   width=width, height=height, deviceScaleFactor=1, mobile=False)
         query = f"?{self.calls}"
         self.call("Page.navigate", url=self.url + query)
         while not self.run(f"location.search == {query!r} && !!document.querySelector('#pad')"):
             time.sleep(0.05)
-        self.on(".segmented button:last-child", "click()")  # Four
+        place = self.texts(".segmented button").index(pattern) + 1
+        self.on(f".segmented button:nth-child({place})", "click()")
         self.on(".crank-side", "scrollIntoView()")
         self.pad = self.box("#pad")
 
@@ -64,6 +99,16 @@ class Tab:
         x, y = self.in_window(x, y)
         self.call("Input.dispatchMouseEvent",
                   type=kind, x=x, y=y, button="left", clickCount=1, timestamp=self.clock)
+
+    @contextlib.contextmanager
+    def circling(self, x, y, radius, angles, seconds_to=lambda angle: 1 / 60):
+        """Holds the crank after going through these angles of a circle round (x, y)."""
+        points = [on_circle(x, y, radius, angle) for angle in angles]
+        self.mouse("mousePressed", *points[0])
+        for angle, point in zip(angles, points):
+            self.mouse("mouseMoved", *point, seconds=seconds_to(angle))
+        yield
+        self.mouse("mouseReleased", *points[-1])
 
     def key(self, kind, letter):
         self.call("Input.dispatchKeyEvent", type=kind, key=letter.lower(), code=f"Key{letter}",

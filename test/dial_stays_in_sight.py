@@ -5,7 +5,7 @@ This drives the built site in Chromium, and measures every shape that the dial d
 """
 import math, sys
 
-from built_site import PAD_HEIGHT, PAD_WIDTH, open_site
+from built_site import PAD_HEIGHT, PAD_WIDTH, open_site, toward_middle
 
 # The hub is at the hand's center if that's this far from every edge.
 MARGIN = 100
@@ -46,21 +46,14 @@ def find_faults(tab, x, y):
     return [f"{tab.run('innerWidth')} wide, circling ({x}, {y}): {fault}" for fault in faults]
 
 
-def circle_around(tab, x, y, radius=78):
+def check_full_dial(tab, x, y, radius=78):
     """Fills every ring with marks that lie straight toward the edges, where they reach furthest."""
-    # The press has to land on the pad, so it's on the side of the circle that faces the middle.
-    start = 30 * round(math.degrees(math.atan2(PAD_WIDTH / 2 - x, y - PAD_HEIGHT / 2)) / 30)
+    start = 30 * round(toward_middle(x, y) / 30)
     angles = range(start, start + 5 * 360, 30)
-    points = [(x + radius * math.sin(a), y - radius * math.cos(a)) for a in map(math.radians, angles)]
-    tab.mouse("mousePressed", *points[0])
-    for angle, point in zip(angles, points):
-        tab.mouse("mouseMoved", *point, seconds=0.02 if angle % 90 == 30 else 0.2)
-
-    marks = tab.run("document.querySelectorAll('#pad .earlier .mark').length")
-    assert marks == 12, f"circling ({x}, {y}) left {marks} earlier marks"
-    faults = find_faults(tab, x, y)
-    tab.mouse("mouseReleased", *points[-1])
-    return faults
+    with tab.circling(x, y, radius, angles, lambda angle: 0.02 if angle % 90 == 30 else 0.2):
+        marks = tab.run("document.querySelectorAll('#pad .earlier .mark').length")
+        assert marks == 12, f"circling ({x}, {y}) left {marks} earlier marks"
+        return find_faults(tab, x, y)
 
 
 def main():
@@ -69,11 +62,11 @@ def main():
     faults = []
     with open_site() as tab:
         for width in [1280, 390]:
-            tab.load(width, 800)
+            tab.load(width, 800, pattern="Four")
             tab.on(".keep-time input", "click()")
-            faults += circle_around(tab, 65, 65, radius=55)
+            faults += check_full_dial(tab, 65, 65, radius=55)
             for x, y in inside + edges:
-                faults += circle_around(tab, x, y)
+                faults += check_full_dial(tab, x, y)
     sys.exit("\n".join(faults) or 0)
 
 

@@ -4,23 +4,14 @@
 A page test can't read what an SVG paints. So this drives the built site in Chromium, and compares
 pictures of those parts with the dial shown and with it hidden.
 """
-import contextlib, math, sys
+import sys
 
-from built_site import PAD_HEIGHT, PAD_WIDTH, open_site
+from built_site import PAD_HEIGHT, PAD_WIDTH, flick_after, open_site, toward_middle
 
 KEPT_CLEAR = [".scoreboard", ".crank-side > header", ".hover-switch"]
 
-
-@contextlib.contextmanager
-def circling(tab, x, y, angles):
-    """Holds the crank after going round a circle that's 30% of the pad's width across."""
-    radius = 0.15 * PAD_WIDTH
-    points = [(x + radius * math.sin(a), y - radius * math.cos(a)) for a in map(math.radians, angles)]
-    tab.mouse("mousePressed", *points[0])
-    for point in points:
-        tab.mouse("mouseMoved", *point)
-    yield
-    tab.mouse("mouseReleased", *points[-1])
+# The hand's circle is 30% of the pad's width across.
+RADIUS = 0.15 * PAD_WIDTH
 
 
 def check_dial(tab, x, y):
@@ -39,13 +30,12 @@ def check_dial(tab, x, y):
 
 def quarter_flicks(ms):
     stroke, since = divmod(ms, 500)
-    progress = min(since / 130, 1)
-    return 0.08 * ms + 50 * (stroke + progress - math.sin(math.tau * progress) / math.tau)
+    return 0.08 * ms + 50 * stroke + flick_after(since)
 
 
 def play_low_on_the_pad(tab):
     x, y = PAD_WIDTH / 2, PAD_HEIGHT * 3 / 4
-    with circling(tab, x, y, [quarter_flicks(report * 1000 / 60) for report in range(230)]):
+    with tab.circling(x, y, RADIUS, [quarter_flicks(report * 1000 / 60) for report in range(230)]):
         remark = tab.on(".remark", "textContent")
         assert remark == "That counts: a clean coup de quatre.", remark
         third = tab.box("#pad .earlier .mark:nth-child(3) circle")
@@ -53,10 +43,9 @@ def play_low_on_the_pad(tab):
         return check_dial(tab, x, y)
 
 
-def circle_around(tab, x, y):
-    # The press has to land on the pad, so it's on the side of the circle that faces the middle.
-    start = math.degrees(math.atan2(PAD_WIDTH / 2 - x, y - PAD_HEIGHT / 2))
-    with circling(tab, x, y, [start + 30 * step for step in range(24)]):
+def check_at_edge(tab, x, y):
+    start = toward_middle(x, y)
+    with tab.circling(x, y, RADIUS, [start + 30 * step for step in range(24)]):
         return check_dial(tab, x, y)
 
 
@@ -64,13 +53,13 @@ def main():
     faults = []
     with open_site() as tab:
         for width in [1280, 1000, 390]:
-            tab.load(width, 800)
+            tab.load(width, 800, pattern="Four")
             faults += play_low_on_the_pad(tab)
 
             # The dial comes nearest to the other parts from these edges.
             for y in [0, PAD_HEIGHT]:
                 for x in [0, PAD_WIDTH / 2, PAD_WIDTH]:
-                    faults += circle_around(tab, x, y)
+                    faults += check_at_edge(tab, x, y)
     sys.exit("\n".join(faults) or 0)
 
 

@@ -104,7 +104,7 @@ def hold_key_through(tab, use, target):
 def main():
     faults = []
     with open_site() as tab:
-        tab.load(1600, 1100)
+        tab.load(1600, 1100, pattern="Four")
         for number, name in enumerate(tab.run(FIND_TARGETS)):
             for way, use in WAYS.items():
                 if fault := hold_key_through(tab, use, f"[data-target='{number}']"):

@@ -64,7 +64,7 @@ def main():
     with open_site() as tab:
         tab.call("Page.enable")
         tab.call("Page.addScriptToEvaluateOnNewDocument", source=HELD_CLOCK)
-        tab.load(1280, 800)
+        tab.load(1280, 800, pattern="Four")
         prompt = circle(tab, 100, 0)
         assert prompt["buzzes"] == 1 and prompt["ringing"] < 110, prompt
         for delay in [85, 120, 200]:

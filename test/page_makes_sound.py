@@ -4,9 +4,9 @@
 Page tests use a stand-in for the speaker. This uses the real one, with its audio thread, under the
 browser's rule that sound has to wait for a press.
 """
-import contextlib, math
+import contextlib
 
-from built_site import PAD_HEIGHT, PAD_WIDTH, open_site, wait_for
+from built_site import on_ring, open_site, slide, wait_for
 
 # This runs before the page's own code, and puts an analyser in front of its output.
 EAR = """
@@ -71,25 +71,15 @@ def expect_notice(tab, text):
 @contextlib.contextmanager
 def page(tab, setup):
     script = tab.call("Page.addScriptToEvaluateOnNewDocument", source=setup)
-    tab.load(1280, 800)
+    tab.load(1280, 800, pattern="Four")
     yield
     tab.call("Page.removeScriptToEvaluateOnNewDocument", **script)
-
-
-def on_ring(degrees):
-    angle = math.radians(degrees)
-    return PAD_WIDTH / 2 + 110 * math.sin(angle), PAD_HEIGHT / 2 - 110 * math.cos(angle)
 
 
 def crank(tab, start, end, turns_a_minute):
     """The wheel keeps this speed until the next move, since the mouse's clock is ahead."""
     for degrees in range(start, end + 1, turns_a_minute // 10)[1:]:
         tab.mouse("mouseMoved", *on_ring(degrees))
-
-
-def set_volume(tab, volume):
-    tab.on(".volume input", f"value = {volume}")
-    tab.on(".volume input", "dispatchEvent(new Event('input', {bubbles: true}))")
 
 
 def each_control_is_heard(tab):
@@ -106,9 +96,9 @@ def each_control_is_heard(tab):
         expect_sound(tab, buzz)
         crank(tab, 160, 200, turns_a_minute=40)
         expect_sound(tab, open_string)
-        set_volume(tab, 0)
+        tab.run(slide("volume", 0))
         expect_sound(tab, silence)
-        set_volume(tab, 70)
+        tab.run(slide("volume", 70))
         expect_sound(tab, open_string)
         tab.mouse("mouseReleased", *on_ring(200))
         expect_sound(tab, silence)
