@@ -20,13 +20,13 @@ pub const notice = 500
 // pattern. So no rounding builds up, however often the tempo changes.
 const ticks_per_ms: i128 = 15_495_222_521_229_983_532
 
-// The beat takes up `tempo` at this `click`, which is `delay` and a few ticks after its start.
-pub data Stretch { click: Int, tempo: Tempo, delay: Int = 0, spare_ticks: u64 = 0 }
+// The beat takes up `tempo` at this `click`, which is `offset` and a few ticks after its start.
+pub data Stretch { click: Int, tempo: Tempo, offset: Int = 0, spare_ticks: u64 = 0 }
   where spare_ticks < ticks_per_ms
 
 // The exact time of any of its clicks, in ticks from the beat's start.
 fn Stretch.ticks_to(self, click: Int, strokes: Strokes) -> i128 {
-  @delay * ticks_per_ms + @spare_ticks + (click - @click) * ticks_per_click(@tempo, strokes)
+  @offset * ticks_per_ms + @spare_ticks + (click - @click) * ticks_per_click(@tempo, strokes)
 }
 
 fn ticks_per_click(tempo: Tempo, strokes: Strokes) -> i128 {
@@ -95,8 +95,8 @@ fn Beat.stretch_of(self, click: Int) -> Stretch {
 // The beat has gone this many turns from its first click. It's negative before that.
 pub fn Beat.turns_by(self, time: F64) -> F64 {
   since_start = time - F64(@start)
-  stretch = @stretches.last_where(it => F64(it.delay) <= since_start) else @stretches[0]
-  turns = (since_start - F64(stretch.delay)) * F64(stretch.tempo) / F64(minute)
+  stretch = @stretches.last_where(it => F64(it.offset) <= since_start) else @stretches[0]
+  turns = (since_start - F64(stretch.offset)) * F64(stretch.tempo) / F64(minute)
   F64(stretch.click / @strokes) + turns
 }
 
@@ -105,9 +105,9 @@ fn Beat.first_turn_from(self, time: Int) -> Int {
   claim result == @turn_from(time)
 
   since_start = time - @start
-  place = @stretches.find_last_where(it => it.delay < since_start) else return 0
+  place = @stretches.find_last_where(it => it.offset < since_start) else return 0
   stretch = @stretches[place]
-  ticks = (since_start - stretch.delay) * ticks_per_ms - stretch.spare_ticks
+  ticks = (since_start - stretch.offset) * ticks_per_ms - stretch.spare_ticks
   last_click_before = stretch.click + Int((ticks - 1) / ticks_per_click(stretch.tempo, @strokes))
   proof finds_last_click_before(self, place, time, last_click_before)
   proof is_turn_after(self, time, last_click_before)
@@ -120,9 +120,9 @@ pub fn Beat.change_tempo(edit self, tempo: Tempo, now: Int) {
 
   click = @first_turn_from(now + notice) * @strokes
   ticks = @ticks_to(click)
-  (delay, spare_ticks) = (Int(ticks / ticks_per_ms), u64(ticks % ticks_per_ms))
+  (offset, spare_ticks) = (Int(ticks / ticks_per_ms), u64(ticks % ticks_per_ms))
   kept = @stretches.partition_point(stretch => stretch.click < click)
-  stretches = @stretches[..kept] + [Stretch { click, tempo, delay, spare_ticks }]
+  stretches = @stretches[..kept] + [Stretch { click, tempo, offset, spare_ticks }]
   proof stretches_are_in_order(self)
   prove every i in kept..@stretches.size { @stretches[i].click >= click }
 

@@ -37,7 +37,7 @@ proof fn on_stretch(beat: Beat, place: Int, click: Int) {
 
   spec stretch = beat.stretches[place]
   claim beat.exact_ticks(click)
-    == stretch.delay * ticks_per_ms
+    == stretch.offset * ticks_per_ms
       + stretch.spare_ticks
       + (click - stretch.click) * stroke_ticks(stretch.tempo, beat.strokes)
 
@@ -52,11 +52,11 @@ proof fn on_stretch(beat: Beat, place: Int, click: Int) {
 }
 
 proof fn finds_last_click_before(beat: Beat, place: Int, time: Int, click: Int) {
-  require 0 <= place < beat.stretches.size and beat.stretches[place].delay < time - beat.start
-  require place + 1 == beat.stretches.size or beat.stretches[place + 1].delay >= time - beat.start
+  require 0 <= place < beat.stretches.size and beat.stretches[place].offset < time - beat.start
+  require place + 1 == beat.stretches.size or beat.stretches[place + 1].offset >= time - beat.start
 
   spec stretch = beat.stretches[place]
-  spec ticks = (time - beat.start - stretch.delay) * ticks_per_ms - stretch.spare_ticks
+  spec ticks = (time - beat.start - stretch.offset) * ticks_per_ms - stretch.spare_ticks
 
   require click == stretch.click + (ticks - 1) / stroke_ticks(stretch.tempo, beat.strokes)
 

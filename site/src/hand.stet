@@ -116,17 +116,17 @@ pub fn Hand.onset(self, threshold: Speed) -> Onset {
   if gap == 0.0 { return nearest_onset(at.bearing, at.time) }
 
   // The nearest report can be over 10 degrees out. So the speed is taken to rise evenly, from half
-  // a gap before it to half a gap after, and to reach the pace `delay` after it.
+  // a gap before it to half a gap after, and to reach the pace `shift` after it.
   losing = (lags[worst] - lags[worst - 1]) / time_before
   gaining = (lags[worst] - lags[worst + 1]) / time_after
-  delay = (losing / (losing + gaining) - 0.5) * gap
-  (toward, share) = if delay < 0.0 {
-    (before, -delay / time_before)
+  shift = (losing / (losing + gaining) - 0.5) * gap
+  (toward, share) = if shift < 0.0 {
+    (before, -shift / time_before)
   } else {
-    (after, delay * pace / (time_after * (pace + gaining)))
+    (after, shift * pace / (time_after * (pace + gaining)))
   }
 
-  nearest_onset(at.bearing + shorter_way(toward.bearing - at.bearing) * share, at.time + delay)
+  nearest_onset(at.bearing + shorter_way(toward.bearing - at.bearing) * share, at.time + shift)
 }
 
 pub fn Hand.time(self) -> F64 { @latest().time }

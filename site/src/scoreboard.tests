@@ -7,7 +7,7 @@ import ./speaker { Speaker }
 with test_tabs, Speaker = SilentSpeaker {}
 
 // A verdict may come this long after the line.
-const verdict_delay = 150ms
+const verdict_wait = 150ms
 
 fn at_the_line(tab: BrowserTab, sign: Int = 1) -> Mouse {
   var mouse = grab(tab, sign: sign)
@@ -22,13 +22,13 @@ test "clean turns build a run, a late buzz ends it, and the best run is remember
   expect tally(tab) == ["0 of 0", "0", "0"]
   mouse.play_turn([0, 180])
   mouse.play_turn([345, 210])
-  wait(verdict_delay)
+  wait(verdict_wait)
   expect tab.is_visible("That counts: a clean coup de deux.")
   mouse.play_turn([0, 240])
-  wait(verdict_delay)
+  wait(verdict_wait)
   expect tab.is_visible("Buzz 2 came late.")
   mouse.play_turn([0, 180])
-  wait(verdict_delay)
+  wait(verdict_wait)
   expect tally(tab) == ["3 of 4", "1", "2"]
 
   expect tab.count(css("li .counted")) == 3
@@ -56,7 +56,7 @@ test "a coup de quatre counts, and a coup de deux doesn't pass for one" {
   var mouse = at_the_line(tab)
   mouse.play_turn([0, 90, 180, 270])
   mouse.play_turn([0, 180])
-  wait(verdict_delay)
+  wait(verdict_wait)
   expect tab.is_visible("Only 2 buzzes of 4. Slow down between flicks.")
   expect tally(tab) == ["1 of 2", "0", "1"]
 }
@@ -69,7 +69,7 @@ test "cranking counterclockwise mirrors the sectors, and counts too" {
   var mouse = at_the_line(tab, sign: -1)
   mouse.play_turn([])
   mouse.play_turn([0, 120, 240])
-  wait(verdict_delay)
+  wait(verdict_wait)
   expect number_in(tab, ".stroke-number:nth-child(2)", "x").is_near(-60.6, 0.1)
   expect marks_in(tab, "li .counted") == [1, 241, 121]
 }

@@ -91,7 +91,7 @@ fn note_state(audio: AudioContext) {
 }
 
 // The page's time, in milliseconds, at which the sound's own time 0 was heard. That takes in the
-// output's delay, and it shifts as the two clocks drift apart.
+// output's latency, and it shifts as the two clocks drift apart.
 fn heard_origin(audio: AudioContext) -> F64? {
   stamp = audio.get_output_timestamp()
   seconds = try stamp.context_time
@@ -104,8 +104,8 @@ fn time_to_first_click() -> F64 {
   for _ in 0..100 {
     if @status == :unavailable { break }
     if @status == :playing and @context is some(audio) and heard_origin(audio) is some(origin) {
-      delay = origin + 1000.0 * audio.current_time - window.performance.now()
-      return max(delay, 0.0) + first_click_margin
+      latency = origin + 1000.0 * audio.current_time - window.performance.now()
+      return max(latency, 0.0) + first_click_margin
     }
 
     await sleep(20ms)
