@@ -1,6 +1,7 @@
 // Joins the bridge to the turns, so that each buzz that's heard is marked once.
 import ./bridge { Motion, Speed, Thresholds }
 import ./turns { Bearing, Buzz, Onset, Turn, Turns, adds_mark, ends_with_mark }
+import ./waiting { Wait }
 
 pub type Crank {
   pub readonly bearing: Bearing,
@@ -11,8 +12,8 @@ pub type Crank {
   // Where the hand went above the threshold, for as long as that may be only a tremor.
   pub readonly doubtful_onset: Onset? = none,
   pub readonly turns: Turns,
-  // The turn that has just ended. It's held until no buzz that began in it can still be heard.
-  pub readonly pending: Turn? = none,
+  // This holds the turn that has just ended, until no buzz that began in it can still be heard.
+  pub readonly wait: Wait = Wait {},
 }
   claim if @is_buzzing { @speed > 0 }
 
@@ -22,10 +23,11 @@ pub fn Crank.new() -> Crank {
 }
 
 // If this move takes the speed above the threshold, `onset` is where and when the hand did so.
-// A turn that this move ends becomes the pending one. If that displaces another, it's returned.
+// A turn that this move ends begins to wait at `time`. If that displaces another, it's returned.
 pub fn Crank.turn_to(
   edit self,
   bearing: Bearing,
+  time: F64,
   motion: Motion,
   onset: Onset,
   limits: Thresholds,
@@ -39,20 +41,21 @@ pub fn Crank.turn_to(
   claim @turns.buzzes_begun == old @turns.buzzes_begun + (if begins { 1 } else { 0 })
 
   // No buzz is lost or repeated, even one that begins just as a turn ends.
-  claim marks_in(result) + marks_in(@pending) + @turns.current.buzzes.size
-    == marks_in(old @pending) + old @turns.current.buzzes.size + (if begins { 1 } else { 0 })
-  claim result is none or result == old @pending
+  claim marks_in(result) + marks_in(@wait.turn) + @turns.current.buzzes.size
+    == marks_in(old @wait.turn) + old @turns.current.buzzes.size + (if begins { 1 } else { 0 })
+  claim result is none or result == old @wait.turn
 
-  // Only a turn that ends can displace the pending one. Whichever is left waiting stays as it was,
+  // Only a turn that ends can displace the waiting one. Whichever is left waiting stays as it was,
   // unless it gets the new mark.
   spec ended_turn = (old @turns).turn_ended_by(bearing)
-  spec waiting = if ended_turn is none { old @pending } else { ended_turn }
-  claim if ended_turn is none { result is none } else { result == old @pending }
-  claim @pending == waiting
+  spec waiting = if ended_turn is none { old @wait.turn } else { ended_turn }
+  claim if ended_turn is none { result is none } else { result == old @wait.turn }
+  claim @wait.turn == waiting
     or (begins
       and waiting is some(before)
-      and @pending is some(after)
+      and @wait.turn is some(after)
       and adds_mark(before, after, old @turns.buzzes_begun, began_at))
+  claim identical(@wait.since, if ended_turn is none { old @wait.since } else { time })
   claim @bearing == bearing and @speed == motion.speed
 
   // A turn that goes on keeps its direction, and stays whole. The one after a whole turn is whole.
@@ -75,7 +78,7 @@ pub fn Crank.turn_to(
   spec number = old @turns.buzzes_begun
   claim if begins {
     ends_with_mark(@turns.current, number, began_at)
-      or (@pending is some(turn) and ends_with_mark(turn, number, began_at))
+      or (@wait.turn is some(turn) and ends_with_mark(turn, number, began_at))
   }
 
   claim (@turns.position - @turns.current.direction.sign * bearing).floor_mod(360) == 45
@@ -87,14 +90,13 @@ pub fn Crank.turn_to(
   @lull = if was_buzzing { motion.dropped_to } else { min(@lull, motion.dropped_to) }
   first_onset = @doubtful_onset.take() else onset
   if @speed > limits.start and not @is_buzzing { @doubtful_onset = first_onset }
-  displaced = if @turns.follow(bearing) is some(ended) {
-    replace(edit @pending, some(ended))
-  } else {
-    none
-  }
-
+  displaced = if @turns.follow(bearing) is some(ended) { @wait.begin(ended, time) } else { none }
   if @is_buzzing {
-    if was_buzzing { @turns.continue_buzz() } else { @turns.begin_buzz(first_onset, edit @pending) }
+    if was_buzzing {
+      @turns.continue_buzz()
+    } else {
+      @turns.begin_buzz(first_onset, edit @wait.turn)
+    }
   }
 
   displaced
@@ -102,18 +104,18 @@ pub fn Crank.turn_to(
 
 spec fn marks_in(turn: Turn?) -> Int { turn?.buzzes.size else 0 }
 
-// Gives up the pending turn to be judged. Nothing can be added to it after that, so an onset that's
+// Gives up the waiting turn to be judged. Nothing can be added to it after that, so an onset that's
 // still in doubt is forgotten.
 pub fn Crank.settle(edit self) -> Turn? {
-  claim result == old @pending and @pending is none and @doubtful_onset is none
+  claim result == old @wait.turn and @wait.turn is none and @doubtful_onset is none
 
   @doubtful_onset = none
-  @pending.take()
+  @wait.turn.take()
 }
 
 // Leaves the handle standing at `bearing`, and returns the turn that this breaks off.
 pub fn Crank.stop_at(edit self, bearing: Bearing) -> Turn {
-  proved require @pending is none
+  proved require @wait.turn is none
   claim not @is_buzzing and not result.is_whole
   claim result.buzzes == old @turns.current.buzzes and @turns.current.buzzes.is_empty()
 
@@ -126,23 +128,23 @@ pub fn Crank.stop_at(edit self, bearing: Bearing) -> Turn {
 
 // A hand that keeps one pace begins one buzz at most, whatever went before and however long it goes
 // on. Its speed may swing by any amount, short of bringing a fast hand to a standstill. Each move
-// is a bearing, a motion and an onset. This is here only to be proved, so nothing calls it.
+// is a bearing, a time, a motion and an onset. This is here only to be proved, so nothing calls it.
 pub fn steady_hand_buzzes_once(
   edit crank: Crank,
   pace: Speed,
-  moves: [(Bearing, Motion, Onset)],
+  moves: [(Bearing, F64, Motion, Onset)],
   limits: Thresholds,
 ) {
-  proved require every move in moves { move.1.reached <= pace <= move.1.dropped_to }
-  proved require every move in moves { move.1.speed > 0 or pace <= bridge.middle_of(limits) }
+  proved require every move in moves { move.2.reached <= pace <= move.2.dropped_to }
+  proved require every move in moves { move.2.speed > 0 or pace <= bridge.middle_of(limits) }
   claim crank.turns.buzzes_begun <= old crank.turns.buzzes_begun + 1
 
   spec earlier = crank.turns.buzzes_begun
-  for (bearing, motion, onset) in moves {
+  for (bearing, time, motion, onset) in moves {
     invariant if crank.turns.buzzes_begun > earlier and not crank.is_buzzing {
       pace <= crank.lull and pace <= bridge.middle_of(limits)
     }
 
-    _ = crank.turn_to(bearing, motion, onset, limits)
+    _ = crank.turn_to(bearing, time, motion, onset, limits)
   }
 }

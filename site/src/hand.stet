@@ -14,7 +14,7 @@ const largest_radius = 400.0
 const smallest_first_radius = 90.0
 
 // Speed is averaged over this long, which smooths out pixels and still catches a flick.
-const speed_window = 60.0
+pub const speed_window = 60.0
 
 // A pointer that stops sends no event, so it's taken to have stopped after this long without one.
 const patience = 50.0
@@ -130,9 +130,6 @@ pub fn Hand.onset(self, threshold: Speed) -> Onset {
 }
 
 pub fn Hand.time(self) -> F64 { @latest().time }
-
-// Whether anything that the hand did before `time` still counts toward its speed and its onset.
-pub fn Hand.remembers_before(self, time: F64) -> Bool { @time() - speed_window < time }
 
 pub fn Hand.move_to(edit self, point: Point, time: F64) {
   claim not (@time() < time)

@@ -35,7 +35,7 @@ fn six_turns(delay: F64) -> Session {
   session.set_beat_start(0)
   steady_frames(reports).watch(edit session, usual_limits, (now, latest) => {
     if crossed_at is some(arrival) { expect now - arrival <= 150.0 }
-    crossed_at = if latest.crank.pending is none { none } else { some(crossed_at else now) }
+    crossed_at = if latest.crank.wait.turn is none { none } else { some(crossed_at else now) }
   })
 
   session

@@ -9,6 +9,7 @@ import ./practice { Practice }
 import ./speed_log { Sample, SpeedLog }
 import ./timekeeping { Played }
 import ./turns { Turn }
+import ./waiting
 
 // The pad is the area in which the hand circles.
 pub const pad_width = 520.0
@@ -17,9 +18,6 @@ pub const pad_center = Point { x: pad_width / 2.0, y: pad_height / 2.0 }
 pub const handle_radius = 110.0
 
 const earlier_turns_kept = 3
-
-// A turn waits no longer than this for a buzz that's in doubt, so that its verdict is still prompt.
-const longest_wait = 110.0
 
 pub type Session {
   pub readonly hand: Hand? = none,
@@ -34,16 +32,14 @@ pub type Session {
   pub readonly beat: Beat? = none,
   // The newest is first.
   settled_turns: List<Turn> = [],
-  // When the crank's pending turn ended.
-  pending_since: F64? = none,
-  // What the hand did before the latest buzz began or ended says nothing about the next change.
+  // Only what the hand has done since this time can begin or end a buzz.
   listening_since: F64 = 0.0,
-  // How long after its stamp the latest report arrived. The times above all go by the stamps.
+  // How long after its stamp the latest report arrived. The session's times go by the stamps.
   delay: F64 = 0.0,
 }
   // Nothing buzzes once the hand has let go, and no turn is left waiting for its verdict.
   claim if @hand is none { not @crank.is_buzzing }
-  claim if @hand is none { @crank.pending is none }
+  claim if @hand is none { @crank.wait.turn is none }
   // So taking hold again throws nothing away.
   claim if @hand is none {
     @crank.turns.current.buzzes.is_empty() and not @crank.turns.current.is_whole
@@ -51,8 +47,6 @@ pub type Session {
   // The chart ends in a buzz just while one sounds, and ends at rest once the hand has let go.
   claim @log.ends_in_buzz() == @crank.is_buzzing
   claim if @hand is none { @log.ends_at_rest() }
-  // A turn that's waiting is always being timed.
-  claim (@pending_since is none) == (@crank.pending is none)
   // The dial's earlier turns are the very ones that were judged.
   claim if @practice is some(practice) {
     every age, turn in @settled_turns {
@@ -117,13 +111,13 @@ pub fn Session.change_tempo(edit self, tempo: Tempo, now: Int) {
 // The last few turns that have ended, with or without a verdict yet. The newest is first.
 pub fn Session.earlier_turns(self) -> List<Turn> {
   spec ended = @ended_turns()
-  claim result.size == min(listed(@crank.pending).size + @settled_turns.size, 3)
+  claim result.size == min(listed(@crank.wait.turn).size + @settled_turns.size, 3)
   claim if @practice is not none {
     every age, turn in result { ended.get(ended.size - 1 - age) == turn }
   }
 
   var earlier = @settled_turns
-  if @crank.pending is some(pending) { earlier.insert(0, pending) }
+  if @crank.wait.turn is some(latest) { earlier.insert(0, latest) }
   earlier.truncate(earlier_turns_kept)
   earlier
 }
@@ -148,13 +142,15 @@ pub fn Session.take_hold(edit self, point: Point, time: F64, delay: F64 = 0.0) {
 pub fn Session.move_to(edit self, point: Point, time: F64, limits: Thresholds, delay: F64 = 0.0) {
   claim @has_moved_since(old self)
   claim @has_followed_hand_since(old self, limits)
-  claim @has_waited_under(if @crank.doubtful_onset is none { 61.0 } else { 111.0 }, time)
+
+  // waiting.stet says how the figures in these claims add up.
+  claim @crank.wait.is_shorter_than(if @crank.doubtful_onset is none { 61.0 } else { 111.0 }, time)
   claim identical(@delay, delay) and if @hand is some(hand) { not (hand.time() < time) }
 
   @delay = delay
   if edit @hand is some(hand) { hand.move_to(point, time) }
   @follow_hand(time, limits)
-  proof waits_are_short(time, @hand?.time() else 0.0, @pending_since else 0.0)
+  proof waiting.waits_are_short(time, @hand?.time() else 0.0, @crank.wait.since)
 }
 
 // A frame comes at `now` on the page's clock. The reports of the last `delay` may still be on their
@@ -164,7 +160,7 @@ pub fn Session.wait_until(edit self, now: F64, limits: Thresholds) {
   claim @has_followed_hand_since(old self, limits)
 
   // A verdict comes even if the pointer never reports again.
-  claim @has_waited_under(111.0, now - old @delay)
+  claim @crank.wait.is_shorter_than(111.0, now - old @delay)
 
   // However late the reports are, a hand can't seem to stop until 50 ms after the last one came.
   claim identical(@delay, old @delay)
@@ -175,7 +171,7 @@ pub fn Session.wait_until(edit self, now: F64, limits: Thresholds) {
   time = now - @delay
   if edit @hand is some(hand) { hand.wait_until(time) }
   @follow_hand(time, limits)
-  proof waits_are_short(time, @hand?.time() else 0.0, @pending_since else 0.0)
+  proof waiting.waits_are_short(time, @hand?.time() else 0.0, @crank.wait.since)
 }
 
 pub fn Session.let_go(edit self) {
@@ -183,7 +179,7 @@ pub fn Session.let_go(edit self) {
   claim @has_let_go_since(old self)
 
   // A turn that has reached the line is scored, however soon the hand lets go.
-  claim if old @practice is some(before) and old @crank.pending is some(turn) and turn.is_whole {
+  claim if old @practice is some(before) and old @crank.wait.turn is some(turn) and turn.is_whole {
     @practice is some(after)
       and after.attempted == before.attempted + 1
       and if before.pattern.judge(turn) == :counted {
@@ -201,41 +197,56 @@ pub fn Session.let_go(edit self) {
   @hand = none
 }
 
+// This runs after each report and each frame.
 fn Session.follow_hand(edit self, time: F64, limits: Thresholds) {
   claim @has_moved_since(old self)
   claim @has_followed_hand_since(old self, limits)
-  claim if @pending_since is some(since) and @hand is some(hand) {
+  claim if @crank.wait.ended_at() is some(since) and @hand is some(hand) {
     hand.time() - 60.0 < since or (@crank.doubtful_onset is not none and time - 110.0 < since)
   }
 
   claim if old @practice is some(before) { @practice is some(after) and after.carries_on(before) }
 
-  hand = @hand else return
-  (was_buzzing, motion) = (@crank.is_buzzing, hand.motion(@listening_since))
-  displaced = @crank.turn_to(hand.bearing(), motion, hand.onset(limits.start), limits)
-  if @crank.is_buzzing != was_buzzing { @listening_since = hand.time() }
-  @log.add(Sample { time, speed: @crank.speed, is_buzzing: @crank.is_buzzing })
-  starts_wait = @crank.pending is not none and (@pending_since is none or displaced is not none)
-  if starts_wait { @pending_since = hand.time() }
-  if displaced is some(turn) { @keep(turn) }
-  since = @pending_since else return
-  if hand.remembers_before(since) { return }
-  if @crank.doubtful_onset is not none {
-    if time - longest_wait < since { return }
-
-    // That rise can't be marked in its own turn any more, so only what follows may start a buzz.
-    @listening_since = hand.time()
-  }
-
+  @turn_crank(time, limits)
   spec midway = @practice
-  @settle()
+  @give_due_verdict(time)
   proof if old @practice is some(before) and midway is some(between) and @practice is some(after) {
     practice.carries_on_twice(before, between, after)
   }
 }
 
+// Gives the crank the hand's latest motion, and charts what it does.
+fn Session.turn_crank(edit self, time: F64, limits: Thresholds) {
+  claim if old @practice is some(before) { @practice is some(after) and after.carries_on(before) }
+
+  hand = @hand else return
+  (was_buzzing, motion) = (@crank.is_buzzing, hand.motion(@listening_since))
+  displaced = @crank.turn_to(hand.bearing(), hand.time(), motion, hand.onset(limits.start), limits)
+
+  // What led up to this change says nothing about the next one.
+  if @crank.is_buzzing != was_buzzing { @listening_since = hand.time() }
+  @log.add(Sample { time, speed: @crank.speed, is_buzzing: @crank.is_buzzing })
+  if displaced is some(turn) { @keep(turn) }
+}
+
+// Scores the turn that's waiting, if its wait is over.
+fn Session.give_due_verdict(edit self, time: F64) {
+  claim if old @practice is some(before) { @practice is some(after) and after.carries_on(before) }
+
+  hand_time = @hand?.time() else return
+  is_in_doubt = @crank.doubtful_onset is not none
+  match @crank.wait.due_at(time, hand_time, is_in_doubt) {
+    :not_yet => {}
+    :all_heard => @settle()
+    :out_of_time => {
+      // That rise can't be marked in its own turn any more, so only what follows may start a buzz.
+      @listening_since = hand_time
+      @settle()
+    }
+  }
+}
+
 fn Session.settle(edit self) {
-  @pending_since = none
   if @crank.settle() is some(ended) { @keep(ended) }
 }
 
@@ -255,7 +266,7 @@ fn Session.keep(edit self, ended: Turn) {
 // waiting for its verdict. Scoring that one leaves this list as it was, so it's scored just once.
 spec fn Session.ended_turns(self) -> [Turn] {
   practice = @practice else return []
-  practice.history + listed(@crank.pending)
+  practice.history + listed(@crank.wait.turn)
 }
 
 spec fn listed(turn: Turn?) -> [Turn] {
@@ -288,20 +299,14 @@ spec fn has_one_more_buzz(turn: Turn, than: Turn) -> Bool {
 spec fn Session.has_followed_hand_since(self, before: Session, limits: Thresholds) -> Bool {
   hand = @hand else return before.hand is none
   has_ended_turn = before.crank.turns.turn_ended_by(@crank.bearing) is not none
-  ended_at = if has_ended_turn { some(hand.time()) } else { before.pending_since }
+  ended_at = if has_ended_turn { some(hand.time()) } else { before.crank.wait.ended_at() }
   is_too_soon = ended_at is some(time) and hand.time() - 60.0 < time
   is_waiting = is_too_soon or @crank.doubtful_onset is not none
   motion = hand.motion(before.listening_since)
   @crank.bearing == hand.bearing()
     and @crank.is_buzzing
       == bridge.buzzes(before.crank.is_buzzing, before.crank.lull, motion, limits)
-    and if is_waiting { @pending_since == ended_at } else { @crank.pending is none }
-}
-
-// No turn that ended `limit` or more before `now` is still waiting. The range, of some 30 years,
-// keeps rounding out of it.
-spec fn Session.has_waited_under(self, limit: F64, now: F64) -> Bool {
-  if @pending_since is some(since) and 0.0 <= now <= 1e12 { now - limit < since } else { true }
+    and if is_waiting { @crank.wait.ended_at() == ended_at } else { @crank.wait.turn is none }
 }
 
 // Letting go scores any turn that was waiting, and then the one that it breaks off.
@@ -311,12 +316,5 @@ spec fn Session.has_let_go_since(self, before: Session) -> Bool {
   }
 
   broken_off = Turn { ..before.crank.turns.current, is_whole: false }
-  @crank.pending is none and @ended_turns() == before.ended_turns() + [broken_off]
-}
-
-proof fn waits_are_short(now: F64, hand_time: F64, since: F64) {
-  spec is_waiting = 0.0 <= now <= 1e12 and hand_time - 60.0 < since
-  claim if is_waiting and not (hand_time < now) { now - 61.0 < since }
-  claim if is_waiting and not (hand_time < now - 50.0) { now - 111.0 < since }
-  claim if 0.0 <= now <= 1e12 and now - 110.0 < since { now - 111.0 < since }
+  @crank.wait.turn is none and @ended_turns() == before.ended_turns() + [broken_off]
 }
