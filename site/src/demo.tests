@@ -5,7 +5,7 @@ test "every turn of the demonstration counts, for each pattern and each sensitiv
   var demo = Demo(each(Pattern.two, Pattern.three, Pattern.four))
   demo.advance(300.0 + 3.0 * usual_turn_time, bridge.thresholds(each(1..10)))
   expect demo.session.practice?.attempted == 3
-  expect demo.session.practice?.streak == 3
+  expect demo.session.practice?.run == 3
 }
 
 test "the demonstration flicks at the middle of each sector, and is marked there" {
@@ -58,7 +58,7 @@ test "to a beat, every whole turn is in time, whenever it joins and though a fra
 
     expect demo.session.practice?.attempted == 7
     timed = demo.session.practice?.timekeeping else panic("it isn't keeping time")
-    expect timed.streak == 7 and timed.habits()?.all(lag => lag.abs() <= 10) == true
+    expect timed.run == 7 and timed.habits()?.all(lag => lag.abs() <= 10) == true
   }
 }
 
@@ -77,7 +77,7 @@ test "it waits for a change of tempo, and then keeps to the clicks that are hear
     }
 
     practice = demo.session.practice else panic("there's no pattern")
-    expect practice.attempted == 3 and practice.timekeeping?.streak == 3
+    expect practice.attempted == 3 and practice.timekeeping?.run == 3
     for attempt in practice.recent { expect beat.lags(attempt.turn).all(lag => lag.abs() <= 20) }
   }
 }
@@ -100,7 +100,7 @@ test "it keeps the wheel turning while it waits for any change of tempo, and the
     expect demo.time > 0.0 or demo.session.crank.speed >= 15
   }
 
-  expect demo.session.practice?.attempted == 2 and demo.session.practice?.timekeeping?.streak == 2
+  expect demo.session.practice?.attempted == 2 and demo.session.practice?.timekeeping?.run == 2
 }
 
 // At Two and 36, the fourth stroke begins at 2500 ms, which this hand reaches exactly.

@@ -76,7 +76,7 @@ test "a late hand that lets go at the first report past the line has that turn i
   expect session.practice?.attempted == 5
   session.let_go()
   practice = session.practice else panic("there's no pattern")
-  expect (practice.counted, practice.attempted, practice.streak) == (6, 6, 0)
+  expect (practice.counted, practice.attempted, practice.run) == (6, 6, 0)
 
   var best = BestRuns()
   best.record(practice)

@@ -47,7 +47,7 @@ test "reports that are missed between flicks, even across the line, spoil no tur
   feed = patchy(841, time => flicker.point_at(time), frame => from <= frame % 60 < from + missed)
   practice = feed.play(Pattern.two).practice else panic("there's no pattern")
   expect_marks_near(practice, [8, 188])
-  expect practice.streak == 6
+  expect practice.run == 6
 }
 
 test "two reports that are missed at any point of a flick neither split its buzz nor lose it" {

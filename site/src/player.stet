@@ -10,7 +10,7 @@ pub var session = Session(Pattern.two)
 pub live pattern = @session.practice?.pattern
 pub live tempo = @session.tempo
 pub live beat = @session.beat
-live longest_streak = @session.practice?.longest_streak else 0
+live longest_run = @session.practice?.longest_run else 0
 live fastest_in_time = @session.practice?.timekeeping?.fastest
 
 // Only one pointer holds the crank at a time, so a second finger can't snatch it.
@@ -24,8 +24,8 @@ pub fn choose(choice: Pattern?) {
 pub fn start_new_score(new_pattern: Pattern?, new_tempo: Tempo?) {
   let_go()
 
-  // Letting go may have scored a turn, which keep_best_run would come too late to see.
-  save_run()
+  // Letting go may have scored a turn, which keep_records would come too late to see.
+  save_records()
   @session = Session(new_pattern, tempo: new_tempo)
 }
 
@@ -57,16 +57,17 @@ pub fn let_go() {
   @session.let_go()
 }
 
-fn save_run() {
+// Saves the best run and the fastest tempo, if this practice has beaten either.
+fn save_records() {
   practice = @session.practice else return
   saved.record_run(practice)
   if practice.timekeeping is some(timed) { saved.record_tempo(timed) }
 }
 
-task keep_best_run {
-  restart on @longest_streak, @fastest_in_time
+task keep_records {
+  restart on @longest_run, @fastest_in_time
 
-  save_run()
+  save_records()
 }
 
 task watch_hand {

@@ -14,20 +14,20 @@ pub type Practice {
   pub readonly pattern: Pattern,
   pub readonly attempted: Int = 0,
   pub readonly counted: Int = 0,
-  pub readonly streak: Int = 0,
-  pub readonly longest_streak: Int = 0,
+  pub readonly run: Int = 0,
+  pub readonly longest_run: Int = 0,
   pub readonly recent: List<Attempt> = [],
   // This is none unless the player is keeping time.
   pub readonly timekeeping: Timekeeping? = none,
   // Every turn that has been recorded, whole or not, from the oldest.
   pub readonly history: ProofOnly<List<Turn>> = proof_only([]),
 }
-  claim 0 <= @streak <= @longest_streak <= @counted <= @attempted
+  claim 0 <= @run <= @longest_run <= @counted <= @attempted
   // The score comes from those turns, and from nothing else.
   claim @attempted == whole_turns(@history).size
   claim @counted == @history.count(turn => @pattern.is_played_in(turn))
-  claim @streak == latest_run(@pattern, @history)
-  claim @longest_streak == longest_run(@pattern, @history)
+  claim @run == latest_run(@pattern, @history)
+  claim @longest_run == longest_run_in(@pattern, @history)
   // The recent turns are the last six whole ones, each with the marks that it was judged on.
   claim @recent.size == min(@attempted, 6)
   claim every i, attempt in @recent {
@@ -73,9 +73,9 @@ spec fn latest_run(pattern: Pattern, turns: [Turn]) -> Int {
   if pattern.is_played_in(last) { latest_run(pattern, turns[..turns.size - 1]) + 1 } else { 0 }
 }
 
-pub spec fn longest_run(pattern: Pattern, turns: [Turn]) -> Int {
+pub spec fn longest_run_in(pattern: Pattern, turns: [Turn]) -> Int {
   if turns.is_empty() { return 0 }
-  max(longest_run(pattern, turns[..turns.size - 1]), latest_run(pattern, turns))
+  max(longest_run_in(pattern, turns[..turns.size - 1]), latest_run(pattern, turns))
 }
 
 pub fn Practice.new(pattern: Pattern, keeps_time: Bool = false) -> Practice {
@@ -85,14 +85,14 @@ pub fn Practice.new(pattern: Pattern, keeps_time: Bool = false) -> Practice {
   Practice { pattern, timekeeping: if keeps_time { Timekeeping(pattern) } else { none } }
 }
 
-// Part of a turn isn't an attempt, but it does end the streak. Otherwise letting go would be a way
+// Part of a turn isn't an attempt, but it does end the run. Otherwise letting go would be a way
 // to dodge a miss.
 pub fn Practice.record(edit self, turn: Turn, beat: Beat? = none) {
   proved require beat is none or beat?.strokes == @pattern.strokes
   spec counts = (old @pattern).judge(turn) == :counted
   claim @counted == old @counted + (if counts { 1 } else { 0 })
-  claim @streak == (if counts { old @streak + 1 } else { 0 })
-  claim @longest_streak == max(old @longest_streak, @streak)
+  claim @run == (if counts { old @run + 1 } else { 0 })
+  claim @longest_run == max(old @longest_run, @run)
   claim @attempted == old @attempted + (if turn.is_whole { 1 } else { 0 })
   claim @history == old @history + [turn]
 
@@ -114,10 +114,10 @@ pub fn Practice.record(edit self, turn: Turn, beat: Beat? = none) {
   verdict = @pattern.judge(turn)
   if verdict == :counted {
     @counted += 1
-    @streak += 1
-    @longest_streak = max(@longest_streak, @streak)
+    @run += 1
+    @longest_run = max(@longest_run, @run)
   } else {
-    @streak = 0
+    @run = 0
   }
 
   timing = if edit @timekeeping is some(timed) { timed.record(turn, beat) } else { none }

@@ -31,7 +31,7 @@ live stored_runs = storage.slot("best_runs", BestRuns())
 pub fn best_run(pattern: Pattern) -> Int { @stored_runs.value.at(pattern) }
 
 pub fn record_run(practice: Practice) {
-  if practice.longest_streak <= best_run(practice.pattern) { return }
+  if practice.longest_run <= best_run(practice.pattern) { return }
   @stored_runs.change(it => it.record(practice))
 }
 

@@ -94,11 +94,11 @@ view Medallion(attempt: Attempt, pattern: Pattern) {
 view Tally(score: Practice) {
   <dl>
     <div><dt>"Turns counted"</dt><dd>"{score.counted} of {score.attempted}"</dd></div>
-    <div><dt>"In a row"</dt><dd>"{score.streak}"</dd></div>
+    <div><dt>"In a row"</dt><dd>"{score.run}"</dd></div>
     <div><dt>"Your best run"</dt><dd>"{saved.best_run(score.pattern)}"</dd></div>
     if score.timekeeping is some(timed) {
       <div><dt>"Turns in time"</dt><dd>"{timed.in_time} of {score.attempted}"</dd></div>
-      <div><dt>"In time in a row"</dt><dd>"{timed.streak}"</dd></div>
+      <div><dt>"In time in a row"</dt><dd>"{timed.run}"</dd></div>
       <div>
         <dt>"Fastest in time"</dt>
         <dd>

@@ -183,7 +183,7 @@ pub fn Session.let_go(edit self) {
     @practice is some(after)
       and after.attempted == before.attempted + 1
       and if before.pattern.judge(turn) == :counted {
-        after.counted == before.counted + 1 and after.longest_streak > before.streak
+        after.counted == before.counted + 1 and after.longest_run > before.run
       } else {
         after.counted == before.counted
       }

@@ -33,7 +33,7 @@ test "a first counterclockwise turn is scored only if it has over 40 degrees of 
 test "a turn that's let go at the first report past the line counts, and is part of the run" {
   var session = Flicker { pattern: :four }.play(6)
   session.let_go()
-  expect session.practice?.counted == 6 and session.practice?.longest_streak == 6
+  expect session.practice?.counted == 6 and session.practice?.longest_run == 6
 }
 
 test "a verdict comes within 0.15 seconds and stays, whether the hand stops, goes on or turns back" {

@@ -16,12 +16,12 @@ pub data Played { turn: Turn, beat: Beat? }
 pub type Timekeeping {
   pub readonly pattern: Pattern,
   pub readonly in_time: Int = 0,
-  pub readonly streak: Int = 0,
-  // The strong click of the streak's latest turn: when its beat started, and its turn of that beat.
+  pub readonly run: Int = 0,
+  // The strong click of the run's latest turn: when its beat started, and its turn of that beat.
   latest_click: (Int, Int)? = none,
-  // The streak's latest tempo, and how many turns in a row have been in time at it.
+  // The run's latest tempo, and how many turns in a row have been in time at it.
   steady_tempo: Tempo? = none,
-  steady_streak: Int = 0,
+  steady_run: Int = 0,
   // The highest tempo that has been earned.
   pub readonly fastest: Tempo? = none,
   // Each buzz's lag, in each of the last few turns that counted.
@@ -29,16 +29,15 @@ pub type Timekeeping {
   // Every turn that has been recorded, whole or not, from the oldest.
   pub readonly history: ProofOnly<List<Played>> = proof_only([]),
 }
-  claim 0 <= @steady_streak <= @streak <= @in_time
+  claim 0 <= @steady_run <= @run <= @in_time
   // The score comes from those turns, and from nothing else.
   claim @in_time == @history.count(played => is_in_time(@pattern, played))
-  claim @streak == latest_run(@pattern, @history)
-  claim if @streak > 0 {
+  claim @run == latest_run(@pattern, @history)
+  claim if @run > 0 {
     @history.last() is some(last) and @latest_click == strong_click_of(last)
   }
   claim every tempo: Tempo {
-    latest_run_at(@pattern, tempo, @history)
-      == if @steady_tempo == tempo { @steady_streak } else { 0 }
+    latest_run_at(@pattern, tempo, @history) == if @steady_tempo == tempo { @steady_run } else { 0 }
   }
   claim (@fastest else 0) == fastest_earned(@pattern, @history)
   claim @latest_lags.size <= 5 and every lags in @latest_lags { lags.size == @pattern.strokes }
@@ -108,7 +107,7 @@ pub fn Timekeeping.new(pattern: Pattern) -> Timekeeping {
   Timekeeping { pattern }
 }
 
-// Returns the timing of a turn that counts. Any turn that isn't in time ends the streak, and one
+// Returns the timing of a turn that counts. Any turn that isn't in time ends the run, and one
 // that's in time but not on the very next strong click starts another.
 pub fn Timekeeping.record(edit self, turn: Turn, beat: Beat?) -> Timing? {
   spec played = Played { turn, beat }
@@ -127,19 +126,19 @@ pub fn Timekeeping.record(edit self, turn: Turn, beat: Beat?) -> Timing? {
     number = playing.nearest_turn(turn.buzzes[0].time)
     tempo = playing.tempo_at(number * playing.strokes)
     if @latest_click != some((playing.start, number - 1)) {
-      @streak = 0
-      @steady_streak = 0
+      @run = 0
+      @steady_run = 0
     }
 
     @latest_click = (playing.start, number)
     @in_time += 1
-    @streak += 1
-    @steady_streak = if @steady_tempo == tempo { @steady_streak + 1 } else { 1 }
+    @run += 1
+    @steady_run = if @steady_tempo == tempo { @steady_run + 1 } else { 1 }
     @steady_tempo = tempo
-    if @steady_streak >= run_needed and tempo > (@fastest else 0) { @fastest = tempo }
+    if @steady_run >= run_needed and tempo > (@fastest else 0) { @fastest = tempo }
   } else {
-    @streak = 0
-    @steady_streak = 0
+    @run = 0
+    @steady_run = 0
   }
 
   timing

@@ -153,12 +153,12 @@ fn practice_with(tremor: Tremor, flicker: Flicker, sensitivity: Sensitivity) -> 
 test "a trembling hand's flicks count on the small circle" {
   flicker = each(Flicker { pattern: each(Pattern.two, Pattern.three, Pattern.four) }, quick_four)
   small = Flicker { ..flicker, radius: small_radius }
-  expect practice_with(Tremor { size: 3.0 }, small, each(5, 9)).streak >= 6
+  expect practice_with(Tremor { size: 3.0 }, small, each(5, 9)).run >= 6
 }
 
 test "quick flicks at each quarter count, and are marked where they began" {
   practice = practice_with(no_tremor, quick_four, 5)
-  expect practice.streak >= 6
+  expect practice.run >= 6
   for attempt in practice.recent {
     for i, buzz in attempt.turn.buzzes { expect (buzz.from - 45 - (5 + 90 * i)).abs() <= 10 }
   }

@@ -32,7 +32,7 @@ fn play_roughly(pattern: Pattern, seed: Int, flick: F64) -> Session {
 test "every whole turn of a rough but rhythmic hand counts" {
   session = play_roughly(each(Pattern.two, Pattern.three, Pattern.four), each(0..8), 55.0)
   expect session.practice?.attempted == 9
-  expect session.practice?.streak == 9
+  expect session.practice?.run == 9
 }
 
 test "a rough hand that never flicks never buzzes" {
@@ -68,7 +68,7 @@ test "flicks at each quarter count near the pad's edges, once the circle is foun
   press = Report { time: 0.0, point: flicker.point_at(0.0) }
   moves = flicker.reports(7, each(60, 125), overrun: 130)
   session = without_frames([press] + rounded(moves)).play(Pattern.four)
-  expect (session.practice?.streak else 0) >= 6
+  expect (session.practice?.run else 0) >= 6
 }
 
 // The center drifts through the middle three of seven turns, by this share of the circle's width in
