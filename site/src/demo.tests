@@ -58,7 +58,7 @@ test "to a beat, every whole turn is in time, whenever it joins and though a fra
 
     expect demo.session.practice?.attempted == 7
     timed = demo.session.practice?.timekeeping else panic("it isn't keeping time")
-    expect timed.run == 7 and timed.habits()?.all(lag => lag.abs() <= 10) == true
+    expect timed.run.length == 7 and timed.habits()?.all(lag => lag.abs() <= 10) == true
   }
 }
 
@@ -77,7 +77,7 @@ test "it waits for a change of tempo, and then keeps to the clicks that are hear
     }
 
     practice = demo.session.practice else panic("there's no pattern")
-    expect practice.attempted == 3 and practice.timekeeping?.run == 3
+    expect practice.attempted == 3 and practice.timekeeping?.run.length == 3
     for attempt in practice.recent { expect beat.lags(attempt.turn).all(lag => lag.abs() <= 20) }
   }
 }
@@ -100,7 +100,8 @@ test "it keeps the wheel turning while it waits for any change of tempo, and the
     expect demo.time > 0.0 or demo.session.crank.speed >= 15
   }
 
-  expect demo.session.practice?.attempted == 2 and demo.session.practice?.timekeeping?.run == 2
+  expect demo.session.practice?.attempted == 2
+    and demo.session.practice?.timekeeping?.run.length == 2
 }
 
 // At Two and 36, the fourth stroke begins at 2500 ms, which this hand reaches exactly.

@@ -29,7 +29,7 @@ test "flicks on their own clicks are in time, at every pattern and tempo, in eit
   (pattern, tempo) = (each(Pattern.two, Pattern.three, Pattern.four), each(20..=50))
   rhythm = Rhythm { ..on_clicks(pattern, tempo, 6), sign: each(1, -1) }
   (practice, timed) = scores(rhythm.play_at(tempo))
-  expect (practice.counted, practice.attempted, timed.in_time, timed.run) == (6, 6, 6, 6)
+  expect (practice.counted, practice.attempted, timed.in_time, timed.run.length) == (6, 6, 6, 6)
   expect_habits(timed, List.filled(pattern.strokes, 0))
 }
 
@@ -81,7 +81,7 @@ test "one bad buzz ends a run, but isn't a habit" {
     expect timed.turns_needed_for_habits() == 1 and timed.habits() is none
   } else {
     expect_habits(timed, [0, -50, 50, 0])
-    expect (practice.counted, timed.in_time, timed.run) == (5, 4, 2)
+    expect (practice.counted, timed.in_time, timed.run.length) == (5, 4, 2)
   }
 }
 
@@ -92,7 +92,7 @@ test "a beat that starts afresh times the turns that follow, and leaves the earl
   on_clicks(:four, 30, 1).play_in(edit session, 72_700)
   (practice, timed) = scores(session)
   expect practice.recent.map(attempt => attempt.timing) == List.filled(3, some(Timing.in_time))
-  expect (timed.in_time, timed.run) == (3, 1)
+  expect (timed.in_time, timed.run.length) == (3, 1)
 }
 
 test "the beat and its changes of tempo never change a buzz, a mark, a verdict or a run" (
@@ -128,7 +128,7 @@ test "a hand that speeds up with the beat keeps its counts, its runs and its hab
   session = speeding_up(evenly(2000, 500, 8) + evenly(6000, 375, 12)).play_at(30)
   (practice, timed) = scores(session)
   expect (practice.counted, practice.attempted, timed.in_time) == (5, 5, 5)
-  expect (practice.run, timed.run, practice.recent.size) == (5, 5, 5)
+  expect (practice.run, timed.run.length, practice.recent.size) == (5, 5, 5)
   expect_habits(timed, [0, 0, 0, 0])
   expect session.hand is not none
 }
@@ -142,7 +142,7 @@ test "a hand that keeps its old pace falls behind the new beat" {
 test "the new tempo is earned by its own sixth turn, and not by the run's" {
   (turns, earned) = each((5, none), (6, some(40)))
   (_, timed) = scores(speeding_up(evenly(2000, 500, 8) + evenly(6000, 375, 4 * turns)).play_at(30))
-  expect timed.run == 2 + turns and timed.fastest == earned
+  expect timed.run.length == 2 + turns and timed.fastest == earned
 }
 
 test "with the switch off, a change of tempo keeps the score and starts no beat" {
@@ -168,14 +168,14 @@ test "six turns in time with rests between them all count, but earn no tempo" {
   apart = each(2, 4)
   (practice, timed) = on_strong_clicks(List.filled_by(6, i => apart * (i + 1)))
   expect (practice.counted, practice.attempted, practice.run, timed.in_time) == (6, 6, 6, 6)
-  expect timed.run == 1 and timed.fastest is none
+  expect timed.run.length == 1 and timed.fastest is none
   expect_habits(timed, [0, 0, 0, 0])
 }
 
 test "after a rest, the run in time starts again from 1, and takes six more to earn the tempo" {
   turns = each(1..=9)
   (_, timed) = on_strong_clicks([2, 3, 4, 6, 7, 8, 9, 10, 11][..turns])
-  expect timed.run == [1, 2, 3, 1, 2, 3, 4, 5, 6][turns - 1]
+  expect timed.run.length == [1, 2, 3, 1, 2, 3, 4, 5, 6][turns - 1]
   expect timed.fastest == (if turns == 9 { some(50) } else { none })
 }
 
@@ -186,7 +186,7 @@ test "after a turn that's behind, the run in time starts again, and takes six mo
   steady_frames(rhythm.reports(2400)).watch(edit session, usual_limits, (_, latest) => {
     if latest.practice?.attempted == at_verdicts.size { return }
     (_, timed) = scores(latest)
-    at_verdicts.push((timed.run, timed.fastest))
+    at_verdicts.push((timed.run.length, timed.fastest))
   })
 
   expect at_verdicts.map(seen => seen.0) == [1, 2, 3, 0, 1, 2, 3, 4, 5, 6]

@@ -98,7 +98,7 @@ view Tally(score: Practice) {
     <div><dt>"Your best run"</dt><dd>"{saved.best_run(score.pattern)}"</dd></div>
     if score.timekeeping is some(timed) {
       <div><dt>"Turns in time"</dt><dd>"{timed.in_time} of {score.attempted}"</dd></div>
-      <div><dt>"In time in a row"</dt><dd>"{timed.run}"</dd></div>
+      <div><dt>"In time in a row"</dt><dd>"{timed.run.length}"</dd></div>
       <div>
         <dt>"Fastest in time"</dt>
         <dd>

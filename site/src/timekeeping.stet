@@ -13,15 +13,39 @@ const run_needed = 6
 // played to. That's none if the beat was silent.
 pub data Played { turn: Turn, beat: Beat? }
 
+// One of a beat's strong clicks. A beat that restarts has a new start.
+data StrongClick { beat_start: Int, turn: Int }
+
+// Turns in time on successive strong clicks.
+pub type Run {
+  pub readonly length: Int = 0,
+  latest_click: StrongClick? = none,
+  // The latest turn's tempo, and how many of the run's last turns have had it.
+  tempo: Tempo? = none,
+  length_at_tempo: Int = 0,
+}
+
+// The run after one more turn in time. Unless that's on the very next strong click, it starts anew.
+fn Run.followed_by(self, turn: Turn, beat: Beat) -> Run {
+  click = StrongClick { beat_start: beat.start, turn: beat.nearest_turn(turn.buzzes[0].time) }
+  tempo = beat.tempo_at(click.turn * beat.strokes)
+  is_next = @latest_click == StrongClick { ..click, turn: click.turn - 1 }
+  Run {
+    length: if is_next { @length + 1 } else { 1 },
+    latest_click: click,
+    tempo,
+    length_at_tempo: if is_next and @tempo == tempo { @length_at_tempo + 1 } else { 1 },
+  }
+}
+
+fn Run.earned_tempo(self) -> Tempo? {
+  if @length_at_tempo >= run_needed { @tempo } else { none }
+}
+
 pub type Timekeeping {
   pub readonly pattern: Pattern,
   pub readonly in_time: Int = 0,
-  pub readonly run: Int = 0,
-  // The strong click of the run's latest turn: when its beat started, and its turn of that beat.
-  latest_click: (Int, Int)? = none,
-  // The run's latest tempo, and how many turns in a row have been in time at it.
-  steady_tempo: Tempo? = none,
-  steady_run: Int = 0,
+  pub readonly run: Run = Run {},
   // The highest tempo that has been earned.
   pub readonly fastest: Tempo? = none,
   // Each buzz's lag, in each of the last few turns that counted.
@@ -29,15 +53,18 @@ pub type Timekeeping {
   // Every turn that has been recorded, whole or not, from the oldest.
   pub readonly history: ProofOnly<List<Played>> = proof_only([]),
 }
-  claim 0 <= @steady_run <= @run <= @in_time
+  claim 0 <= @run.length_at_tempo <= @run.length <= @in_time
   // The score comes from those turns, and from nothing else.
   claim @in_time == @history.count(played => is_in_time(@pattern, played))
-  claim @run == latest_run(@pattern, @history)
-  claim if @run > 0 {
-    @history.last() is some(last) and @latest_click == strong_click_of(last)
+  claim @run.length == latest_run(@pattern, @history)
+  claim if @run.length > 0 {
+    @history.last() is some(last)
+      and @run.latest_click is some(click)
+      and strong_click_of(last) == some((click.beat_start, click.turn))
   }
   claim every tempo: Tempo {
-    latest_run_at(@pattern, tempo, @history) == if @steady_tempo == tempo { @steady_run } else { 0 }
+    latest_run_at(@pattern, tempo, @history)
+      == if @run.tempo == tempo { @run.length_at_tempo } else { 0 }
   }
   claim (@fastest else 0) == fastest_earned(@pattern, @history)
   claim @latest_lags.size <= 5 and every lags in @latest_lags { lags.size == @pattern.strokes }
@@ -107,8 +134,7 @@ pub fn Timekeeping.new(pattern: Pattern) -> Timekeeping {
   Timekeeping { pattern }
 }
 
-// Returns the timing of a turn that counts. Any turn that isn't in time ends the run, and one
-// that's in time but not on the very next strong click starts another.
+// Returns the timing of a turn that counts. Any turn that isn't in time ends the run.
 pub fn Timekeeping.record(edit self, turn: Turn, beat: Beat?) -> Timing? {
   spec played = Played { turn, beat }
   claim @pattern == old @pattern and @history == old @history + [played]
@@ -116,32 +142,24 @@ pub fn Timekeeping.record(edit self, turn: Turn, beat: Beat?) -> Timing? {
   claim (result == some(:in_time)) == is_in_time(@pattern, played)
 
   timing = @timing_of(turn, beat)
-  if timing is not none and beat is some(playing) {
-    if @latest_lags.size == habit_turns { _ = @latest_lags.remove(0) }
-    @latest_lags.push(playing.lags(turn))
-  }
-
+  if timing is not none and beat is some(playing) { @add_to_habits(playing.lags(turn)) }
   @history = proof_only(@history + [Played { turn, beat }])
   if timing == Timing.in_time and beat is some(playing) {
-    number = playing.nearest_turn(turn.buzzes[0].time)
-    tempo = playing.tempo_at(number * playing.strokes)
-    if @latest_click != some((playing.start, number - 1)) {
-      @run = 0
-      @steady_run = 0
-    }
-
-    @latest_click = (playing.start, number)
     @in_time += 1
-    @run += 1
-    @steady_run = if @steady_tempo == tempo { @steady_run + 1 } else { 1 }
-    @steady_tempo = tempo
-    if @steady_run >= run_needed and tempo > (@fastest else 0) { @fastest = tempo }
+    @run = @run.followed_by(turn, playing)
+    if @run.earned_tempo() is some(tempo) and tempo > (@fastest else 0) { @fastest = tempo }
   } else {
-    @run = 0
-    @steady_run = 0
+    @run = Run {}
   }
 
   timing
+}
+
+fn Timekeeping.add_to_habits(edit self, take lags: List<Int>) {
+  proved require lags.size == @pattern.strokes
+
+  if @latest_lags.size == habit_turns { _ = @latest_lags.remove(0) }
+  @latest_lags.push(lags)
 }
 
 fn Timekeeping.timing_of(self, turn: Turn, beat: Beat?) -> Timing? {

@@ -10,7 +10,7 @@ fn Timekeeping.play(edit self, first_lag: Int, second_lag: Int, from: Int = 0) -
 test "any other turn ends a run in time, even one that's broken off or has no beat" {
   var score = Timekeeping(:two)
   for from in [0, 2000] { expect score.play(0, 0, from: from) == Timing.in_time }
-  expect score.run == 2
+  expect score.run.length == 2
   match each("off the beat", "too few", "broken off", "no beat") {
     "off the beat" => expect score.play(0, 81) == Timing.off_beat(1, 81)
     "too few" => expect score.record(turn_at([0]), steady) is none
@@ -21,7 +21,7 @@ test "any other turn ends a run in time, even one that's broken off or has no be
 
   // No strong click has gone by, so it's only that turn which has ended the run.
   _ = score.play(0, 0, from: 4000)
-  expect (score.in_time, score.run, score.steady_run) == (3, 1, 1)
+  expect (score.in_time, score.run.length, score.run.length_at_tempo) == (3, 1, 1)
 }
 
 test "a habit is the middle value of the last five turns that counted" {
@@ -53,7 +53,7 @@ fn played_at(tempos: [Tempo]) -> Timekeeping {
 
 test "a run in time carries on through a change, but only six in a row at one tempo earn it" {
   score = played_at([20, 20, 20, 20, 20, 50])
-  expect score.run == 6 and score.fastest is none and score.habits() == [0, 0]
+  expect score.run.length == 6 and score.fastest is none and score.habits() == [0, 0]
   expect played_at([50, 50, 50, 20, 20, 20]).fastest is none
   expect played_at([40, 40, 40, 41, 40, 40, 40]).fastest is none
   expect played_at([30, 30, 30, 30, 30, 30]).fastest == 30
@@ -84,7 +84,7 @@ test "a run is of turns that each begin as the last one's clicks end, and six at
         earned = max(earned, beat.tempo_at(click))
       }
 
-      expect score.run == run.size and (score.fastest else 0) == earned
+      expect score.run.length == run.size and (score.fastest else 0) == earned
       click += 2
       due = beat.time_of(click)
     }
