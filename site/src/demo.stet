@@ -4,10 +4,9 @@ import math { tau }
 import ./beat { Beat }
 import ./bridge { Thresholds }
 import ./geometry { Point, polar }
-import ./keybox { Note }
 import ./pattern { Pattern }
 import ./session { Session, handle_radius, pad_center }
-import ./tunes { Step }
+import ./tunes { Fingering, Step }
 
 const usual_turn_time = 1800.0
 const flick_time = 120.0
@@ -110,9 +109,7 @@ fn hand_at(time: F64, strokes: Int, turn_time: F64 = usual_turn_time) -> Point {
   pad_center + polar(handle_radius, drift + flicks * flick_degrees - anticipation)
 }
 
-// How far a left hand has come through a tune, and which keys it's holding.
-pub data Fingering { place: Int = 0, held: List<Note> = [] }
-
+// The demonstration's left hand.
 pub fn fingering_at(
   time: F64,
   steps: [Step],

@@ -1,6 +1,6 @@
 // The state of the left hand: which keys are down, and how far it has come through a tune.
 import ./keybox { Note }
-import ./tunes { Step, Tune }
+import ./tunes { Fingering, Step, Tune }
 
 // Several things can hold the same key, and it only comes up when they've all let go.
 pub type Finger = pointer(id: Int) | keyboard(code: Text)
@@ -11,9 +11,11 @@ pub live held = @fingers.values()
 live note = keybox.sounding(@held)
 
 pub var tune: Tune? = Tune.sailor
-pub var place = 0
+var place = 0
 pub live steps: List<Step> = @tune?.steps() else []
 pub live keynote: Note = @tune?.keynote else keybox.open_string
+
+pub live fingering = Fingering { place: @place, held: @held }
 
 pub fn choose(choice: Tune?) {
   @tune = choice

@@ -1,9 +1,10 @@
 // What's seen and heard: the demonstration while there is one, and otherwise the player.
-import ./demo { Demo, Fingering, fingering_at }
+import ./demo { Demo, fingering_at }
 import ./melody
 import ./metronome
 import ./player
 import ./saved
+import ./tunes { Fingering }
 
 // After a longer gap between frames, a demonstration with no beat carries on from where it was.
 const longest_frame = 250.0
@@ -19,8 +20,7 @@ var has_joined_in = false
 pub live is_demonstrating = @demonstration is not none
 pub live session = @demonstration?.session else player.session
 
-pub live fingering = demonstrated_fingering()
-  else Fingering { place: melody.place, held: melody.held }
+pub live fingering = demonstrated_fingering() else melody.fingering
 
 pub fn start_demo() {
   player.let_go()

@@ -51,6 +51,9 @@ fn note_named(name: Str) -> Note {
   key?.note else panic("no key plays {name}")
 }
 
+// How far a left hand has come through a tune, and which keys it's holding.
+pub data Fingering { place: Int = 0, held: List<Note> = [] }
+
 test "every tune fills its bars, and ends on its keynote" {
   (tune, bars) = each((Tune.sailor, 8), (Tune.scarborough, 16), (Tune.moonlight, 16))
   expect tune.steps().sum(step => step.beats) == bars * tune.beats
