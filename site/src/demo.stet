@@ -30,25 +30,33 @@ const running_start = 8.0 * tick
 // A key comes up this long before it's played again.
 const breath = 60.0
 
+// A demonstration goes at its own pace, stands still until a beat can start, or keeps to a beat.
+pub type Pacing = own | waiting | beat
+
 pub type Demo {
   pub readonly session: Session,
+  pub readonly pacing: Pacing,
+  // How far its hand has got, counting from the first flick.
   pub readonly time: F64,
   pub readonly turn_time: F64 = usual_turn_time,
   strokes: Int,
-  // The session's time at the demonstration's time 0. With a beat, that's on the page's clock.
+  // The session's time at that first flick. With a beat, it's a strong click on the page's clock.
   origin: F64 = -start_time,
   // The hand leads in for a lap at most, since any more would be a whole turn with no buzz. If it
   // has longer to wait, it goes at this share of its speed. Stopping would silence the melody.
   lead_in_pace: F64 = 1.0,
-  owed: F64 = 0.0,
+  // At its own pace, this is what was left of the latest frame, too little for a whole tick.
+  leftover: F64 = 0.0,
 }
 
 pub fn Demo.new(pattern: Pattern?) -> Demo {
   strokes = (pattern else Pattern.two).strokes
-  var demo = Demo { session: Session(pattern), time: start_time, strokes }
+  var demo = Demo { session: Session(pattern), pacing: :own, time: start_time, strokes }
   demo.take_hold()
   demo
 }
+
+pub fn Demo.waiting(pattern: Pattern?) -> Demo { Demo { ..Demo(pattern), pacing: :waiting } }
 
 // The beat goes on undisturbed, so time 0 is the first strong click that leaves room to lead in,
 // and has no change of tempo waiting after it.
@@ -60,6 +68,7 @@ pub fn Demo.joining(pattern: Pattern?, beat: Beat, now: F64, limits: Thresholds)
   wait = origin - now + running_start
   var demo = Demo {
     session: Session(pattern, tempo: tempo),
+    pacing: :beat,
     time: -wait,
     turn_time,
     strokes: (pattern else Pattern.two).strokes,
@@ -73,24 +82,36 @@ pub fn Demo.joining(pattern: Pattern?, beat: Beat, now: F64, limits: Thresholds)
   demo
 }
 
-fn Demo.take_hold(edit self) { @session.take_hold(@hand(), @origin + @time) }
+// These convert between the demonstration's time and its session's.
+fn Demo.stamp(self) -> F64 { @origin + @time }
+fn Demo.time_at(self, stamp: F64) -> F64 { stamp - @origin }
 
+fn Demo.take_hold(edit self) { @session.take_hold(@hand(), @stamp()) }
+
+// At its own pace, it goes on by as long as it's told.
 pub fn Demo.advance(edit self, elapsed: F64, limits: Thresholds) {
-  @owed += elapsed
-  while @owed >= tick {
-    @owed -= tick
-    @time += tick
-    @session.move_to(@hand(), @origin + @time, limits)
-  }
+  @leftover = @play_for(@leftover + elapsed, limits)
 }
 
 // A beat doesn't wait for a slow frame, so one that has joined a beat makes up all the time.
 pub fn Demo.catch_up(edit self, now: F64, limits: Thresholds) {
-  @advance(now - @origin - @time - @owed, limits)
+  _ = @play_for(@time_at(now) - @time, limits)
+}
+
+// Moves the hand by as many ticks as fit in `span`, and returns the time that's left over.
+fn Demo.play_for(edit self, span: F64, limits: Thresholds) -> F64 {
+  var left = span
+  while left >= tick {
+    left -= tick
+    @time += tick
+    @session.move_to(@hand(), @stamp(), limits)
+  }
+
+  left
 }
 
 fn Demo.hand(self) -> Point {
-  time = @time + (if @session.tempo is none { 0.0 } else { time_to_speed })
+  time = @time + (if @pacing == :beat { time_to_speed } else { 0.0 })
   hand_at(if time < 0.0 { time * @lead_in_pace } else { time }, @strokes, turn_time: @turn_time)
 }
 

@@ -28,10 +28,12 @@ pub fn start_demo() {
   restart_crank()
 }
 
-// This leaves the melody with whoever has it.
+// This alone decides the demonstration's pacing. It leaves the melody with whoever has it.
 fn restart_crank() {
   @demonstration = match player.beat {
     some(beat) => Demo.joining(player.pattern, beat, metronome.now, saved.limits)
+    // "Keep time" is on, but its beat is still waiting for the sound.
+    none if metronome.is_on => Demo.waiting(player.pattern)
     none => Demo(player.pattern)
   }
 }
@@ -50,19 +52,19 @@ task run_demo {
   var last_frame = await Window.next_frame()
   loop {
     now = await Window.next_frame()
-    limits = saved.limits
-    if metronome.is_on and now - last_frame > longest_catch_up {
-      restart_crank()
-    } else if edit @demonstration is some(running) {
-      // If the beat is still waiting for the sound, so does the demonstration.
-      if running.session.tempo is not none {
-        running.catch_up(now, limits)
-      } else if not metronome.is_on {
-        running.advance(min(now - last_frame, longest_frame), limits)
-      }
-    }
-
+    follow_frame(now, now - last_frame)
     last_frame = now
+  }
+}
+
+fn follow_frame(now: F64, gap: F64) {
+  limits = saved.limits
+  edit running = @demonstration else return
+  match running.pacing {
+    :own => running.advance(min(gap, longest_frame), limits)
+    :waiting => {}
+    :beat if gap > longest_catch_up => restart_crank()
+    :beat => running.catch_up(now, limits)
   }
 }
 
