@@ -4,6 +4,7 @@
 // - `without_frames`, if only the hand's path matters.
 // - `frame_after_each`, to give frames every chance to disturb a hand that keeps reporting.
 // - `steady_frames`, if reports stop, go missing or come late. Only a frame can notice a silence.
+// One that's about particular frames lists them in a `Feed` itself.
 import ./bridge { Thresholds }
 import ./geometry { Point }
 import ./paths { in_whole_pixels }

@@ -9,10 +9,13 @@ import ./pattern { Pattern }
 import ./turns { Direction }
 
 // The pointer takes hold, and then reports just before each of this many frames, unless `is_missed`
-// says otherwise.
+// says otherwise. No more frames follow, so a verdict has to have come by the last.
 fn patchy(frames: Int, path: fn(F64) -> Point, is_missed: fn(Int) -> Bool) -> Feed {
   reported = List.filled_by(frames + 1, i => i).filter(frame => frame == 0 or not is_missed(frame))
-  steady_frames(reports_at(reported.map(frame => F64(frame) * frame_time), path))
+  Feed {
+    reports: reports_at(reported.map(frame => F64(frame) * frame_time), path),
+    frames: List.filled_by(frames, i => F64(i + 1) * frame_time + 4.0),
+  }
 }
 
 test "a steady hand below the threshold never buzzes, however many reports in a row are missed" {
