@@ -141,6 +141,7 @@ pub fn steady_hand_buzzes_once(
 
   spec earlier = crank.turns.buzzes_begun
   for (bearing, time, motion, onset) in moves {
+    // Once its one buzz has ended, that pace is too slow to begin another.
     invariant if crank.turns.buzzes_begun > earlier and not crank.is_buzzing {
       pace <= crank.lull and pace <= bridge.middle_of(limits)
     }
